@@ -1,0 +1,59 @@
+// Turns the many spellings of a name into the one key that it's filed under.
+import unicode
+import ./problems { Refusal }
+
+// Keeps a name's letters and digits, in capitals and without accents, so that "Ó Briain" and
+// "o'briain" are both OBRIAIN.
+pub fn fold(name: Str) -> Text {
+  var folded = ""
+  for char in unicode.upper(unicode.nfkd(name)).chars {
+    if is_kept(char) { folded.push_char(char) }
+  }
+
+  folded
+}
+
+// Unicode counts some apostrophes as modifier letters, so those are left out.
+fn is_kept(char: Char) -> Bool {
+  unicode.category(char) is :uppercase_letter | :lowercase_letter | :other_letter | :decimal_number
+}
+
+// Folds a name that has to give a key. `what` says which name it is, for the refusal.
+pub fn fold_required(name: Str, what: Str) -> Text {
+  folded = fold(name)
+  if folded.is_empty() { fail Refusal { message: "{what} has no letters" } }
+  folded
+}
+
+// Maps each supplied spelling, folded, to its group's key.
+pub type Variants { keys: Map<Text, Text> }
+
+// Reads a group from each line, such as "Murphy, Murphey, Ó Murchú". The first spelling gives the
+// key. Blank lines and those that begin with # are skipped.
+pub fn Variants.parse(text: Str) -> Variants {
+  var variants = Variants { keys: Map() }
+  for index, line in text.trim_prefix("\u{feff}").lines() {
+    if line.is_blank() or line.trim_start().starts_with("#") { continue }
+    variants.add_group(line) catch refusal {
+      fail Refusal { message: "line {index + 1} of the variants: {refusal.message}" }
+    }
+  }
+
+  variants
+}
+
+fn Variants.add_group(edit self, line: Str) {
+  key = fold(line.cut(',').0)
+  for spelling in line.split(',') {
+    known_key = @keys.get_or_insert(fold_required(spelling, "a spelling"), key)
+    if known_key != key {
+      fail Refusal { message: "{spelling.trim()} is already a variant of {known_key}" }
+    }
+  }
+}
+
+// A surname that's in no group is a group of its own.
+pub fn Variants.key(self, surname: Str) -> Text {
+  folded = fold_required(surname, "the surname")
+  if @keys.get(folded) is some(key) { key } else { folded }
+}

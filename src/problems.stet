@@ -1,0 +1,4 @@
+// What can go wrong, apart from a failure of the system, which is an `io.Error`.
+
+// The user's input can't be accepted, and nothing has been changed.
+pub data Refusal { message: Text }
