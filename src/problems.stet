@@ -2,3 +2,6 @@
 
 // The user's input can't be accepted, and nothing has been changed.
 pub data Refusal { message: Text }
+
+// One of the index's own files isn't as this program left it.
+pub data Damage { message: Text }

@@ -1,0 +1,151 @@
+// The index file: a header line, and then slots. Each slot is a line of the same width, which holds
+// an entry's line or nothing, and is padded with spaces. Outside this module a slot has no padding,
+// so a blank one is "".
+import io
+import ./layout { Stretch }
+import ./problems { Damage }
+
+// Bytes in a line of the file, with its line break. The least has room for the header.
+pub type Width = Int where 64 <= it <= 4096
+
+// A scan reads only a few slots at first, since most stop at the first entry.
+const first_read_slots = 8
+const max_read_slots = 1024
+
+// `variants_checksum` identifies the variants that the keys were made from.
+pub data Header { width: Width, slot_count: Size, variants_checksum: u32 }
+
+// It begins with #, which sorts before every key.
+fn Header.line(self) -> Text {
+  "# baptisms 1 width {@width} slots {@slot_count} variants {@variants_checksum.hex(8)}"
+}
+
+fn Header.parse(bytes: [u8]) -> Header? {
+  line = try bytes.cut('\n').0.utf8()
+  ["#", "baptisms", "1", "width", width, "slots", count, "variants", checksum] =
+    line.words().list() else return none
+  Header {
+    width: try Width.of(try width.to_int()),
+    slot_count: try Size.of(try count.to_int()),
+    variants_checksum: try u32.of(try checksum.parse_digits(16)),
+  }
+}
+
+// Where a slot is in a text editor, which counts from 1 and counts the header.
+pub fn line_number(slot: Size) -> Int { slot + 2 }
+
+pub fn damage_at(slot: Size, what: Str) -> Damage {
+  Damage { message: "line {line_number(slot)} {what}" }
+}
+
+fn padded(line: Str, width: Width) -> Text {
+  require line.size < width
+
+  "{line}{" ".repeat(width - 1 - line.size)}\n"
+}
+
+fn unpadded(slot: Size, bytes: [u8]) -> Str {
+  body = bytes.strip_suffix("\n") else fail damage_at(slot, "has the wrong width")
+  var size = body.size
+  while size > 0 and body[size - 1] == ' ' { size -= 1 }
+  body[..size].utf8() else fail damage_at(slot, "isn't UTF-8")
+}
+
+// Replaces the whole file in one step. It has an entry at each of `places`, which are in order, and
+// `line_at` is asked for each of those in turn, by its position in `places`.
+pub fn save<E>(
+  path: Path,
+  header: Header,
+  places: [Size],
+  line_at: fn(Size) -> Text fails E | io.Error,
+) {
+  blank = padded("", header.width)
+  io.save_with(path, add => {
+    add(padded(header.line(), header.width))
+    var rank = 0
+    for slot in 0..header.slot_count {
+      if places.get(rank) == slot {
+        add(padded(line_at(rank), header.width))
+        rank += 1
+      } else {
+        add(blank)
+      }
+    }
+  })
+}
+
+// The index file while it's open.
+pub type Slots { file: io.File, pub readonly header: Header }
+
+pub fn Slots.of(take file: io.File) -> Slots {
+  size = file.size()
+  start = file.read_exact(0, min(size, 64)) else fail file.error(:changed)
+  header = Header.parse(start) else fail Damage { message: "line 1 isn't an index's header" }
+  if size % header.width != 0
+      or size / header.width != header.slot_count + 1
+      or header.slot_count < layout.min_slot_count {
+    fail Damage { message: "the file isn't the size that its header gives" }
+  }
+
+  Slots { file, header }
+}
+
+pub fn Slots.all(self) -> Stretch { Stretch { start: 0, end: @header.slot_count } }
+
+fn Slots.offset(self, slot: Size) -> Int { (slot + 1) * @header.width }
+
+fn Slots.read_bytes(self, start: Size, count: Size) -> List<u8> {
+  @file.read_exact(@offset(start), count * @header.width) else fail @file.error(:changed)
+}
+
+pub type Scan = go_on | stop
+
+// Passes each entry in the stretch to `visit`, with its slot, in order.
+pub fn Slots.scan<E>(
+  self,
+  stretch: Stretch,
+  visit: fn(Size, Str) -> Scan fails E | io.Error | Damage,
+) {
+  width = @header.width
+  var start = stretch.start, read_slots = first_read_slots
+  while start < stretch.end {
+    count = min(read_slots, stretch.end - start)
+    bytes = @read_bytes(start, count)
+    for i in 0..count {
+      line = unpadded(start + i, bytes[i * width..(i + 1) * width])
+      if not line.is_empty() and visit(start + i, line) is :stop { return }
+    }
+
+    start += count
+    read_slots = min(2 * read_slots, max_read_slots)
+  }
+}
+
+// A slot, and what it holds.
+pub data Placed { slot: Size, line: Text }
+
+pub fn Slots.first_entry(self, stretch: Stretch) -> Placed? {
+  var first: Placed? = none
+  @scan(stretch, (slot, line) => {
+    first = Placed { slot, line }
+    :stop
+  })
+
+  first
+}
+
+// Returns the slot just after the last entry that sorts before `target`, or 0 if none does. This is
+// a binary search in which a probe that lands on a blank moves on to the next entry.
+pub fn Slots.boundary(self, target: Str) -> Size {
+  var low: Size = 0, high = @header.slot_count
+  while low < high {
+    middle = low + (high - low) / 2
+    if @first_entry(Stretch { start: middle, end: high }) is some(probe) and probe.line < target {
+      low = probe.slot + 1
+    } else {
+      high = middle
+    }
+  }
+
+  low
+}
