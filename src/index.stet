@@ -1,0 +1,71 @@
+// An index is a folder. Runs take turns at it, by a lock on that folder.
+import crc
+import io
+import ./filing { Filing }
+import ./layout { Stretch }
+import ./names { Variants }
+import ./problems { Damage, Refusal }
+import ./slots { Header, Slots }
+
+pub type Index { folder: Path, pub readonly filing: Filing, variants_checksum: u32 }
+
+fn index_path(folder: Path) -> Path { "{folder}/index.txt" }
+
+fn variants_path(folder: Path) -> Path { "{folder}/variants.txt" }
+
+// Makes an index that holds these lines, and returns how many different ones there were. It exists
+// from the moment that index.txt does, so a creation that was interrupted can be repeated.
+pub fn create(
+  folder: Path,
+  width: slots.Width,
+  variants_text: Str,
+  take lines: List<Text>,
+) -> Size {
+  lines.sort()
+  lines.dedup()
+
+  io.make_folders(folder)
+  _lock = io.lock("{folder}/")
+  if io.exists(index_path(folder)) { fail Refusal { message: "there's already an index there" } }
+  if io.exists(variants_path(folder)) and io.read(variants_path(folder)) != variants_text.bytes {
+    fail Refusal { message: "the folder already has a different variants.txt" }
+  }
+
+  io.save(variants_path(folder), variants_text)
+  slot_count = layout.slot_count_for(lines.size)
+  header = Header { width, slot_count, variants_checksum: crc.crc32(0, variants_text) }
+  places = layout.spread(Stretch { start: 0, end: slot_count }, lines.size)
+  slots.save(index_path(folder), header, places, rank => lines[rank])
+  lines.size
+}
+
+// This only reads what never changes, so it needs no lock.
+pub fn Index.open(folder: Path) -> Index {
+  Header { width, variants_checksum, .. } = Slots.of(io.open(index_path(folder))).header
+  variants_text = io.read_text(variants_path(folder))
+  if crc.crc32(0, variants_text) != variants_checksum {
+    fail Damage { message: "variants.txt isn't the one that its entries were filed by" }
+  }
+
+  Index {
+    folder,
+    filing: Filing { variants: Variants.parse(variants_text), width },
+    variants_checksum,
+  }
+}
+
+// The file has to be opened again for each turn, since another run may have replaced it.
+fn Index.slots_of(self, take file: io.File) -> Slots {
+  opened = Slots.of(file)
+  if opened.header.width != @filing.width or opened.header.variants_checksum != @variants_checksum {
+    fail io.error(index_path(@folder), :changed)
+  }
+
+  opened
+}
+
+// Lets `read` look at the file while nobody is changing it.
+pub fn Index.reading<T: Owned, E>(self, read: fn(Slots) -> T fails E | io.Error | Damage) -> T {
+  _lock = io.lock("{@folder}/", shared: true)
+  read(@slots_of(io.open(index_path(@folder))))
+}
