@@ -6,6 +6,7 @@ import ./layout { Stretch }
 import ./names { Variants }
 import ./problems { Damage, Refusal }
 import ./slots { Header, Slots }
+import ./undo
 
 pub type Index { folder: Path, pub readonly filing: Filing, variants_checksum: u32 }
 
@@ -26,7 +27,10 @@ pub fn create(
 
   io.make_folders(folder)
   _lock = io.lock("{folder}/")
-  if io.exists(index_path(folder)) { fail Refusal { message: "there's already an index there" } }
+  if io.exists(index_path(folder)) or undo.is_pending(folder) {
+    fail Refusal { message: "there's already an index there" }
+  }
+
   if io.exists(variants_path(folder)) and io.read(variants_path(folder)) != variants_text.bytes {
     fail Refusal { message: "the folder already has a different variants.txt" }
   }
@@ -64,8 +68,19 @@ fn Index.slots_of(self, take file: io.File) -> Slots {
   opened
 }
 
-// Lets `read` look at the file while nobody is changing it.
+// Lets `change` have the file to itself, once any interrupted shuffle has been undone.
+fn Index.writing<T: Owned, E>(self, change: fn(Slots) -> T fails E | io.Error | Damage) -> T {
+  _lock = io.lock("{@folder}/")
+  file = @slots_of(io.open_to_write(index_path(@folder), create: false))
+  undo.recover(@folder, file)
+  change(file)
+}
+
+// Lets `read` look at the file while it's whole and nobody is changing it. This only needs
+// permission to write if there's something to repair.
 pub fn Index.reading<T: Owned, E>(self, read: fn(Slots) -> T fails E | io.Error | Damage) -> T {
-  _lock = io.lock("{@folder}/", shared: true)
-  read(@slots_of(io.open(index_path(@folder))))
+  lock = io.lock("{@folder}/", shared: true)
+  if not undo.is_pending(@folder) { return read(@slots_of(io.open(index_path(@folder)))) }
+  _ = take lock
+  @writing(read)
 }

@@ -98,6 +98,16 @@ fn Slots.read_bytes(self, start: Size, count: Size) -> List<u8> {
   @file.read_exact(@offset(start), count * @header.width) else fail @file.error(:changed)
 }
 
+pub fn Slots.read(self, slot: Size) -> Text { unpadded(slot, @read_bytes(slot, 1)) }
+
+pub fn Slots.write(self, slot: Size, line: Str) {
+  require slot < @header.slot_count
+
+  @file.write_at(@offset(slot), padded(line, @header.width))
+}
+
+pub fn Slots.sync(self) { @file.sync() }
+
 pub type Scan = go_on | stop
 
 // Passes each entry in the stretch to `visit`, with its slot, in order.

@@ -1,0 +1,54 @@
+// The only code that writes to the index file in place.
+//
+// A *shuffle* changes some slots of one stretch, all or nothing. It saves what they hold in an undo
+// record, writes and syncs them, and then removes the record. So if there's a record, a shuffle was
+// interrupted, and writing it back restores the file.
+import io
+import json { Json }
+import ./layout { Stretch }
+import ./problems { Damage }
+import ./slots { Header, Placed, Slots }
+
+// `header` ties the record to the file that it was made for.
+data Record { header: Header, stretch: Stretch, old_slots: List<Placed> }
+  where stretch.end <= header.slot_count
+    and old_slots.all(old_slot => stretch.has(old_slot.slot) and old_slot.line.size < header.width)
+
+Record is Json { is_saved = true }
+
+fn record_path(folder: Path) -> Path { "{folder}/undo.json" }
+
+pub fn is_pending(folder: Path) -> Bool { io.exists(record_path(folder)) }
+
+// The changes are durable when this returns. After a failure, `recover` has to run before the file
+// is used again.
+pub fn shuffle(folder: Path, file: Slots, stretch: Stretch, changes: [Placed]) {
+  old_slots = changes.map(change => Placed { slot: change.slot, line: file.read(change.slot) })
+  save_record(folder, Record { header: file.header, stretch, old_slots })
+  finish(folder, file, changes)
+}
+
+// Undoes an interrupted shuffle, if there was one. It's safe to interrupt this too.
+pub fn recover(folder: Path, file: Slots) {
+  // A run may have been killed just after it removed its record or replaced the file. A power cut
+  // could still take that back, along with an entry that this run has since reported as filed.
+  io.sync(folder)
+
+  if load_record(folder) is some(record) {
+    if record.header != file.header { fail Damage { message: "undo.json is for another file" } }
+    finish(folder, file, record.old_slots)
+  }
+}
+
+fn save_record(folder: Path, record: Record) { io.save(record_path(folder), json.encode(record)) }
+
+fn load_record(folder: Path) -> Record? {
+  saved = io.read(record_path(folder)) catch io.Error { reason: :missing, .. } { return none }
+  json.decode_saved<Record>(saved) catch e { fail Damage { message: "undo.json: {e}" } }
+}
+
+fn finish(folder: Path, file: Slots, changes: [Placed]) {
+  for change in changes { file.write(change.slot, change.line) }
+  file.sync()
+  io.remove(record_path(folder))
+}
