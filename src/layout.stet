@@ -7,6 +7,13 @@ pub fn Stretch.size(self) -> Size { @end - @start }
 
 pub fn Stretch.has(self, slot: Int) -> Bool { @start <= slot < @end }
 
+// These slots are all different, in order and inside the stretch.
+pub spec fn is_arrangement(places: [Size], stretch: Stretch) -> Bool {
+  (every slot in places { stretch.start <= slot < stretch.end }) and every i in 0..places.size {
+    every j in i + 1..places.size { places[i] < places[j] }
+  }
+}
+
 pub const min_slot_count = 64
 
 // A new or rewritten file is half full.
@@ -17,9 +24,7 @@ pub fn spread(stretch: Stretch, count: Size) -> List<Size> {
   require count <= stretch.size()
 
   // Every entry gets a slot of its own, inside the stretch and in order.
-  claim result.size == count
-  claim every slot in result { stretch.start <= slot < stretch.end }
-  claim every i in 1..result.size { result[i - 1] < result[i] }
+  claim result.size == count and is_arrangement(result, stretch)
 
   blanks = stretch.size() - count
   var slots = List<Size>()
