@@ -2,6 +2,7 @@
 import crc
 import io
 import ./filing { Filing }
+import ./insertion { Outcome }
 import ./layout { Stretch }
 import ./names { Variants }
 import ./problems { Damage, Refusal }
@@ -9,8 +10,6 @@ import ./slots { Header, Slots }
 import ./undo
 
 pub type Index { folder: Path, pub readonly filing: Filing, variants_checksum: u32 }
-
-fn index_path(folder: Path) -> Path { "{folder}/index.txt" }
 
 fn variants_path(folder: Path) -> Path { "{folder}/variants.txt" }
 
@@ -27,7 +26,7 @@ pub fn create(
 
   io.make_folders(folder)
   _lock = io.lock("{folder}/")
-  if io.exists(index_path(folder)) or undo.is_pending(folder) {
+  if io.exists(slots.path_in(folder)) or undo.is_pending(folder) {
     fail Refusal { message: "there's already an index there" }
   }
 
@@ -39,13 +38,13 @@ pub fn create(
   slot_count = layout.slot_count_for(lines.size)
   header = Header { width, slot_count, variants_checksum: crc.crc32(0, variants_text) }
   places = layout.spread(Stretch { start: 0, end: slot_count }, lines.size)
-  slots.save(index_path(folder), header, places, rank => lines[rank])
+  slots.save(slots.path_in(folder), header, places, rank => lines[rank])
   lines.size
 }
 
 // This only reads what never changes, so it needs no lock.
 pub fn Index.open(folder: Path) -> Index {
-  Header { width, variants_checksum, .. } = Slots.of(io.open(index_path(folder))).header
+  Header { width, variants_checksum, .. } = Slots.of(io.open(slots.path_in(folder))).header
   variants_text = io.read_text(variants_path(folder))
   if crc.crc32(0, variants_text) != variants_checksum {
     fail Damage { message: "variants.txt isn't the one that its entries were filed by" }
@@ -62,7 +61,7 @@ pub fn Index.open(folder: Path) -> Index {
 fn Index.slots_of(self, take file: io.File) -> Slots {
   opened = Slots.of(file)
   if opened.header.width != @filing.width or opened.header.variants_checksum != @variants_checksum {
-    fail io.error(index_path(@folder), :changed)
+    fail io.error(slots.path_in(@folder), :changed)
   }
 
   opened
@@ -71,7 +70,7 @@ fn Index.slots_of(self, take file: io.File) -> Slots {
 // Lets `change` have the file to itself, once any interrupted shuffle has been undone.
 fn Index.writing<T: Owned, E>(self, change: fn(Slots) -> T fails E | io.Error | Damage) -> T {
   _lock = io.lock("{@folder}/")
-  file = @slots_of(io.open_to_write(index_path(@folder), create: false))
+  file = @slots_of(io.open_to_write(slots.path_in(@folder), create: false))
   undo.recover(@folder, file)
   change(file)
 }
@@ -80,7 +79,12 @@ fn Index.writing<T: Owned, E>(self, change: fn(Slots) -> T fails E | io.Error | 
 // permission to write if there's something to repair.
 pub fn Index.reading<T: Owned, E>(self, read: fn(Slots) -> T fails E | io.Error | Damage) -> T {
   lock = io.lock("{@folder}/", shared: true)
-  if not undo.is_pending(@folder) { return read(@slots_of(io.open(index_path(@folder)))) }
+  if not undo.is_pending(@folder) { return read(@slots_of(io.open(slots.path_in(@folder)))) }
   _ = take lock
   @writing(read)
+}
+
+// Files a line that `filing` made, unless it's there already. Either way it's durable on return.
+pub fn Index.add(self, line: Str, max_moves: Size = insertion.moves_per_shuffle) -> Outcome {
+  @writing(file => insertion.insert(@folder, file, line, max_moves))
 }

@@ -35,7 +35,8 @@ pub fn spread(stretch: Stretch, count: Size) -> List<Size> {
   slots
 }
 
-fn share(amount: Size, part: Int, whole: Int) -> Size {
+// Returns that fraction of `amount`, rounded down.
+pub fn share(amount: Size, part: Int, whole: Int) -> Size {
   require 0 <= part <= whole, whole > 0
 
   amount.mul_div(part, whole, :floor) else never

@@ -2,22 +2,33 @@
 import cli
 import io
 import system
+import ./entry { Entry }
 import ./filing { Filing }
 import ./index { Index }
+import ./insertion { Outcome }
 import ./names { Variants }
 import ./problems { Damage, Refusal }
 import ./search
-import ./slots
+import ./slots { line_number }
 
 // Keeps a surname index of baptisms, as a sorted text file in the folder INDEX.
 type Command =
   | create(index: cli.File, Create)  // make an index
+  | add(index: cli.File, Add)        // file one baptism
   | find(index: cli.File, Find)      // print the baptisms that match, or all of them
 
 data Create {
   variants: cli.File?,       // groups of spellings, one to a line, with commas between
   from: cli.FileOrDash?,     // rows to start with, or - for standard input
   width: slots.Width = 128,  // bytes in each line
+}
+
+data Add {
+  date: Text,  // YYYY, YYYY-MM or YYYY-MM-DD
+  surname: Text,
+  forename: Text,
+  parish: Text,
+  note: Text = "",  // such as the parents, or the register's page
 }
 
 data Find {
@@ -28,6 +39,11 @@ data Find {
 
 Command is cli.Cli
 Create is cli.Cli
+
+Add is cli.Cli {
+  date as "DATE", surname as "SURNAME", forename as "FORENAME", parish as "PARISH"
+}
+
 Find is cli.Cli { surname as "SURNAME" }
 
 fn create(folder: Path, options: Create) {
@@ -39,16 +55,35 @@ fn create(folder: Path, options: Create) {
   io.write_stdout("created an index of {count.with_noun("entry", "entries")}\n")
 }
 
+fn add(folder: Path, options: Add) {
+  opened = Index.open(folder)
+  Add { date, surname, forename, parish, note } = options
+  acknowledge(opened.add(opened.filing.line(Entry { date, surname, forename, parish, note })))
+}
+
+fn acknowledge(outcome: Outcome) {
+  filed = "filed at line {line_number(outcome.slot)}"
+  io.write_stdout(match outcome.work {
+    :already_filed => "already {filed}\n"
+    :used_blank => "{filed}\n"
+    :respread(stretch) => {
+      "{filed}, respreading lines {line_number(stretch.start)} to {line_number(stretch.end - 1)}\n"
+    }
+    :grew(slot_count) => "{filed}, growing the file to {slot_count} slots\n"
+  })
+}
+
 fn find(folder: Path, options: Find) {
   opened = Index.open(folder)
   Find { surname, forename, parish } = options
   query = search.Query { surname, forename, parish }
-  io.with_stdout(print => search.find(opened, query, found: entry => print("{entry.row()}\n")))
+  io.with_stdout(print => search.find(opened, query, found: found => print("{found.row()}\n")))
 }
 
 fn run(command: Command) {
   match command {
     :create(folder, options) => create(folder.path(), options)
+    :add(folder, options) => add(folder.path(), options)
     :find(folder, options) => find(folder.path(), options)
   }
 }

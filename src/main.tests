@@ -99,3 +99,22 @@ test "of two creations at once, one wins" with scenarios {
     check_concurrent("create i --variants variants", "create i --from rows", reads: ["find i"])
   })
 }
+
+test "a baptism is filed once, however often it's added" with scenarios {
+  with_sample(() => {
+    command = "add i 1845 'O Murchu' Nóra Doon --note 'twin '"
+    expect output(command) == "filed at line 17\n"
+    expect output(command) == "already filed at line 17\n"
+    expect output("find i murphy --parish doon") == "{mary}1845\tO Murchu\tNóra\tDoon\ttwin \n"
+  })
+}
+
+test "a baptism that can't be filed changes nothing" with scenarios {
+  with_sample(() => {
+    before = index_text()
+    expect run_command("add i 1845 Murphy 'a\nb' Doon")
+      == failure(2, "a field has a tab, a line break or another control character")
+    expect run_command("add i 1845 Murphy Ann '?'") == failure(2, "the parish has no letters")
+    expect index_text() == before
+  })
+}

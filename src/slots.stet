@@ -12,6 +12,8 @@ pub type Width = Int where 64 <= it <= 4096
 const first_read_slots = 8
 const max_read_slots = 1024
 
+pub fn path_in(folder: Path) -> Path { "{folder}/index.txt" }
+
 // `variants_checksum` identifies the variants that the keys were made from.
 pub data Header { width: Width, slot_count: Size, variants_checksum: u32 }
 

@@ -1,0 +1,95 @@
+// These tests compare an index with a plain sorted list, by reading its file as text.
+import random
+import system { FakeDisk }
+import ./entry { Entry }
+import ./search
+
+with Fs, Disk, FileInfo, FileControl = FakeDisk.new()
+
+fn numbered(n: Int) -> Entry {
+  Entry { date: "1850", surname: "N{n.zero_pad(6)}", forename: "Áine", parish: "Doon" }
+}
+
+fn new_index() -> Index {
+  _ = create("i", 64, "", [])
+  Index.open("i")
+}
+
+fn file_slots() -> List<Text> {
+  lines = io.read_text("i/index.txt").lines().map(line => copy line)
+  expect lines.all(line => line.size == 63)
+  copy lines[1..]
+}
+
+fn entries(lines: [Text]) -> List<Text> {
+  lines.filter(line => not line.is_blank()).map(line => line.trim_chars(" "))
+}
+
+// Adds each number, and checks the rules after each. Returns the outcomes.
+fn add_and_check(numbers: [Int], max_moves: Size) -> List<Outcome> {
+  index = new_index()
+  var model = List<Text>(), outcomes = List<Outcome>(), before = file_slots()
+  for n in numbers {
+    line = index.filing.line(numbered(n))
+    outcome = index.add(line, max_moves)
+    expect (outcome.work is :already_filed) == model.has(line)
+    model.push_unique(line)
+    model.sort()
+
+    after = file_slots()
+    expect entries(after) == model and after[outcome.slot].starts_with(line)
+    match outcome.work {
+      :already_filed => expect after == before
+      :used_blank => expect_same_outside(before, after, outcome.slot, outcome.slot + 1)
+      :respread(stretch) => expect_same_outside(before, after, stretch.start, stretch.end)
+      :grew(_) => expect 10 * model.size > 7 * before.size and after.size == 2 * model.size
+    }
+
+    before = after
+    outcomes.push(outcome)
+  }
+
+  outcomes
+}
+
+fn expect_same_outside(before: [Text], after: [Text], start: Size, end: Size) {
+  expect end - start < before.size
+  expect after[..start] == before[..start] and after[end..] == before[end..]
+}
+
+type Order = rising | falling | inward | scattered
+
+fn numbers_in(order: Order, count: Size) -> List<Int> {
+  var rng = random.new(1)
+  List.filled_by(count, i => match order {
+    :rising => i
+    :falling => 9999 - i
+    :inward => if i % 2 == 0 { i } else { 9999 - i }
+    :scattered => rng.below(1000)
+  })
+}
+
+test "the file matches a sorted list as it's respread and grows" {
+  outcomes = add_and_check(numbers_in(each(Order.all), 200), each(3, insertion.moves_per_shuffle))
+  expect outcomes.any(outcome => outcome.work is :respread(_))
+  expect outcomes.any(outcome => outcome.work is :grew(_))
+}
+
+type MaxMoves = Int where 1 <= it <= 8
+
+test "the file matches a sorted list, in any order" (numbers: List<u8>, max_moves: MaxMoves) {
+  _ = add_and_check(numbers.map(n => Int(n)), max_moves)
+}
+
+test "a search sees each entry once, though they're moved between its pages" {
+  index = new_index()
+  for n in 0..40 { _ = index.add(index.filing.line(numbered(1000 + n))) }
+  var seen = List<Entry>()
+  everything = search.Query { surname: none, forename: none, parish: none }
+  search.find(index, everything, each(1, 7, 40), found => {
+    seen.push(found)
+    _ = index.add(index.filing.line(numbered(seen.size)))
+  })
+
+  expect seen == List.filled_by(40, n => numbered(1000 + n))
+}

@@ -1,0 +1,74 @@
+// Puts a new line in the file, moving others if it has to.
+import ./layout { Stretch }
+import ./plan { Plan }
+import ./room { Survey }
+import ./slots { Header, Placed, Slots }
+import ./undo
+
+// A move changes two slots, so this keeps every undo record small, however wide the stretch.
+pub const moves_per_shuffle = 256
+
+pub type Work = already_filed | used_blank | respread(Stretch) | grew(slot_count: Size)
+
+// Where the line is, and what it took to put it there.
+pub data Outcome { slot: Size, work: Work }
+
+// The line is durable when this returns. The file must have been recovered, and can't be used
+// afterward, since it may have been replaced.
+pub fn insert(folder: Path, file: Slots, line: Str, max_moves: Size) -> Outcome {
+  at = file.boundary(line)
+  next = file.first_entry(Stretch { start: at, end: file.all().end })
+  if next is some(same) and same.line == line {
+    return Outcome { slot: same.slot, work: :already_filed }
+  }
+
+  match room.find(file, Stretch { start: at, end: next?.slot else file.all().end }) {
+    :blank(slot) => {
+      undo.shuffle(folder, file, Stretch { start: slot, end: slot + 1 }, [Placed { slot, line }])
+      Outcome { slot, work: :used_blank }
+    }
+    :respread(survey) => respread(folder, file, survey, line, max_moves)
+    :grow(survey) => grow(folder, file, survey, line)
+  }
+}
+
+// The new line goes in with the last shuffle. If an earlier one is interrupted, the stretch is left
+// partly respread, which is as good a file as any.
+fn respread(folder: Path, file: Slots, survey: Survey, line: Str, max_moves: Size) -> Outcome {
+  stretch = survey.stretch
+  (new_slot, targets) = survey.spread_over(stretch)
+  var moves = Plan.new(stretch, survey.places, targets)
+  var changes = Map<Size, Text>(), move_count = 0
+  while moves.next_move() is some(move) {
+    if move_count == max_moves {
+      undo.shuffle(folder, file, stretch, in_order(changes))
+      changes = Map()
+      move_count = 0
+    }
+
+    // An entry only moves once, so the file still has it at its old slot.
+    changes[move.to] = file.read(move.from)
+    changes[move.from] = ""
+    move_count += 1
+  }
+
+  changes[new_slot] = line
+  undo.shuffle(folder, file, stretch, in_order(changes))
+  Outcome { slot: new_slot, work: :respread(stretch) }
+}
+
+fn in_order(changes: Map<Size, Text>) -> List<Placed> {
+  changes.map((slot, line) => Placed { slot, line }).sorted_by(change => change.slot)
+}
+
+// Writes a larger file beside the old one and renames it, which needs no undo record.
+fn grow(folder: Path, file: Slots, survey: Survey, line: Str) -> Outcome {
+  slot_count = layout.slot_count_for(survey.count())
+  places = layout.spread(Stretch { start: 0, end: slot_count }, survey.count())
+  slots.save(slots.path_in(folder), Header { ..file.header, slot_count }, places, rank => {
+    if rank == survey.new_rank { return line }
+    file.read(survey.places[if rank < survey.new_rank { rank } else { rank - 1 }])
+  })
+
+  Outcome { slot: places[survey.new_rank], work: :grew(slot_count) }
+}
