@@ -1,6 +1,7 @@
 // An index is a folder. Runs take turns at it, by a lock on that folder.
 import crc
 import io
+import ./activity { Activity }
 import ./filing { Filing }
 import ./insertion { Outcome }
 import ./layout { Stretch }
@@ -35,9 +36,10 @@ pub fn create(
   }
 
   io.save(variants_path(folder), variants_text)
+  Activity { entry_count: lines.size }.save(folder)
   slot_count = layout.slot_count_for(lines.size)
   header = Header { width, slot_count, variants_checksum: crc.crc32(0, variants_text) }
-  places = layout.spread(Stretch { start: 0, end: slot_count }, lines.size)
+  places = layout.spread(Stretch { start: 0, end: slot_count }, List.filled(lines.size, false))
   slots.save(slots.path_in(folder), header, places, rank => lines[rank])
   lines.size
 }

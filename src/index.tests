@@ -25,12 +25,14 @@ fn entries(lines: [Text]) -> List<Text> {
   lines.filter(line => not line.is_blank()).map(line => line.trim_chars(" "))
 }
 
-// Adds each number, and checks the rules after each. Returns the outcomes.
-fn add_and_check(numbers: [Int], max_moves: Size) -> List<Outcome> {
+// Adds each number, and checks the rules after each. Returns the outcomes. A `hint` replaces
+// activity.json before each addition.
+fn add_and_check(numbers: [Int], max_moves: Size, hint: Str? = none) -> List<Outcome> {
   index = new_index()
   var model = List<Text>(), outcomes = List<Outcome>(), before = file_slots()
   for n in numbers {
     line = index.filing.line(numbered(n))
+    if hint is some(text) { io.save("i/activity.json", text) }
     outcome = index.add(line, max_moves)
     expect (outcome.work is :already_filed) == model.has(line)
     model.push_unique(line)
@@ -45,6 +47,7 @@ fn add_and_check(numbers: [Int], max_moves: Size) -> List<Outcome> {
       :grew(_) => expect 10 * model.size > 7 * before.size and after.size == 2 * model.size
     }
 
+    if hint is none { expect 10 * model.size <= 7 * after.size }
     before = after
     outcomes.push(outcome)
   }
@@ -73,6 +76,34 @@ test "the file matches a sorted list as it's respread and grows" {
   outcomes = add_and_check(numbers_in(each(Order.all), 200), each(3, insertion.moves_per_shuffle))
   expect outcomes.any(outcome => outcome.work is :respread(_))
   expect outcomes.any(outcome => outcome.work is :grew(_))
+}
+
+test "a wrong or damaged hint breaks no rule" {
+  hint = each(`{"entry_count":0}`, `{"entry_count":72057594037927936}`, `{"entry_count":999}`, "\0")
+  outcomes = add_and_check(numbers_in(:rising, 80), 3, hint)
+  expect outcomes.any(outcome => outcome.work is :grew(_))
+}
+
+// Adds a run of entries at one spot in a larger index, and returns how many slots were respread.
+fn slots_respread(folder: Path, remembers: Bool) -> Int {
+  lines = List.filled_by(2000, n => numbered(500 * n).line(Variants.parse("")))
+  _ = create(folder, 64, "", lines)
+  index = Index.open(folder)
+  var total = 0
+  for n in 1..400 {
+    if not remembers { Activity { entry_count: 2000 + n }.save(folder) }
+    outcome = index.add(index.filing.line(numbered(500_000 + n)))
+    if outcome.work is :respread(stretch) { total += stretch.size() }
+  }
+
+  total
+}
+
+test "remembering a busy spot saves respreading" {
+  set_time_limit(120s)
+  favored = slots_respread("favored", remembers: true)
+  forgetful = slots_respread("forgetful", remembers: false)
+  expect favored < forgetful
 }
 
 type MaxMoves = Int where 1 <= it <= 8

@@ -1,4 +1,5 @@
 // Puts a new line in the file, moving others if it has to.
+import ./activity { Activity }
 import ./layout { Stretch }
 import ./plan { Plan }
 import ./room { Survey }
@@ -22,7 +23,14 @@ pub fn insert(folder: Path, file: Slots, line: Str, max_moves: Size) -> Outcome 
     return Outcome { slot: same.slot, work: :already_filed }
   }
 
-  match room.find(file, Stretch { start: at, end: next?.slot else file.all().end }) {
+  var activity = Activity.load(folder)
+  activity.note_addition(line)
+  found = room.find(file, Stretch { start: at, end: next?.slot else file.all().end }, edit activity)
+
+  // This comes first, so that nothing is left to fail once the line is filed.
+  activity.save(folder)
+
+  match found {
     :blank(slot) => {
       undo.shuffle(folder, file, Stretch { start: slot, end: slot + 1 }, [Placed { slot, line }])
       Outcome { slot, work: :used_blank }
@@ -64,7 +72,7 @@ fn in_order(changes: Map<Size, Text>) -> List<Placed> {
 // Writes a larger file beside the old one and renames it, which needs no undo record.
 fn grow(folder: Path, file: Slots, survey: Survey, line: Str) -> Outcome {
   slot_count = layout.slot_count_for(survey.count())
-  places = layout.spread(Stretch { start: 0, end: slot_count }, survey.count())
+  places = layout.spread(Stretch { start: 0, end: slot_count }, survey.is_busy)
   slots.save(slots.path_in(folder), Header { ..file.header, slot_count }, places, rank => {
     if rank == survey.new_rank { return line }
     file.read(survey.places[if rank < survey.new_rank { rank } else { rank - 1 }])

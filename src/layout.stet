@@ -19,17 +19,28 @@ pub const min_slot_count = 64
 // A new or rewritten file is half full.
 pub fn slot_count_for(entry_count: Size) -> Size { max(2 * entry_count, min_slot_count) }
 
-// Chooses a slot in the stretch for each of `count` entries, with the blanks shared out evenly.
-pub fn spread(stretch: Stretch, count: Size) -> List<Size> {
-  require count <= stretch.size()
+// An entry is *busy* while it's one of this many latest additions.
+pub const busy_count = 32
+
+// Chooses a slot in the stretch for each entry, given whether each is busy.
+//
+// An entry gets its share of the blanks, half on either side, by its weight. A busy one weighs more
+// by the number of entries. So a stretch with all the latest additions gives half its blanks to
+// them and shares the other half evenly, and one with few of them is spread almost evenly.
+pub fn spread(stretch: Stretch, is_busy: [Bool]) -> List<Size> {
+  require is_busy.size <= stretch.size()
 
   // Every entry gets a slot of its own, inside the stretch and in order.
-  claim result.size == count and is_arrangement(result, stretch)
+  claim result.size == is_busy.size and is_arrangement(result, stretch)
 
+  count = is_busy.size
   blanks = stretch.size() - count
-  var slots = List<Size>()
-  for rank in 0..count {
-    slots.push(stretch.start + rank + share(blanks, 2 * rank + 1, 2 * count))
+  weights = is_busy.map(busy => if busy { busy_count + count } else { busy_count })
+  total = weights.sum()
+  var slots = List<Size>(), weight_before = 0
+  for rank, weight in weights {
+    slots.push(stretch.start + rank + share(blanks, 2 * weight_before + weight, 2 * total))
+    weight_before += weight
   }
 
   slots

@@ -5,6 +5,9 @@ import server/scenarios {
 
 const variants = "Murphy, Murphey, Ó Murchú\nO'Brien, Brien, Ó Briain\n"
 
+// A power cut may empty this file. index.tests shows that no rule depends on it.
+const hints: List<Text> = ["i/activity.json"]
+
 const ann = "1851\tBrien\tAnn\tEnnis\t\n"
 const mary = "1840-01-09\tMurphey\tMary\tDoon\tpage 4\n"
 const sean = "1843-05-02\tÓ Murchú\tSeán\tSt. Mary's\t\n"
@@ -90,7 +93,11 @@ test "edited variants are noticed, since they would hide entries" with scenarios
 
 test "whatever fails, an index is created whole or not at all" with scenarios {
   with_machine(() => {
-    check_all_or_nothing("create i --variants variants --from rows", reads: ["find i"])
+    check_all_or_nothing(
+      "create i --variants variants --from rows",
+      reads: ["find i"],
+      ignored_files: hints,
+    )
   })
 }
 

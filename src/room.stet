@@ -1,41 +1,61 @@
 // Decides where to make room for a new line. This only reads the file.
+import ./activity { Activity }
 import ./fullness
 import ./layout { Stretch }
 import ./slots { Slots }
 
 // A stretch as it would be with the new line. `places` has the slots of the entries that are there
-// now, and `new_rank` is how many of those sort before the new one.
-pub data Survey { stretch: Stretch, places: List<Size>, new_rank: Size }
+// now, and `new_rank` is how many of those sort before the new one. `is_busy` covers them and
+// the new one.
+pub data Survey { stretch: Stretch, places: List<Size>, new_rank: Size, is_busy: List<Bool> }
 
 pub fn Survey.count(self) -> Size { @places.size + 1 }
 
 // Returns a slot in `stretch` for the new line, and one for each of the others.
 pub fn Survey.spread_over(self, stretch: Stretch) -> (Size, List<Size>) {
-  var targets = layout.spread(stretch, @count())
+  var targets = layout.spread(stretch, @is_busy)
   new_slot = targets.remove(@new_rank)
   (new_slot, targets)
 }
 
-fn survey(file: Slots, stretch: Stretch, at: Size) -> Survey {
-  var places = List<Size>()
-  file.scan(stretch, (slot, _) => {
+fn survey(file: Slots, stretch: Stretch, at: Size, recent: Set<Text>) -> Survey {
+  var places = List<Size>(), is_busy = List<Bool>()
+  file.scan(stretch, (slot, line) => {
     places.push(slot)
+    is_busy.push(recent.has(line))
     :go_on
   })
 
-  Survey { stretch, new_rank: places.count(slot => slot < at), places }
+  new_rank = places.count(slot => slot < at)
+  is_busy.insert(new_rank, true)
+  Survey { stretch, places, new_rank, is_busy }
 }
 
 pub type Room = blank(Size) | respread(Survey) | grow(Survey)
 
 // `gap` is all the blanks between the entries that the new line belongs between, which may be none.
-pub fn find(file: Slots, gap: Stretch) -> Room {
+// `activity` already includes that line. Its count is corrected if the file has to be counted.
+pub fn find(file: Slots, gap: Stretch, edit activity: Activity) -> Room {
+  slot_count = file.header.slot_count
+  recent = Set.of(activity.recent)
+  if activity.entry_count is some(count) and not fullness.is_over_limit(count, slot_count) {
+    if find_nearby(file, gap, recent) is some(nearby) { return nearby }
+  }
+
+  // Only a true count can justify a rewrite.
+  whole = survey(file, file.all(), gap.start, recent)
+  activity.entry_count = whole.count()
+  if fullness.is_over_limit(whole.count(), slot_count) { return :grow(whole) }
+  find_nearby(file, gap, recent) else panic("a file within its limit has a stretch with room")
+}
+
+fn find_nearby(file: Slots, gap: Stretch, recent: Set<Text>) -> Room? {
   if gap.size() > 0 { return :blank(gap.start + gap.size() / 2) }
 
   for candidate in fullness.candidates(gap.start, file.header.slot_count) {
-    surveyed = survey(file, candidate.stretch, gap.start)
+    surveyed = survey(file, candidate.stretch, gap.start, recent)
     if surveyed.count() <= candidate.capacity { return :respread(surveyed) }
   }
 
-  :grow(survey(file, file.all(), gap.start))
+  none
 }
