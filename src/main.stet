@@ -2,6 +2,7 @@
 import cli
 import io
 import system
+import ./audit
 import ./entry { Entry }
 import ./filing { Filing }
 import ./index { Index }
@@ -15,7 +16,10 @@ import ./slots { line_number }
 type Command =
   | create(index: cli.File, Create)  // make an index
   | add(index: cli.File, Add)        // file one baptism
-  | find(index: cli.File, Find)      // print the baptisms that match, or all of them
+  // file each row of a file, or of - for standard input
+  | add_rows(index: cli.File, rows: cli.FileOrDash)
+  | find(index: cli.File, Find)  // print the baptisms that match, or all of them
+  | check(index: cli.File)       // verify every line, and say how full the file is
 
 data Create {
   variants: cli.File?,       // groups of spellings, one to a line, with commas between
@@ -61,6 +65,12 @@ fn add(folder: Path, options: Add) {
   acknowledge(opened.add(opened.filing.line(Entry { date, surname, forename, parish, note })))
 }
 
+// Each row is filed and acknowledged in a turn of its own, so that others can work in between.
+fn add_rows(folder: Path, rows: Path?) {
+  opened = Index.open(folder)
+  for line in opened.filing.read_lines(io.reader_or_stdin(rows)) { acknowledge(opened.add(line)) }
+}
+
 fn acknowledge(outcome: Outcome) {
   filed = "filed at line {line_number(outcome.slot)}"
   io.write_stdout(match outcome.work {
@@ -80,11 +90,23 @@ fn find(folder: Path, options: Find) {
   io.with_stdout(print => search.find(opened, query, found: found => print("{found.row()}\n")))
 }
 
+fn check(folder: Path) {
+  opened = Index.open(folder)
+  (count, slot_count) = opened.reading(file => {
+    (audit.count_entries(file, opened.filing), file.header.slot_count)
+  })
+
+  entries = count.with_noun("entry", "entries")
+  io.write_stdout("sound: {entries} in {slot_count} slots, {100 * count / slot_count}% full\n")
+}
+
 fn run(command: Command) {
   match command {
     :create(folder, options) => create(folder.path(), options)
     :add(folder, options) => add(folder.path(), options)
+    :add_rows(folder, rows) => add_rows(folder.path(), rows.path())
     :find(folder, options) => find(folder.path(), options)
+    :check(folder) => check(folder.path())
   }
 }
 

@@ -125,3 +125,32 @@ test "a baptism that can't be filed changes nothing" with scenarios {
     expect index_text() == before
   })
 }
+
+test "each row is acknowledged, and one bad row stops them all" with scenarios {
+  with_sample(() => {
+    row = "1845\tMurphy\tNóra\tDoon\n"
+    expect run_command("add-rows i -", input: "{row}1845-02-30\tKane\tTom\tDoon\n")
+      == failure(2, "row 2: the date has to be a real one, as YYYY, YYYY-MM or YYYY-MM-DD")
+    expect output("add-rows i -", "{row}{mary}") == "filed at line 17\nalready filed at line 9\n"
+    expect output("check i") == "sound: 5 entries in 64 slots, 7% full\n"
+  })
+}
+
+table Harm     | text: Str   | replacement: Str | report: Str {
+  wrong_key    | "\tBrien"   | "\tBrian"        | "line 57 is under the wrong key"
+  bad_date     | "1851"      | "185x"           | "line 57 isn't an entry: the date has to be a real one"
+  lost_tab     | "Ennis\t\t" | "Ennis  "        | "line 57 isn't an entry"
+  misplaced    | "1860-11"   | "1800-11"        | "line 41 is out of order"
+  joined_lines | " \nOBRIEN" | "  OBRIEN"       | "line 56 has the wrong width"
+  longer_line  | "Ann"       | "Anne"           | "the file isn't the size that its header gives"
+}
+
+test "a check finds an edit that breaks the file" with scenarios {
+  with_sample(() => {
+    harm = each(Harm.all)
+    write_file("i/index.txt", index_text().replace(harm.text, harm.replacement))
+    checked = run_command("check i")
+    expect checked.exit_code == 3
+    expect checked.stderr.starts_with("baptisms: the index is damaged: {harm.report}")
+  })
+}
