@@ -106,6 +106,31 @@ test "remembering a busy spot saves respreading" {
   expect favored < forgetful
 }
 
+test "a respreading of many shuffles can lose power in any of them" {
+  set_time_limit(120s)
+  _ = create("i", 64, "", List.filled_by(30, n => numbered(n).line(Variants.parse(""))))
+  index = Index.open("i")
+  for n in 30..33 { _ = index.add(index.filing.line(numbered(n))) }
+  before = file_slots()
+  line = index.filing.line(numbered(33))
+
+  changes_before_cut = each(0..=90)
+  Disk.power_loss_after = changes_before_cut
+  var outcome: Outcome? = none
+  _ = { outcome = index.add(line, max_moves: 2) } catch _ {}
+  if changes_before_cut == 90 {
+    expect outcome?.work == :respread(Stretch { start: 48, end: 64 })
+  }
+
+  Disk.restart(each(0..6))
+
+  index.reading(_ => {})
+  after = file_slots()
+  expect after[..48] == before[..48]
+  expect entries(after) == entries(before) + [line]
+    or (outcome is none and entries(after) == entries(before))
+}
+
 type MaxMoves = Int where 1 <= it <= 8
 
 test "the file matches a sorted list, in any order" (numbers: List<u8>, max_moves: MaxMoves) {

@@ -1,6 +1,8 @@
 // These tests run the real main on a simulated machine.
+import tasks
 import server/scenarios {
-  CommandResult, check_all_or_nothing, check_concurrent, read_file, run_command, write_file,
+  CommandResult, check_all_or_nothing, check_concurrent, power_loss, read_file, run_command,
+  write_file,
 }
 
 const variants = "Murphy, Murphey, Ó Murchú\nO'Brien, Brien, Ó Briain\n"
@@ -152,5 +154,75 @@ test "a check finds an edit that breaks the file" with scenarios {
     checked = run_command("check i")
     expect checked.exit_code == 3
     expect checked.stderr.starts_with("baptisms: the index is damaged: {harm.report}")
+  })
+}
+
+fn row(n: Int) -> Text { "{1800 + n}\tKane\tTom\tDoon\t\n" }
+
+fn rows(start: Int, end: Int) -> Text { List.filled_by(end - start, i => row(start + i)).join("") }
+
+// Each way to make room, with an index in which the next Kane takes it: one that's created with
+// some rows and then has others added.
+table Situation | created: Int | added: Int | acknowledgment: Str {
+  blank         | 4            | 0          | "filed at line 62\n"
+  crowded       | 30           | 1          | "filed at line 64, respreading lines 50 to 65\n"
+  full          | 32           | 12         | "filed at line 90, growing the file to 90 slots\n"
+}
+
+const next_kane = "add i 1900 Kane Tom Doon"
+
+// The lines are wide, so that a stretch spans several of the disk's blocks.
+fn with_situation(situation: Situation, scene: fn()) {
+  with_machine(() => {
+    _ = output("create i --width 600 --from -", rows(0, situation.created))
+    _ = output("add-rows i -", rows(situation.created, situation.created + situation.added))
+    scene()
+  })
+}
+
+test "an acknowledgment says how room was made" with scenarios {
+  situation = each(Situation.all)
+  with_situation(situation, () => { expect output(next_kane) == situation.acknowledgment })
+}
+
+test "whatever fails, an addition happens whole or not at all" with scenarios {
+  set_time_limit(120s)
+  with_situation(each(Situation.all), () => {
+    check_all_or_nothing(next_kane, reads: ["find i", "check i"], ignored_files: hints)
+  })
+}
+
+test "an addition and another command act as if one ran after the other" with scenarios {
+  set_time_limit(120s)
+  other = each(next_kane, "add i 1901 Kane Ann Doon", "find i Kane", "check i")
+  with_situation(each(Situation.all), () => {
+    check_concurrent(next_kane, other, reads: ["find i", "check i"])
+  })
+}
+
+test "a search that's under way isn't disturbed by an addition" with scenarios {
+  with_situation(each(Situation.all), () => check_concurrent("find i", next_kane, reads: [
+    "find i",
+  ]))
+}
+
+test "whatever fails, several genealogists keep all that they were told is filed" with scenarios {
+  set_time_limit(120s)
+  with_situation(:crowded, () => {
+    runs = simulate(() => tasks.map_index(3, person => {
+      run_command("add-rows i -", input: rows(100 + 2 * person, 102 + 2 * person))
+    }))
+
+    power_loss()
+
+    found = output("find i")
+    expect found.starts_with(rows(0, 31)) and output("check i").starts_with("sound")
+    for person, ran in runs {
+      expect found.contains(rows(100 + 2 * person, 100 + 2 * person + ran.stdout.count("\n")))
+    }
+
+    // Everyone can just submit their rows again.
+    _ = output("add-rows i -", rows(100, 106))
+    expect output("find i") == "{rows(0, 31)}{rows(100, 106)}"
   })
 }
