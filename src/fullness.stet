@@ -22,6 +22,17 @@ pub data Candidate { stretch: Stretch, capacity: Size } where capacity <= stretc
 pub fn candidates(at: Size, slot_count: Size) -> List<Candidate> {
   require at <= slot_count, slot_count >= layout.min_slot_count
 
+  // Each is inside the file and around the point, and none is the whole file.
+  claim every one in result {
+    one.stretch.start <= at <= one.stretch.end <= slot_count
+      and 8 * one.stretch.size() < 7 * slot_count + 8
+  }
+
+  claim every i in 1..result.size { result[i - 1].stretch.size() < result[i].stretch.size() }
+
+  // The widest could hold all the entries of a file that's within its limit.
+  claim result.size > 0 and 10 * result[result.size - 1].capacity >= 7 * slot_count
+
   widest = slot_count - slot_count / 8
   var sizes = List<Size>(), size = neighborhood_slots
   while size < widest {

@@ -88,5 +88,7 @@ pub fn Index.reading<T: Owned, E>(self, read: fn(Slots) -> T fails E | io.Error 
 
 // Files a line that `filing` made, unless it's there already. Either way it's durable on return.
 pub fn Index.add(self, line: Str, max_moves: Size = insertion.moves_per_shuffle) -> Outcome {
+  claim before insertion.insert(_, _, _, _) { undo.recover returned _ }
+
   @writing(file => insertion.insert(@folder, file, line, max_moves))
 }

@@ -1,4 +1,5 @@
 // Puts a new line in the file, moving others if it has to.
+import io
 import ./activity { Activity }
 import ./layout { Stretch }
 import ./plan { Plan }
@@ -17,6 +18,18 @@ pub data Outcome { slot: Size, work: Work }
 // The line is durable when this returns. The file must have been recovered, and can't be used
 // afterward, since it may have been replaced.
 pub fn insert(folder: Path, file: Slots, line: Str, max_moves: Size) -> Outcome {
+  // The file is only rewritten if a survey of all of it shows that it would be over 70% full.
+  claim before grow(_, _, survey, _) {
+    survey.stretch == file.all() and 10 * (survey.places.size + 1) > 7 * file.header.slot_count
+  }
+
+  claim never uses slots.save except [grow]
+
+  // A respreading is never a rewrite in disguise.
+  claim before respread(_, _, survey, _, _) {
+    8 * survey.stretch.size() < 7 * file.header.slot_count + 8
+  }
+
   at = file.boundary(line)
   next = file.first_entry(Stretch { start: at, end: file.all().end })
   if next is some(same) and same.line == line {
@@ -43,11 +56,20 @@ pub fn insert(folder: Path, file: Slots, line: Str, max_moves: Size) -> Outcome 
 // The new line goes in with the last shuffle. If an earlier one is interrupted, the stretch is left
 // partly respread, which is as good a file as any.
 fn respread(folder: Path, file: Slots, survey: Survey, line: Str, max_moves: Size) -> Outcome {
+  // Every byte that's written is in the stretch that's recorded and reported.
+  claim before io.File.write_at(_, at, bytes) { file.is_within(survey.stretch, at, bytes.size) }
+
+  claim before undo.shuffle(_, _, recorded, _) { recorded == survey.stretch }
+  claim if succeeds { result.work == :respread(survey.stretch) }
+  claim never uses files except [files.read, undo.shuffle]
+
   stretch = survey.stretch
   (new_slot, targets) = survey.spread_over(stretch)
   var moves = Plan.new(stretch, survey.places, targets)
   var changes = Map<Size, Text>(), move_count = 0
   while moves.next_move() is some(move) {
+    invariant moves.stretch == stretch and every slot, _ in changes { stretch.has(slot) }
+
     if move_count == max_moves {
       undo.shuffle(folder, file, stretch, in_order(changes))
       changes = Map()
@@ -66,6 +88,8 @@ fn respread(folder: Path, file: Slots, survey: Survey, line: Str, max_moves: Siz
 }
 
 fn in_order(changes: Map<Size, Text>) -> List<Placed> {
+  claim every change in result { changes.has(change.slot) }
+
   changes.map((slot, line) => Placed { slot, line }).sorted_by(change => change.slot)
 }
 

@@ -37,9 +37,17 @@ pub fn spread(stretch: Stretch, is_busy: [Bool]) -> List<Size> {
   blanks = stretch.size() - count
   weights = is_busy.map(busy => if busy { busy_count + count } else { busy_count })
   total = weights.sum()
-  var slots = List<Size>(), weight_before = 0
+  var slots = List<Size>(), weight_before = 0, blanks_before = 0
   for rank, weight in weights {
-    slots.push(stretch.start + rank + share(blanks, 2 * weight_before + weight, 2 * total))
+    invariant slots.size == rank and is_arrangement(slots, stretch)
+    invariant weight_before >= 0 and 0 <= blanks_before <= blanks
+    invariant blanks_before * total <= blanks * weight_before
+    invariant every slot in slots { slot < stretch.start + rank + blanks_before }
+
+    spec earlier = blanks_before
+    blanks_before = share(blanks, 2 * weight_before + weight, 2 * total)
+    prove earlier <= blanks_before
+    slots.push(stretch.start + rank + blanks_before)
     weight_before += weight
   }
 
@@ -49,6 +57,7 @@ pub fn spread(stretch: Stretch, is_busy: [Bool]) -> List<Size> {
 // Returns that fraction of `amount`, rounded down.
 pub fn share(amount: Size, part: Int, whole: Int) -> Size {
   require 0 <= part <= whole, whole > 0
+  claim result <= amount and result * whole <= amount * part < (result + 1) * whole
 
   amount.mul_div(part, whole, :floor) else never
 }

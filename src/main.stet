@@ -11,6 +11,11 @@ import ./names { Variants }
 import ./problems { Damage, Refusal }
 import ./search
 import ./slots { line_number }
+import ./undo
+
+// Nothing is written in place except under an undo record, and nothing else replaces the file.
+claim never uses io.File.write_at except [undo.shuffle, undo.recover]
+claim never uses slots.save except [index.create, insertion.insert]
 
 // Keeps a surname index of baptisms, as a sorted text file in the folder INDEX.
 type Command =

@@ -7,12 +7,22 @@ import ./slots { Slots }
 // A stretch as it would be with the new line. `places` has the slots of the entries that are there
 // now, and `new_rank` is how many of those sort before the new one. `is_busy` covers them and
 // the new one.
-pub data Survey { stretch: Stretch, places: List<Size>, new_rank: Size, is_busy: List<Bool> }
+pub type Survey {
+  pub readonly stretch: Stretch,
+  pub readonly places: List<Size>,
+  pub readonly new_rank: Size,
+  pub readonly is_busy: List<Bool>,
+} where new_rank <= places.size and is_busy.size == places.size + 1
+  claim layout.is_arrangement(@places, @stretch)
 
 pub fn Survey.count(self) -> Size { @places.size + 1 }
 
 // Returns a slot in `stretch` for the new line, and one for each of the others.
 pub fn Survey.spread_over(self, stretch: Stretch) -> (Size, List<Size>) {
+  claim result.1.size == @places.size and layout.is_arrangement(result.1, stretch)
+  claim stretch.has(result.0) and not result.1.has(result.0)
+  claim every rank, slot in result.1 { (slot < result.0) == (rank < @new_rank) }
+
   var targets = layout.spread(stretch, @is_busy)
   new_slot = targets.remove(@new_rank)
   (new_slot, targets)
@@ -21,7 +31,9 @@ pub fn Survey.spread_over(self, stretch: Stretch) -> (Size, List<Size>) {
 fn survey(file: Slots, stretch: Stretch, at: Size, recent: Set<Text>) -> Survey {
   var places = List<Size>(), is_busy = List<Bool>()
   file.scan(stretch, (slot, line) => {
-    places.push(slot)
+    invariant layout.is_arrangement(places, stretch)
+
+    push_in_order(edit places, slot, stretch)
     is_busy.push(recent.has(line))
     :go_on
   })
@@ -29,6 +41,13 @@ fn survey(file: Slots, stretch: Stretch, at: Size, recent: Set<Text>) -> Survey 
   new_rank = places.count(slot => slot < at)
   is_busy.insert(new_rank, true)
   Survey { stretch, places, new_rank, is_busy }
+}
+
+fn push_in_order(edit places: List<Size>, slot: Size, stretch: Stretch) {
+  require stretch.has(slot), places.is_empty() or places[places.size - 1] < slot
+  claim if layout.is_arrangement(old places, stretch) { layout.is_arrangement(places, stretch) }
+
+  places.push(slot)
 }
 
 pub type Room = blank(Size) | respread(Survey) | grow(Survey)

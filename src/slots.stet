@@ -42,6 +42,7 @@ pub fn damage_at(slot: Size, what: Str) -> Damage {
 
 fn padded(line: Str, width: Width) -> Text {
   require line.size < width
+  claim result.size == width
 
   "{line}{" ".repeat(width - 1 - line.size)}\n"
 }
@@ -94,6 +95,11 @@ pub fn Slots.of(take file: io.File) -> Slots {
 
 pub fn Slots.all(self) -> Stretch { Stretch { start: 0, end: @header.slot_count } }
 
+// The `size` bytes at offset `at` belong to the stretch's slots.
+pub spec fn Slots.is_within(self, stretch: Stretch, at: Int, size: Int) -> Bool {
+  (stretch.start + 1) * @header.width <= at and at + size <= (stretch.end + 1) * @header.width
+}
+
 fn Slots.offset(self, slot: Size) -> Int { (slot + 1) * @header.width }
 
 fn Slots.read_bytes(self, start: Size, count: Size) -> List<u8> {
@@ -104,6 +110,9 @@ pub fn Slots.read(self, slot: Size) -> Text { unpadded(slot, @read_bytes(slot, 1
 
 pub fn Slots.write(self, slot: Size, line: Str) {
   require slot < @header.slot_count
+  claim before io.File.write_at(_, at, bytes) {
+    at == (slot + 1) * @header.width and bytes.size == @header.width
+  }
 
   @file.write_at(@offset(slot), padded(line, @header.width))
 }

@@ -23,9 +23,20 @@ pub fn is_pending(folder: Path) -> Bool { io.exists(record_path(folder)) }
 // The changes are durable when this returns. After a failure, `recover` has to run before the file
 // is used again.
 pub fn shuffle(folder: Path, file: Slots, stretch: Stretch, changes: [Placed]) {
+  proved require every change in changes { stretch.has(change.slot) }
+
+  claim before io.File.write_at(_, at, bytes) { file.is_within(stretch, at, bytes.size) }
+
+  // No slot is written until a record of this stretch that lists it has been saved.
+  claim before Slots.write(_, slot, _) {
+    any save_record(_, record) returned _ {
+      record.stretch == stretch and record.old_slots.any(old_slot => old_slot.slot == slot)
+    }
+  }
+
   old_slots = changes.map(change => Placed { slot: change.slot, line: file.read(change.slot) })
   save_record(folder, Record { header: file.header, stretch, old_slots })
-  finish(folder, file, changes)
+  finish(folder, file, stretch, changes)
 }
 
 // Undoes an interrupted shuffle, if there was one. It's safe to interrupt this too.
@@ -36,18 +47,32 @@ pub fn recover(folder: Path, file: Slots) {
 
   if load_record(folder) is some(record) {
     if record.header != file.header { fail Damage { message: "undo.json is for another file" } }
-    finish(folder, file, record.old_slots)
+    finish(folder, file, record.stretch, record.old_slots)
   }
 }
 
-fn save_record(folder: Path, record: Record) { io.save(record_path(folder), json.encode(record)) }
+fn save_record(folder: Path, record: Record) {
+  claim if succeeds {
+    any io.save(_, saved, durable) returned _ { durable and saved == json.encode(record).bytes }
+  }
+
+  io.save(record_path(folder), json.encode(record))
+}
 
 fn load_record(folder: Path) -> Record? {
   saved = io.read(record_path(folder)) catch io.Error { reason: :missing, .. } { return none }
   json.decode_saved<Record>(saved) catch e { fail Damage { message: "undo.json: {e}" } }
 }
 
-fn finish(folder: Path, file: Slots, changes: [Placed]) {
+fn finish(folder: Path, file: Slots, stretch: Stretch, changes: [Placed]) {
+  proved require every change in changes { stretch.has(change.slot) }
+  claim before io.File.write_at(_, at, bytes) { file.is_within(stretch, at, bytes.size) }
+
+  // The record is only removed once all the writes are on the disk.
+  claim before io.File.write_at(_, _, _) { io.File.sync never called }
+  claim before io.remove(_, durable) { durable and io.File.sync returned _ }
+  claim if succeeds { io.remove returned _ }
+
   for change in changes { file.write(change.slot, change.line) }
   file.sync()
   io.remove(record_path(folder))
