@@ -1,0 +1,47 @@
+#!/bin/sh
+# Runs each command on an index of a million baptisms, and makes sure that a day's additions change
+# it in place, and only in the lines that they report.
+set -e
+export LC_ALL=C
+
+awk 'BEGIN {
+  for (i = 0; i < 1000000; i++)
+    printf "%d\tName%d\tChild %d\tParish %d\t\n", 1750 + i % 150, i * 7919 % 5003, i, i % 211
+}' > rows
+awk 'BEGIN {
+  for (i = 0; i < 1500; i++) printf "1900\tName77\tNew %04d\tParish 5\t\n", i
+  for (i = 0; i < 500; i++) printf "1900\tName%d\tNew\tParish 9\t\n", i * 10
+}' > day
+
+"$PROGRAM" create index --from rows --width 80
+cp index/index.txt before.txt
+inode=$(stat -c %i index/index.txt)
+"$PROGRAM" add-rows index day > acknowledgments
+[ "$(stat -c %i index/index.txt)" = "$inode" ]
+[ "$(grep -c '^filed' acknowledgments)" = 2000 ]
+grep -q respreading acknowledgments
+
+cmp -l before.txt index/index.txt | awk '
+  NR == FNR {
+    reported[$4 + 0] = 1
+    if ($5 == "respreading") for (line = $7; line <= $9; line++) reported[line] = 1
+    next
+  }
+  !(int(($1 - 1) / 80) + 1 in reported) { print "byte " $1 " changed unreported"; exit 1 }
+' acknowledgments -
+
+[ "$("$PROGRAM" check index)" = "sound: 1,002,000 entries in 2000000 slots, 50% full" ]
+sort rows day > expected
+"$PROGRAM" find index | sort | cmp - expected
+awk -F '\t' '$2 == "Name77" && $4 == "Parish 5"' expected > expected_in_parish
+"$PROGRAM" find index name77 --parish 'parish 5' | cmp - expected_in_parish
+
+# Takes out blank lines until the file is exactly at its limit, so that one more entry grows it.
+awk -v slots=1431429 -v blanks=429429 '
+  NR == 1 { printf "%-79s\n", "# baptisms 1 width 80 slots " slots " variants " $9; next }
+  /^ / { if (int(++seen * blanks / 998000) == kept) next; kept++ }
+  { print }
+' index/index.txt > before.txt
+mv before.txt index/index.txt
+"$PROGRAM" add index 1901 Name77 Last 'Parish 5' | grep -q 'growing the file to 2004002 slots'
+[ "$("$PROGRAM" check index)" = "sound: 1,002,001 entries in 2004002 slots, 50% full" ]
