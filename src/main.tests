@@ -157,6 +157,21 @@ test "a check finds an edit that breaks the file" with scenarios {
   })
 }
 
+test "a search stops at entries that are out of order" with scenarios {
+  with_sample(() => {
+    write_file("i/index.txt", index_text().replace("1860-11", "1800-11"))
+    expect run_command("find i Murphy")
+      == failure(3, "the index is damaged: line 41 is out of order")
+  })
+}
+
+test "a search needs letters to look for" with scenarios {
+  with_sample(() => {
+    expect run_command("find i '?'") == failure(2, "the surname has no letters")
+    expect run_command("find i --parish '?'") == failure(2, "the parish has no letters")
+  })
+}
+
 fn row(n: Int) -> Text { "{1800 + n}\tKane\tTom\tDoon\t\n" }
 
 fn rows(start: Int, end: Int) -> Text { List.filled_by(end - start, i => row(start + i)).join("") }

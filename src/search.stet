@@ -32,7 +32,7 @@ pub fn find<E>(
 
   prefix = query.prefix(index.filing.variants)
   forename = query.forename.map(name => names.fold(name))
-  parish = query.parish.map(name => names.fold(name))
+  parish = query.parish.map(name => names.fold_required(name, "the parish"))
   var after = copy prefix
   loop {
     page = index.reading(file => read_page(file, prefix, after, page_size))
@@ -51,6 +51,8 @@ pub fn find<E>(
 fn read_page(file: Slots, prefix: Str, after: Str, page_size: Size) -> List<Placed> {
   var page = List<Placed>()
   file.scan(Stretch { start: file.boundary(after), end: file.all().end }, (slot, line) => {
+    // In a file that someone has put out of order, the pages could otherwise go round forever.
+    if line < (page.last()?.line else after) { fail slots.damage_at(slot, "is out of order") }
     if line == after { return :go_on }
     if not line.starts_with(prefix) { return :stop }
     page.push(Placed { slot, line })
