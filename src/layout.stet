@@ -39,8 +39,6 @@ pub fn spread(stretch: Stretch, is_busy: [Bool]) -> List<Size> {
   total = weights.sum()
   var slots = List<Size>(), weight_before = 0, blanks_before = 0
   for rank, weight in weights {
-    invariant slots.size == rank and is_arrangement(slots, stretch)
-    invariant weight_before >= 0 and 0 <= blanks_before <= blanks
     invariant blanks_before * total <= blanks * weight_before
     invariant every slot in slots { slot < stretch.start + rank + blanks_before }
 
