@@ -16,3 +16,24 @@
 4. A search never sees a half-finished shuffle. It's repaired first.
 5. A respreading changes nothing outside its recorded stretch.
 6. The whole file is rewritten only when it's fuller than the limit.
+
+## Other rules
+
+- A date is a real one, as YYYY, YYYY-MM or YYYY-MM-DD. A surname and a parish need a letter or a
+  digit, and a forename may be empty. No field may have a control character.
+- An entry that doesn't fit in a line is refused, and never shortened. A width is 64 to 4,096 bytes.
+- Entries are the same only if every field is spelled the same. A repeat is reported as "already
+  filed", which is a success.
+- Each line of the variants is a group, with commas between its spellings, and the first gives the
+  key. Lines that begin with # are comments. A spelling can't be in two groups.
+- Variants apply only to surnames. O, Mac and Mc get no special treatment, so supply those forms.
+- One bad row refuses a whole input before anything is filed, and empty rows are skipped. After that,
+  `add-rows` files and acknowledges the rows one at a time, in order, so a failure may leave some.
+- An entry that was interrupted before its acknowledgment may or may not be in the index.
+- `find` matches whole names, and prints by surname group, parish and date. No match is a success.
+  A long search may or may not show entries that are added while it runs.
+- Runs wait for each other with no time limit. A search needs permission to write only if there's
+  an interrupted shuffle to undo.
+- A reported line number is where the entry was then. Later additions may move it.
+- If activity.json is stale, as after a power cut, the file may grow somewhat after it passes 70%.
+- A new file has at least 64 slots. `create` never replaces an index, or a different variants.txt.
