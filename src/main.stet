@@ -28,7 +28,7 @@ type Command =
 
 data Create {
   variants: cli.File?,       // groups of spellings, one to a line, with commas between
-  from: cli.FileOrDash?,     // rows to start with, or - for standard input
+  from: cli.FileOrDash?,     // rows to start with
   width: slots.Width = 128,  // bytes in each line
 }
 

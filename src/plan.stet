@@ -26,6 +26,7 @@ pub type Plan {
 pub fn Plan.new(stretch: Stretch, take places: List<Size>, take targets: List<Size>) -> Plan {
   proved require places.size == targets.size
   proved require layout.is_arrangement(places, stretch) and layout.is_arrangement(targets, stretch)
+  claim result.stretch == stretch and result.places == old places and result.targets == old targets
 
   Plan { stretch, places, targets, step: 0 }
 }
