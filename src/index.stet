@@ -71,6 +71,8 @@ fn Index.slots_of(self, take file: io.File) -> Slots {
 
 // Lets `change` have the file to itself, once any interrupted shuffle has been undone.
 fn Index.writing<T: Owned, E>(self, change: fn(Slots) -> T fails E | io.Error | Damage) -> T {
+  claim before undo.recover(_, _) { io.lock(shared: false) returned _ }
+
   _lock = io.lock("{@folder}/")
   file = @slots_of(io.open_to_write(slots.path_in(@folder), create: false))
   undo.recover(@folder, file)

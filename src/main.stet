@@ -17,6 +17,13 @@ import ./undo
 claim never uses io.File.write_at except [undo.shuffle, undo.recover]
 claim never uses slots.save except [index.create, insertion.insert]
 
+// No command looks at a slot until it has taken the lock, and has then either seen that there's no
+// undo record or finished recovery. That the lock is kept until it's done is only tested.
+claim before slots.Slots.read_bytes(_, _, _) inside Index.reading, Index.writing {
+  io.lock returned _
+    and after io.lock returned _ { undo.is_pending returned false or undo.recover returned _ }
+}
+
 // Keeps a surname index of baptisms, as a sorted text file in the folder INDEX.
 type Command =
   | create(index: cli.File, Create)  // make an index

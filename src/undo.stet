@@ -18,7 +18,13 @@ Record is Json { is_saved = true }
 
 fn record_path(folder: Path) -> Path { "{folder}/undo.json" }
 
-pub fn is_pending(folder: Path) -> Bool { io.exists(record_path(folder)) }
+pub fn is_pending(folder: Path) -> Bool {
+  claim if succeeds {
+    any io.exists(path) returned exists { path == record_path(folder) and result == exists }
+  }
+
+  io.exists(record_path(folder))
+}
 
 // The changes are durable when this returns. After a failure, `recover` has to run before the file
 // is used again.
@@ -41,6 +47,8 @@ pub fn shuffle(folder: Path, file: Slots, stretch: Stretch, changes: [Placed]) {
 
 // Undoes an interrupted shuffle, if there was one. It's safe to interrupt this too.
 pub fn recover(folder: Path, file: Slots) {
+  claim if succeeds { load_record returned none or finish returned _ }
+
   // A run may have been killed just after it removed its record or replaced the file. A power cut
   // could still take that back, along with an entry that this run has since reported as filed.
   io.sync(folder)
@@ -60,6 +68,12 @@ fn save_record(folder: Path, record: Record) {
 }
 
 fn load_record(folder: Path) -> Record? {
+  // A record that can't be read is never taken for no record.
+  claim before io.read(path, _) { path == record_path(folder) }
+  claim if succeeds and result is none {
+    any io.read(_, _) failed error { error.reason is :missing }
+  }
+
   saved = io.read(record_path(folder)) catch io.Error { reason: :missing, .. } { return none }
   json.decode_saved<Record>(saved) catch e { fail Damage { message: "undo.json: {e}" } }
 }
