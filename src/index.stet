@@ -22,6 +22,10 @@ pub fn create(
   variants_text: Str,
   take lines: List<Text>,
 ) -> Size {
+  claim if succeeds {
+    any io.save_with(_, durable, _) returned _ { durable }
+  }
+
   lines.sort()
   lines.dedup()
 
@@ -91,6 +95,9 @@ pub fn Index.reading<T: Owned, E>(self, read: fn(Slots) -> T fails E | io.Error 
 // Files a line that `filing` made, unless it's there already. Either way it's durable on return.
 pub fn Index.add(self, line: Str, max_moves: Size = insertion.moves_per_shuffle) -> Outcome {
   claim before insertion.insert(_, _, _, _) { undo.recover returned _ }
+
+  // Nothing that it did, or that an earlier run left behind, can still be taken back.
+  claim if succeeds { io.sync(@folder) returned _ and undo.is_settled() }
 
   @writing(file => insertion.insert(@folder, file, line, max_moves))
 }

@@ -25,6 +25,8 @@ pub fn insert(folder: Path, file: Slots, line: Str, max_moves: Size) -> Outcome 
 
   claim never uses slots.save except [grow]
 
+  claim if succeeds { undo.is_settled() }
+
   // A respreading is never a rewrite in disguise.
   claim before respread(_, _, survey, _, _) {
     8 * survey.stretch.size() < 7 * file.header.slot_count + 8
@@ -62,6 +64,7 @@ fn respread(folder: Path, file: Slots, survey: Survey, line: Str, max_moves: Siz
   claim before undo.shuffle(_, _, recorded, _) { recorded == survey.stretch }
   claim if succeeds { result.work == :respread(survey.stretch) }
   claim never uses files except [files.read, undo.shuffle]
+  claim if succeeds { undo.is_settled() }
 
   stretch = survey.stretch
   (new_slot, targets) = survey.spread_over(stretch)
@@ -69,6 +72,7 @@ fn respread(folder: Path, file: Slots, survey: Survey, line: Str, max_moves: Siz
   var changes = Map<Size, Text>(), move_count = 0
   while moves.next_move() is some(move) {
     invariant moves.stretch == stretch and every slot, _ in changes { stretch.has(slot) }
+    invariant undo.is_settled()
 
     if move_count == max_moves {
       undo.shuffle(folder, file, stretch, in_order(changes))

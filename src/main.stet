@@ -24,6 +24,11 @@ claim before slots.Slots.read_bytes(_, _, _) inside Index.reading, Index.writing
     and after io.lock returned _ { undo.is_pending returned false or undo.recover returned _ }
 }
 
+// Each acknowledgment reports the latest addition, which has succeeded, and so is on the disk.
+claim before acknowledge(outcome) {
+  last Index.add returned added and added == outcome and Index.add never failed
+}
+
 // Keeps a surname index of baptisms, as a sorted text file in the folder INDEX.
 type Command =
   | create(index: cli.File, Create)  // make an index
@@ -63,6 +68,8 @@ Add is cli.Cli {
 Find is cli.Cli { surname as "SURNAME" }
 
 fn create(folder: Path, options: Create) {
+  claim before io.write_stdout(_) { index.create returned _ }
+
   variants_text = if options.variants is some(file) { io.read_text(file.path()) } else { "" }
   filing = Filing { variants: Variants.parse(variants_text), width: options.width }
   var lines = List<Text>()
@@ -72,6 +79,8 @@ fn create(folder: Path, options: Create) {
 }
 
 fn add(folder: Path, options: Add) {
+  claim never uses Stdout except [acknowledge]
+
   opened = Index.open(folder)
   Add { date, surname, forename, parish, note } = options
   acknowledge(opened.add(opened.filing.line(Entry { date, surname, forename, parish, note })))
@@ -79,6 +88,8 @@ fn add(folder: Path, options: Add) {
 
 // Each row is filed and acknowledged in a turn of its own, so that others can work in between.
 fn add_rows(folder: Path, rows: Path?) {
+  claim never uses Stdout except [acknowledge]
+
   opened = Index.open(folder)
   for line in opened.filing.read_lines(io.reader_or_stdin(rows)) { acknowledge(opened.add(line)) }
 }

@@ -26,12 +26,25 @@ pub fn is_pending(folder: Path) -> Bool {
   io.exists(record_path(folder))
 }
 
+// Every write so far has been synced, every undo record has been removed for good, and every
+// replacement of the file was a durable one.
+pub spec fn is_settled() -> Bool {
+  io.File.write_at never failed
+    and (after io.File.write_at returned _ { io.File.sync returned _ })
+    and (after save_record returned _ {
+      any io.remove(_, durable) returned _ { durable }
+    })
+    and (every io.save_with(_, durable, _) returned _ { durable })
+}
+
 // The changes are durable when this returns. After a failure, `recover` has to run before the file
 // is used again.
 pub fn shuffle(folder: Path, file: Slots, stretch: Stretch, changes: [Placed]) {
   proved require every change in changes { stretch.has(change.slot) }
 
   claim before io.File.write_at(_, at, bytes) { file.is_within(stretch, at, bytes.size) }
+
+  claim if succeeds { is_settled() }
 
   // No slot is written until a record of this stretch that lists it has been saved.
   claim before Slots.write(_, slot, _) {
@@ -41,6 +54,7 @@ pub fn shuffle(folder: Path, file: Slots, stretch: Stretch, changes: [Placed]) {
   }
 
   old_slots = changes.map(change => Placed { slot: change.slot, line: file.read(change.slot) })
+  prove every i, change in changes { old_slots[i].slot == change.slot }
   save_record(folder, Record { header: file.header, stretch, old_slots })
   finish(folder, file, stretch, changes)
 }
@@ -81,6 +95,7 @@ fn load_record(folder: Path) -> Record? {
 fn finish(folder: Path, file: Slots, stretch: Stretch, changes: [Placed]) {
   proved require every change in changes { stretch.has(change.slot) }
   claim before io.File.write_at(_, at, bytes) { file.is_within(stretch, at, bytes.size) }
+  claim before Slots.write(_, slot, _) { changes.any(change => change.slot == slot) }
 
   // The record is only removed once all the writes are on the disk.
   claim before io.File.write_at(_, _, _) { io.File.sync never called }
