@@ -3,7 +3,7 @@ import crc
 import io
 import ./activity { Activity }
 import ./filing { Filing }
-import ./insertion { Outcome }
+import ./insertion { MaxMoves, Outcome }
 import ./layout { Stretch }
 import ./names { Variants }
 import ./problems { Damage, Refusal }
@@ -93,7 +93,7 @@ pub fn Index.reading<T: Owned, E>(self, read: fn(Slots) -> T fails E | io.Error 
 }
 
 // Files a line that `filing` made, unless it's there already. Either way it's durable on return.
-pub fn Index.add(self, line: Str, max_moves: Size = insertion.moves_per_shuffle) -> Outcome {
+pub fn Index.add(self, line: Str, max_moves: MaxMoves = insertion.moves_per_shuffle) -> Outcome {
   claim before insertion.insert(_, _, _, _) { undo.recover returned _ }
 
   // Nothing that it did, or that an earlier run left behind, can still be taken back.

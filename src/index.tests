@@ -27,7 +27,7 @@ fn entries(lines: [Text]) -> List<Text> {
 
 // Adds each number, and checks the rules after each. Returns the outcomes. A `hint` replaces
 // activity.json before each addition.
-fn add_and_check(numbers: [Int], max_moves: Size, hint: Str? = none) -> List<Outcome> {
+fn add_and_check(numbers: [Int], max_moves: MaxMoves, hint: Str? = none) -> List<Outcome> {
   index = new_index()
   var model = List<Text>(), outcomes = List<Outcome>(), before = file_slots()
   for n in numbers {
@@ -131,9 +131,9 @@ test "a respreading of many shuffles can lose power in any of them" {
     or (outcome is none and entries(after) == entries(before))
 }
 
-type MaxMoves = Int where 1 <= it <= 8
+type FewMoves = Int where 1 <= it <= 8
 
-test "the file matches a sorted list, in any order" (numbers: List<u8>, max_moves: MaxMoves) {
+test "the file matches a sorted list, in any order" (numbers: List<u8>, max_moves: FewMoves) {
   _ = add_and_check(numbers.map(n => Int(n)), max_moves)
 }
 

@@ -9,6 +9,7 @@ import ./undo
 
 // A move changes two slots, so this keeps every undo record small, however wide the stretch.
 pub const moves_per_shuffle = 256
+pub type MaxMoves = Int where 1 <= it <= moves_per_shuffle
 
 pub type Work = already_filed | used_blank | respread(Stretch) | grew(slot_count: Size)
 
@@ -17,7 +18,7 @@ pub data Outcome { slot: Size, work: Work }
 
 // The line is durable when this returns. The file must have been recovered, and can't be used
 // afterward, since it may have been replaced.
-pub fn insert(folder: Path, file: Slots, line: Str, max_moves: Size) -> Outcome {
+pub fn insert(folder: Path, file: Slots, line: Str, max_moves: MaxMoves) -> Outcome {
   // The file is only rewritten if a survey of all of it shows that it would be over 70% full.
   claim before grow(_, _, survey, _) {
     survey.stretch == file.all() and 10 * (survey.places.size + 1) > 7 * file.header.slot_count
@@ -25,6 +26,7 @@ pub fn insert(folder: Path, file: Slots, line: Str, max_moves: Size) -> Outcome 
 
   claim never uses slots.save except [grow]
 
+  claim before undo.save_record(_, record) { record.old_slots.size <= 2 * max_moves + 1 }
   claim if succeeds { undo.is_settled() }
 
   // A respreading is never a rewrite in disguise.
@@ -57,11 +59,12 @@ pub fn insert(folder: Path, file: Slots, line: Str, max_moves: Size) -> Outcome 
 
 // The new line goes in with the last shuffle. If an earlier one is interrupted, the stretch is left
 // partly respread, which is as good a file as any.
-fn respread(folder: Path, file: Slots, survey: Survey, line: Str, max_moves: Size) -> Outcome {
+fn respread(folder: Path, file: Slots, survey: Survey, line: Str, max_moves: MaxMoves) -> Outcome {
   // Every byte that's written is in the stretch that's recorded and reported.
   claim before io.File.write_at(_, at, bytes) { file.is_within(survey.stretch, at, bytes.size) }
 
   claim before undo.shuffle(_, _, recorded, _) { recorded == survey.stretch }
+  claim before undo.shuffle(_, _, _, changes) { changes.size <= 2 * max_moves + 1 }
   claim if succeeds { result.work == :respread(survey.stretch) }
   claim never uses files except [files.read, undo.shuffle]
   claim if succeeds { undo.is_settled() }
@@ -72,7 +75,7 @@ fn respread(folder: Path, file: Slots, survey: Survey, line: Str, max_moves: Siz
   var changes = Map<Size, Text>(), move_count = 0
   while moves.next_move() is some(move) {
     invariant moves.stretch == stretch and every slot, _ in changes { stretch.has(slot) }
-    invariant undo.is_settled()
+    invariant undo.is_settled() and move_count <= max_moves and changes.size <= 2 * move_count
 
     if move_count == max_moves {
       undo.shuffle(folder, file, stretch, in_order(changes))
@@ -92,6 +95,7 @@ fn respread(folder: Path, file: Slots, survey: Survey, line: Str, max_moves: Siz
 }
 
 fn in_order(changes: Map<Size, Text>) -> List<Placed> {
+  claim result.size == changes.size
   claim every change in result { changes.has(change.slot) }
 
   changes.map((slot, line) => Placed { slot, line }).sorted_by(change => change.slot)

@@ -17,6 +17,10 @@ import ./undo
 claim never uses io.File.write_at except [undo.shuffle, undo.recover]
 claim never uses slots.save except [index.create, insertion.insert]
 
+// An undo record is small: it has two slots for each of at most 256 moves, and one for the new
+// line.
+claim before undo.save_record(_, record) { record.old_slots.size <= 2 * 256 + 1 }
+
 // No command looks at a slot until it has taken the lock, and has then either seen that there's no
 // undo record or finished recovery. That the lock is kept until it's done is only tested.
 claim before slots.Slots.read_bytes(_, _, _) inside Index.reading, Index.writing {
