@@ -29,6 +29,7 @@ fn entries(lines: [Text]) -> List<Text> {
 // activity.json before each addition.
 fn add_and_check(numbers: [Int], max_moves: MaxMoves, hint: Str? = none) -> List<Outcome> {
   index = new_index()
+  expect Activity.load("i").entry_count == 0
   var model = List<Text>(), outcomes = List<Outcome>(), before = file_slots()
   for n in numbers {
     line = index.filing.line(numbered(n))
@@ -47,7 +48,10 @@ fn add_and_check(numbers: [Int], max_moves: MaxMoves, hint: Str? = none) -> List
       :grew(_) => expect 10 * model.size > 7 * before.size and after.size == 2 * model.size
     }
 
-    if hint is none { expect 10 * model.size <= 7 * after.size }
+    if hint is none {
+      expect 10 * model.size <= 7 * after.size and Activity.load("i").entry_count == model.size
+    }
+
     before = after
     outcomes.push(outcome)
   }

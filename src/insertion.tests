@@ -33,3 +33,42 @@ test "a wide respreading is made of small shuffles" {
     .filter(count => count > 0)
   expect slots_listed.size == 8 and slots_listed.all(count => count <= 513)
 }
+
+// Adds a line, and returns how many slots' worth of bytes that read.
+fn slots_read_to_add(line: Str) -> Int {
+  earlier = Disk.read_at.calls.size
+  _ = add(line)
+  Disk.read_at.calls[earlier..].sum(call => if call.result is some(:ok(size)) { size } else { 0 })
+    / width
+}
+
+// A binary search reads about 8 slots at each of its 12 probes, and a respreading a few dozen more.
+const few_slots = 250
+
+// Fills one spot, so that some additions take a blank, some respread, and the last is a repeat.
+fn expect_small_reads() {
+  for n in [1, 2, 3, 4, 5, 6, 6] {
+    expect slots_read_to_add("{line_before(900)} {n}") < few_slots
+  }
+}
+
+test "an addition reads only a little of the file" {
+  lay_out(4000, slot => slot % 2 == 0)
+  expect_small_reads()
+}
+
+test "a lost, damaged or high count costs one reading of the file, and no more" {
+  lay_out(4000, slot => slot % 2 == 0)
+  hint = each("", "\0", "\{}", `{"entry_count":2800}`)
+  if hint.is_empty() { io.remove("i/activity.json") } else { io.save("i/activity.json", hint) }
+  expect 4000 <= slots_read_to_add(line_before(10)) < 4000 + few_slots
+  expect Activity.load("i").entry_count == 2001
+  expect_small_reads()
+}
+
+test "a file that has just grown isn't counted again" {
+  lay_out(3000, slot => slot % 10 < 7)
+  expect add(line_before(10)).work == :grew(4202)
+  expect Activity.load("i").entry_count == 2101
+  expect_small_reads()
+}

@@ -1,8 +1,19 @@
 #!/bin/sh
 # Runs each command on an index of a million baptisms, and makes sure that a day's additions change
-# it in place, and only in the lines that they report.
+# it in place, and only in the lines that they report, and that daily work reads little of it.
 set -e
 export LC_ALL=C
+
+# Linux adds what a command has read to its shell's count, once it has ended.
+bytes_read() { awk '$1 == "rchar:" { print $2 }' /proc/$$/io; }
+
+# Runs the program, which has to read less than 1 MB of the index's 160 MB.
+expect_small_read() {
+  start=$(bytes_read)
+  "$PROGRAM" "$@" > /dev/null
+  size=$(($(bytes_read) - start))
+  [ "$size" -gt 0 ] && [ "$size" -lt 1000000 ] || { echo "$* read $size bytes"; exit 1; }
+}
 
 awk 'BEGIN {
   for (i = 0; i < 1000000; i++)
@@ -14,6 +25,14 @@ awk 'BEGIN {
 }' > day
 
 "$PROGRAM" create index --from rows --width 80
+cp -r index copy
+expect_small_read add copy 1901 Name78 First 'Parish 5'
+expect_small_read find copy name78
+rm copy/activity.json
+"$PROGRAM" add copy 1901 Name78 Recounted 'Parish 5'
+expect_small_read add copy 1901 Name78 Third 'Parish 5'
+rm -r copy
+
 cp index/index.txt before.txt
 inode=$(stat -c %i index/index.txt)
 "$PROGRAM" add-rows index day > acknowledgments
