@@ -74,13 +74,13 @@ fn Index.slots_of(self, take file: io.File) -> Slots {
 }
 
 // Lets `change` have the file to itself, once any interrupted shuffle has been undone.
-fn Index.writing<T: Owned, E>(self, change: fn(Slots) -> T fails E | io.Error | Damage) -> T {
+fn Index.writing<T: Owned, E>(self, change: fn(edit Slots) -> T fails E | io.Error | Damage) -> T {
   claim before undo.recover(_, _) { io.lock(shared: false) returned _ }
 
   _lock = io.lock("{@folder}/")
-  file = @slots_of(io.open_to_write(slots.path_in(@folder), create: false))
-  undo.recover(@folder, file)
-  change(file)
+  var file = @slots_of(io.open_to_write(slots.path_in(@folder), create: false))
+  undo.recover(@folder, edit file)
+  change(edit file)
 }
 
 // Lets `read` look at the file while it's whole and nobody is changing it. This only needs
@@ -89,7 +89,7 @@ pub fn Index.reading<T: Owned, E>(self, read: fn(Slots) -> T fails E | io.Error 
   lock = io.lock("{@folder}/", shared: true)
   if not undo.is_pending(@folder) { return read(@slots_of(io.open(slots.path_in(@folder)))) }
   _ = take lock
-  @writing(read)
+  @writing((edit file) => read(file))
 }
 
 // Files a line that `filing` made, unless it's there already. Either way it's durable on return.
@@ -99,5 +99,5 @@ pub fn Index.add(self, line: Str, max_moves: MaxMoves = insertion.moves_per_shuf
   // Nothing that it did, or that an earlier run left behind, can still be taken back.
   claim if succeeds { io.sync(@folder) returned _ and undo.is_settled() }
 
-  @writing(file => insertion.insert(@folder, file, line, max_moves))
+  @writing((edit file) => insertion.insert(@folder, edit file, line, max_moves))
 }

@@ -18,10 +18,11 @@ pub data Outcome { slot: Size, work: Work }
 
 // The line is durable when this returns. The file must have been recovered, and can't be used
 // afterward, since it may have been replaced.
-pub fn insert(folder: Path, file: Slots, line: Str, max_moves: MaxMoves) -> Outcome {
+pub fn insert(folder: Path, edit file: Slots, line: Str, max_moves: MaxMoves) -> Outcome {
   // The file is only rewritten if a survey of all of it shows that it would be over 70% full.
   claim before grow(_, _, survey, _) {
-    survey.stretch == file.all() and 10 * (survey.places.size + 1) > 7 * file.header.slot_count
+    survey.stretch == (old file).all()
+      and 10 * (survey.places.size + 1) > 7 * old file.header.slot_count
   }
 
   claim never uses slots.save except [grow]
@@ -31,7 +32,7 @@ pub fn insert(folder: Path, file: Slots, line: Str, max_moves: MaxMoves) -> Outc
 
   // A respreading is never a rewrite in disguise.
   claim before respread(_, _, survey, _, _) {
-    8 * survey.stretch.size() < 7 * file.header.slot_count + 8
+    8 * survey.stretch.size() < 7 * old file.header.slot_count + 8
   }
 
   at = file.boundary(line)
@@ -49,19 +50,29 @@ pub fn insert(folder: Path, file: Slots, line: Str, max_moves: MaxMoves) -> Outc
 
   match found {
     :blank(slot) => {
-      undo.shuffle(folder, file, Stretch { start: slot, end: slot + 1 }, [Placed { slot, line }])
+      undo.shuffle(folder, edit file, Stretch { start: slot, end: slot + 1 }, [
+        Placed { slot, line },
+      ])
       Outcome { slot, work: :used_blank }
     }
-    :respread(survey) => respread(folder, file, survey, line, max_moves)
+    :respread(survey) => respread(folder, edit file, survey, line, max_moves)
     :grow(survey) => grow(folder, file, survey, line)
   }
 }
 
 // The new line goes in with the last shuffle. If an earlier one is interrupted, the stretch is left
 // partly respread, which is as good a file as any.
-fn respread(folder: Path, file: Slots, survey: Survey, line: Str, max_moves: MaxMoves) -> Outcome {
+fn respread(
+  folder: Path,
+  edit file: Slots,
+  survey: Survey,
+  line: Str,
+  max_moves: MaxMoves,
+) -> Outcome {
   // Every byte that's written is in the stretch that's recorded and reported.
-  claim before io.File.write_at(_, at, bytes) { file.is_within(survey.stretch, at, bytes.size) }
+  claim before io.File.write_at(_, at, bytes) {
+    (old file).is_within(survey.stretch, at, bytes.size)
+  }
 
   claim before undo.shuffle(_, _, recorded, _) { recorded == survey.stretch }
   claim before undo.shuffle(_, _, _, changes) { changes.size <= 2 * max_moves + 1 }
@@ -78,7 +89,7 @@ fn respread(folder: Path, file: Slots, survey: Survey, line: Str, max_moves: Max
     invariant undo.is_settled() and move_count <= max_moves and changes.size <= 2 * move_count
 
     if move_count == max_moves {
-      undo.shuffle(folder, file, stretch, in_order(changes))
+      undo.shuffle(folder, edit file, stretch, in_order(changes))
       changes = Map()
       move_count = 0
     }
@@ -90,7 +101,7 @@ fn respread(folder: Path, file: Slots, survey: Survey, line: Str, max_moves: Max
   }
 
   changes[new_slot] = line
-  undo.shuffle(folder, file, stretch, in_order(changes))
+  undo.shuffle(folder, edit file, stretch, in_order(changes))
   Outcome { slot: new_slot, work: :respread(stretch) }
 }
 

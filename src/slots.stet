@@ -77,8 +77,32 @@ pub fn save<E>(
   })
 }
 
-// The index file while it's open.
-pub type Slots { file: io.File, pub readonly header: Header }
+// The index file while it's open. `writes` has what's been written since, for proofs.
+pub type Slots {
+  file: io.File,
+  pub readonly header: Header,
+  writes: ProofOnly<List<Placed>> = proof_only([]),
+}
+
+// What each slot holds now, if they held `found` when the file was opened.
+pub spec fn Slots.lines(self, found: [Text]) -> [Text] { after_writes(found, @writes) }
+
+spec fn after_writes(found: [Text], writes: [Placed]) -> [Text] {
+  claim result.size == found.size
+
+  last = writes.last() else return found
+  earlier = after_writes(found, writes[..writes.size - 1])
+  if last.slot < earlier.size { earlier.with_item_at(last.slot, last.line) } else { earlier }
+}
+
+// A proof can't look at the disk, so this is the condition of each claim about what the file holds:
+// every read of a slot has given what was last written there, or else what `found` has there.
+pub spec fn Slots.began_as(self, found: [Text]) -> Bool {
+  found.size == @header.slot_count
+    and every Slots.decode(file, slot, _) returned line {
+      slot < found.size and line == file.lines(found)[slot]
+    }
+}
 
 pub fn Slots.of(take file: io.File) -> Slots {
   size = file.size()
@@ -106,15 +130,37 @@ fn Slots.read_bytes(self, start: Size, count: Size) -> List<u8> {
   @file.read_exact(@offset(start), count * @header.width) else fail @file.error(:changed)
 }
 
-pub fn Slots.read(self, slot: Size) -> Text { unpadded(slot, @read_bytes(slot, 1)) }
+// Every line that's read passes through here, which is how `began_as` sees it.
+fn Slots.decode(self, slot: Size, bytes: [u8]) -> Str { unpadded(slot, bytes) }
 
-pub fn Slots.write(self, slot: Size, line: Str) {
+pub fn Slots.read(self, slot: Size) -> Text {
+  claim every found: List<Text> {
+    if succeeds and @began_as(found) { slot < found.size and result == @lines(found)[slot] }
+  }
+
+  @decode(slot, @read_bytes(slot, 1))
+}
+
+pub fn Slots.write(edit self, slot: Size, line: Str) {
   require slot < @header.slot_count
+  claim @header == old @header
   claim before io.File.write_at(_, at, bytes) {
-    at == (slot + 1) * @header.width and bytes.size == @header.width
+    at == (slot + 1) * old @header.width and bytes.size == old @header.width
+  }
+
+  // The write that proofs remember is the one that's made.
+  claim if succeeds {
+    any io.File.write_at(_, _, bytes) returned _ { bytes == padded(line, @header.width).bytes }
+  }
+
+  claim every found: List<Text> {
+    if succeeds and slot < found.size {
+      @lines(found) == (old self).lines(found).with_item_at(slot, line)
+    }
   }
 
   @file.write_at(@offset(slot), padded(line, @header.width))
+  @writes = proof_only(@writes + [Placed { slot, line }])
 }
 
 pub fn Slots.sync(self) { @file.sync() }
@@ -133,7 +179,7 @@ pub fn Slots.scan<E>(
     count = min(read_slots, stretch.end - start)
     bytes = @read_bytes(start, count)
     for i in 0..count {
-      line = unpadded(start + i, bytes[i * width..(i + 1) * width])
+      line = @decode(start + i, bytes[i * width..(i + 1) * width])
       if not line.is_empty() and visit(start + i, line) is :stop { return }
     }
 

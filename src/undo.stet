@@ -37,14 +37,54 @@ pub spec fn is_settled() -> Bool {
     and (every io.save_with(_, durable, _) returned _ { durable })
 }
 
+// `after` is `before` with these changes, and no others.
+pub spec fn is_applied(after: [Text], before: [Text], changes: [Placed]) -> Bool {
+  after.size == before.size and every slot in 0..after.size {
+    if changes.any(change => change.slot == slot) {
+      changes.any(change => change.slot == slot and change.line == after[slot])
+    } else {
+      after[slot] == before[slot]
+    }
+  }
+}
+
+// The file holds each of these lines at its slot.
+pub spec fn holds_all(lines: [Text], placed: [Placed]) -> Bool {
+  every one in placed { one.slot < lines.size and lines[one.slot] == one.line }
+}
+
+// Whatever a crash leaves in the slots that a record lists, recovery puts back the file that the
+// shuffle began with. So does a recovery after an interrupted one, which writes no other slot.
+pub proof fn recovery_restores(original: [Text], old_slots: [Placed], torn: [Text], after: [Text]) {
+  require holds_all(original, old_slots), is_applied(after, torn, old_slots)
+  require torn.size == original.size and every slot in 0..torn.size {
+    torn[slot] == original[slot] or old_slots.any(old_slot => old_slot.slot == slot)
+  }
+
+  claim after == original
+}
+
 // The changes are durable when this returns. After a failure, `recover` has to run before the file
 // is used again.
-pub fn shuffle(folder: Path, file: Slots, stretch: Stretch, changes: [Placed]) {
+pub fn shuffle(folder: Path, edit file: Slots, stretch: Stretch, changes: [Placed]) {
   proved require every change in changes { stretch.has(change.slot) }
 
-  claim before io.File.write_at(_, at, bytes) { file.is_within(stretch, at, bytes.size) }
+  claim before io.File.write_at(_, at, bytes) { (old file).is_within(stretch, at, bytes.size) }
 
   claim if succeeds { is_settled() }
+  claim file.header == old file.header
+  claim every found: List<Text> {
+    if succeeds and file.began_as(found) {
+      is_applied(file.lines(found), (old file).lines(found), changes)
+    }
+  }
+
+  // The record holds what its slots held.
+  claim before save_record(_, record) {
+    record.header == old file.header and every found: List<Text> {
+      if (old file).began_as(found) { holds_all((old file).lines(found), record.old_slots) }
+    }
+  }
 
   // No slot is written until a record of this stretch that lists it has been saved.
   claim before Slots.write(_, slot, _) {
@@ -56,12 +96,26 @@ pub fn shuffle(folder: Path, file: Slots, stretch: Stretch, changes: [Placed]) {
   old_slots = changes.map(change => Placed { slot: change.slot, line: file.read(change.slot) })
   prove every i, change in changes { old_slots[i].slot == change.slot }
   save_record(folder, Record { header: file.header, stretch, old_slots })
-  finish(folder, file, stretch, changes)
+  finish(folder, edit file, stretch, changes)
 }
 
 // Undoes an interrupted shuffle, if there was one. It's safe to interrupt this too.
-pub fn recover(folder: Path, file: Slots) {
+pub fn recover(folder: Path, edit file: Slots) {
   claim if succeeds { load_record returned none or finish returned _ }
+  claim every found: List<Text> {
+    if succeeds and file.began_as(found) {
+      (load_record returned none and file.lines(found) == (old file).lines(found))
+        or any load_record(_) returned some(record) {
+          is_applied(file.lines(found), (old file).lines(found), record.old_slots)
+        }
+    }
+  }
+
+  claim before Slots.write(_, slot, _) {
+    any load_record(_) returned some(record) {
+      record.old_slots.any(old_slot => old_slot.slot == slot)
+    }
+  }
 
   // A run may have been killed just after it removed its record or replaced the file. A power cut
   // could still take that back, along with an entry that this run has since reported as filed.
@@ -69,13 +123,15 @@ pub fn recover(folder: Path, file: Slots) {
 
   if load_record(folder) is some(record) {
     if record.header != file.header { fail Damage { message: "undo.json is for another file" } }
-    finish(folder, file, record.stretch, record.old_slots)
+    finish(folder, edit file, record.stretch, record.old_slots)
   }
 }
 
 fn save_record(folder: Path, record: Record) {
   claim if succeeds {
-    any io.save(_, saved, durable) returned _ { durable and saved == json.encode(record).bytes }
+    any io.save(path, saved, durable) returned _ {
+      path == record_path(folder) and durable and saved == json.encode(record).bytes
+    }
   }
 
   io.save(record_path(folder), json.encode(record))
@@ -88,21 +144,46 @@ fn load_record(folder: Path) -> Record? {
     any io.read(_, _) failed error { error.reason is :missing }
   }
 
+  // It's the record that was saved.
+  claim every record: Record {
+    if succeeds {
+      every io.read(_, _) returned saved {
+        if saved == json.encode(record).bytes { result == record }
+      }
+    }
+  }
+
   saved = io.read(record_path(folder)) catch io.Error { reason: :missing, .. } { return none }
   json.decode_saved<Record>(saved) catch e { fail Damage { message: "undo.json: {e}" } }
 }
 
-fn finish(folder: Path, file: Slots, stretch: Stretch, changes: [Placed]) {
+fn finish(folder: Path, edit file: Slots, stretch: Stretch, changes: [Placed]) {
   proved require every change in changes { stretch.has(change.slot) }
-  claim before io.File.write_at(_, at, bytes) { file.is_within(stretch, at, bytes.size) }
+  claim before io.File.write_at(_, at, bytes) { (old file).is_within(stretch, at, bytes.size) }
   claim before Slots.write(_, slot, _) { changes.any(change => change.slot == slot) }
+
+  claim file.header == old file.header
+  claim every found: List<Text> {
+    if succeeds and found.size == file.header.slot_count {
+      is_applied(file.lines(found), (old file).lines(found), changes)
+    }
+  }
 
   // The record is only removed once all the writes are on the disk.
   claim before io.File.write_at(_, _, _) { io.File.sync never called }
   claim before io.remove(_, durable) { durable and io.File.sync returned _ }
-  claim if succeeds { io.remove returned _ }
+  claim if succeeds { io.remove(record_path(folder)) returned _ }
 
-  for change in changes { file.write(change.slot, change.line) }
+  for done, change in changes {
+    invariant file.header == old file.header and every found: List<Text> {
+      if found.size == file.header.slot_count {
+        is_applied(file.lines(found), (old file).lines(found), changes[..done])
+      }
+    }
+
+    file.write(change.slot, change.line)
+  }
+
   file.sync()
   io.remove(record_path(folder))
 }

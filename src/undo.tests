@@ -18,7 +18,13 @@ fn move_two_entries() {
     Placed { slot: 10, line: "entry 1" },
     Placed { slot: 11, line: "" },
   ]
-  shuffle("i", open(), Stretch { start: 0, end: 16 }, changes)
+  var file = open()
+  shuffle("i", edit file, Stretch { start: 0, end: 16 }, changes)
+}
+
+fn open_and_recover() {
+  var file = open()
+  recover("i", edit file)
 }
 
 fn used_slots() -> List<Int> {
@@ -36,7 +42,7 @@ test "a shuffle that's cut off anywhere is all there or exactly undone" {
   if changes_before_cut == 16 { expect is_acknowledged }  // So no point was left out.
 
   Disk.restart(each(0..10))
-  recover("i", open())
+  open_and_recover()
   expect not is_pending("i")
   if is_acknowledged or io.read("i/index.txt") != before { expect used_slots() == [4, 10, 30] }
 }
@@ -53,6 +59,6 @@ test "a record that can't be trusted is kept, and nothing is written" {
     good.replace(`"x"`, json.quote("x".repeat(1000))),
   )
   io.save("i/undo.json", bad)
-  expect recover("i", open()) fails Damage { .. }
+  expect open_and_recover() fails Damage { .. }
   expect is_pending("i") and io.read("i/index.txt") == before
 }
