@@ -1,12 +1,13 @@
 // Reads a whole index, to see that it's as this program would have left it.
 import ./entry { Entry }
 import ./filing { Filing }
-import ./slots { Slots, damage_at }
+import ./slots { Placed, Scan, Slots, damage_at }
 
 // Returns the number of entries, or fails at the first line that's wrong.
 pub fn count_entries(file: Slots, filing: Filing) -> Int {
   var count = 0, previous = ""
-  file.scan(file.all(), (slot, line) => {
+  var scan = Scan.new(file.all())
+  while file.next_entry(edit scan) is some(Placed { slot, line }) {
     found = Entry.from_line(line) else fail damage_at(slot, "isn't an entry")
     expected = filing.line(found) catch refusal {
       fail damage_at(slot, "isn't an entry: {refusal.message}")
@@ -17,8 +18,7 @@ pub fn count_entries(file: Slots, filing: Filing) -> Int {
     if line < previous { fail damage_at(slot, "is out of order") }
     previous = line
     count += 1
-    :go_on
-  })
+  }
 
   count
 }

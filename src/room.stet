@@ -2,7 +2,7 @@
 import ./activity { Activity }
 import ./fullness
 import ./layout { Stretch }
-import ./slots { Slots }
+import ./slots { Placed, Scan, Slots }
 
 // A stretch as it would be with the new line. `places` has the slots of the entries that are there
 // now, and `new_rank` is how many of those sort before the new one. `is_busy` covers them and
@@ -30,13 +30,13 @@ pub fn Survey.spread_over(self, stretch: Stretch) -> (Size, List<Size>) {
 
 fn survey(file: Slots, stretch: Stretch, at: Size, recent: Set<Text>) -> Survey {
   var places = List<Size>(), is_busy = List<Bool>()
-  file.scan(stretch, (slot, line) => {
+  var scan = Scan.new(stretch)
+  while file.next_entry(edit scan) is some(Placed { slot, line }) {
     invariant layout.is_arrangement(places, stretch)
 
     push_in_order(edit places, slot, stretch)
     is_busy.push(recent.has(line))
-    :go_on
-  })
+  }
 
   new_rank = places.count(slot => slot < at)
   is_busy.insert(new_rank, true)

@@ -5,7 +5,7 @@ import ./index { Index }
 import ./layout { Stretch }
 import ./names { Variants }
 import ./problems { Damage }
-import ./slots { Placed, Slots }
+import ./slots { Placed, Scan, Slots }
 
 // A part that's none matches anything.
 pub data Query { surname: Text?, forename: Text?, parish: Text? }
@@ -50,14 +50,14 @@ pub fn find<E>(
 
 fn read_page(file: Slots, prefix: Str, after: Str, page_size: Size) -> List<Placed> {
   var page = List<Placed>()
-  file.scan(Stretch { start: file.boundary(after), end: file.all().end }, (slot, line) => {
+  var scan = Scan.new(Stretch { start: file.boundary(after), end: file.all().end })
+  while page.size < page_size and file.next_entry(edit scan) is some(Placed { slot, line }) {
     // In a file that someone has put out of order, the pages could otherwise go round forever.
     if line < (page.last()?.line else after) { fail slots.damage_at(slot, "is out of order") }
-    if line == after { return :go_on }
-    if not line.starts_with(prefix) { return :stop }
+    if line == after { continue }
+    if not line.starts_with(prefix) { break }
     page.push(Placed { slot, line })
-    if page.size < page_size { :go_on } else { :stop }
-  })
+  }
 
   page
 }

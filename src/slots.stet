@@ -2,6 +2,7 @@
 // an entry's line or nothing, and is padded with spaces. Outside this module a slot has no padding,
 // so a blank one is "".
 import io
+import ./contents { divides, is_blank_in, is_sorted }
 import ./layout { Stretch }
 import ./problems { Damage }
 
@@ -165,47 +166,85 @@ pub fn Slots.write(edit self, slot: Size, line: Str) {
 
 pub fn Slots.sync(self) { @file.sync() }
 
-pub type Scan = go_on | stop
-
-// Passes each entry in the stretch to `visit`, with its slot, in order.
-pub fn Slots.scan<E>(
-  self,
-  stretch: Stretch,
-  visit: fn(Size, Str) -> Scan fails E | io.Error | Damage,
-) {
-  width = @header.width
-  var start = stretch.start, read_slots = first_read_slots
-  while start < stretch.end {
-    count = min(read_slots, stretch.end - start)
-    bytes = @read_bytes(start, count)
-    for i in 0..count {
-      line = @decode(start + i, bytes[i * width..(i + 1) * width])
-      if not line.is_empty() and visit(start + i, line) is :stop { return }
-    }
-
-    start += count
-    read_slots = min(2 * read_slots, max_read_slots)
-  }
-}
-
 // A slot, and what it holds.
 pub data Placed { slot: Size, line: Text }
 
-pub fn Slots.first_entry(self, stretch: Stretch) -> Placed? {
-  var first: Placed? = none
-  @scan(stretch, (slot, line) => {
-    first = Placed { slot, line }
-    :stop
-  })
+// Goes through a stretch's entries in order. `rest` is the part that it hasn't passed yet, and
+// `bytes` has the slots in `buffered`. The file mustn't be written while one is in use.
+pub type Scan {
+  pub readonly rest: Stretch,
+  buffered: Stretch = Stretch { start: 0, end: 0 },
+  bytes: List<u8> = [],
+  read_slots: Size = first_read_slots,
+}
 
-  first
+pub fn Scan.new(stretch: Stretch) -> Scan { Scan { rest: stretch } }
+
+pub fn Slots.next_entry(self, edit scan: Scan) -> Placed? {
+  claim scan.rest.end == old scan.rest.end
+  claim if succeeds and result is some(next) {
+    (old scan.rest).has(next.slot) and scan.rest.start == next.slot + 1
+  }
+
+  // It passes over blanks, and nothing else.
+  claim every found: List<Text> {
+    if succeeds and @began_as(found) and scan.rest.end <= found.size {
+      is_blank_in(@lines(found), old scan.rest.start, result?.slot else scan.rest.end)
+        and if result is some(next) { next.line != "" and @lines(found)[next.slot] == next.line }
+    }
+  }
+
+  width = @header.width
+  while scan.rest.size() > 0 {
+    invariant scan.rest.end == old scan.rest.end and scan.rest.start >= old scan.rest.start
+    invariant every found: List<Text> {
+      if @began_as(found) and scan.rest.end <= found.size {
+        is_blank_in(@lines(found), old scan.rest.start, scan.rest.start)
+      }
+    }
+
+    slot = scan.rest.start
+    if not scan.buffered.has(slot) {
+      scan.buffered = Stretch { start: slot, end: slot + min(scan.read_slots, scan.rest.size()) }
+      scan.bytes = @read_bytes(slot, scan.buffered.size())
+      scan.read_slots = min(2 * scan.read_slots, max_read_slots)
+    }
+
+    scan.rest.start += 1
+    at = (slot - scan.buffered.start) * width
+    line = @decode(slot, scan.bytes[at..at + width])
+    if not line.is_empty() { return Placed { slot, line } }
+  }
+
+  none
+}
+
+pub fn Slots.first_entry(self, stretch: Stretch) -> Placed? {
+  var scan = Scan.new(stretch)
+  @next_entry(edit scan)
 }
 
 // Returns the slot just after the last entry that sorts before `target`, or 0 if none does. This is
 // a binary search in which a probe that lands on a blank moves on to the next entry.
 pub fn Slots.boundary(self, target: Str) -> Size {
+  claim if succeeds { result <= @header.slot_count }
+  claim every found: List<Text> {
+    if succeeds and @began_as(found) and is_sorted(@lines(found)) {
+      divides(@lines(found), result, target) and (result == 0 or @lines(found)[result - 1] != "")
+    }
+  }
+
   var low: Size = 0, high = @header.slot_count
   while low < high {
+    invariant low <= high <= @header.slot_count
+    invariant every found: List<Text> {
+      lines = @lines(found)
+      if @began_as(found) and is_sorted(lines) {
+        (low == 0 or (lines[low - 1] != "" and lines[low - 1] < target))
+          and every slot in high..lines.size { lines[slot] == "" or lines[slot] >= target }
+      }
+    }
+
     middle = low + (high - low) / 2
     if @first_entry(Stretch { start: middle, end: high }) is some(probe) and probe.line < target {
       low = probe.slot + 1

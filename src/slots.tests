@@ -27,11 +27,11 @@ test "a scan and a search agree with a list, wherever the blanks are" (
   places = used.keys().sorted().map(slot => Size(slot))
   slots = saved(places)
   var seen = List<Size>()
-  slots.scan(Stretch { start: from, end: 100 }, (slot, line) => {
+  var scan = Scan.new(Stretch { start: from, end: 100 })
+  while slots.next_entry(edit scan) is some(Placed { slot, line }) {
     expect line == slot.zero_pad(3)
     seen.push(slot)
-    :go_on
-  })
+  }
 
   expect seen == places.filter(slot => slot >= from)
 
