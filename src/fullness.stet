@@ -28,21 +28,32 @@ pub fn candidates(at: Size, slot_count: Size) -> List<Candidate> {
       and 8 * one.stretch.size() < 7 * slot_count + 8
   }
 
-  claim every i in 1..result.size { result[i - 1].stretch.size() < result[i].stretch.size() }
+  claim every j in 0..result.size {
+    every i in 0..j { result[i].stretch.size() < result[j].stretch.size() }
+  }
+
+  // They start at 16 slots and skip no size, and any that would be at most 80% full has room.
+  claim result.size > 0 and result[0].stretch.size() == 16 and result[0].capacity == 16
+  claim every i in 1..result.size { result[i].stretch.size() <= 2 * result[i - 1].stretch.size() }
+  claim every one in result { 5 * one.capacity >= 4 * one.stretch.size() }
 
   // The widest could hold all the entries of a file that's within its limit.
   claim result.size > 0 and 10 * result[result.size - 1].capacity >= 7 * slot_count
 
   widest = slot_count - slot_count / 8
-  var sizes = List<Size>(), size = neighborhood_slots
-  while size < widest {
-    sizes.push(size)
-    size *= 2
-  }
-
+  sizes = sizes_below(widest)
   var found = List<Candidate>()
   for level, smaller in sizes {
+    invariant found.size == level and every i, one in found {
+      one.stretch.size() == sizes[i]
+        and one.stretch.start <= at <= one.stretch.end <= slot_count
+        and 5 * one.capacity >= 4 * sizes[i]
+    }
+
+    invariant level == 0 or found[0].capacity == sizes[0]
+
     kept_blank = layout.share(smaller, level, 5 * sizes.size)
+    prove 5 * kept_blank <= smaller
     found.push(Candidate {
       stretch: around(at, smaller, slot_count),
       capacity: smaller - kept_blank,
@@ -53,9 +64,30 @@ pub fn candidates(at: Size, slot_count: Size) -> List<Candidate> {
   found
 }
 
+fn sizes_below(widest: Size) -> List<Size> {
+  require widest > neighborhood_slots
+  claim result.size > 0
+    and result[0] == neighborhood_slots
+    and widest <= 2 * result[result.size - 1]
+  claim every size in result { neighborhood_slots <= size < widest }
+  claim every i in 1..result.size { result[i] == 2 * result[i - 1] }
+
+  var sizes = List<Size>(), size = neighborhood_slots
+  while size < widest {
+    invariant size == if sizes.is_empty() { neighborhood_slots } else { 2 * sizes[sizes.size - 1] }
+
+    sizes.push(size)
+    size *= 2
+  }
+
+  sizes
+}
+
 // The stretch is centered on the point, except near either end of the file.
 fn around(at: Size, size: Size, slot_count: Size) -> Stretch {
   require size <= slot_count
+  claim result.size() == size and result.end <= slot_count
+  claim if at <= slot_count { result.start <= at <= result.end }
 
   start = (at - size / 2).clamp(0, slot_count - size)
   Stretch { start, end: start + size }

@@ -73,3 +73,49 @@ test "a file that has just grown isn't counted again" {
   expect Activity.load("i").entry_count == 2101
   expect_small_reads()
 }
+
+type Spot = Int where 0 <= it < 600
+type Crowd = Int where 1 <= it <= 150
+
+// The sizes of stretch in a file of 600 slots, each with the most entries that it may be left with.
+const sizes = [(16, 16), (32, 31), (64, 60), (128, 116), (256, 222), (512, 427), (525, 420)]
+
+// Fills the slots on both sides of a spot, and every `step`th one elsewhere, and adds a line there.
+// Returns the size of the stretch that was respread.
+fn expect_smallest_stretch(spot: Spot, above: Crowd, below: Crowd, step: Int) -> Int {
+  is_used = List.filled_by(600, slot => spot - above <= slot < spot + below or slot % step == 0)
+  lay_out(600, slot => is_used[slot])
+  for (size, capacity) in sizes {
+    start = (spot - size / 2).clamp(0, 600 - size)
+    if is_used[start..start + size].count(used => used) < capacity {
+      expect add(line_before(spot)).work == :respread(Stretch { start, end: start + size })
+      return size
+    }
+  }
+
+  panic("a file within its limit has room")
+}
+
+test "each size of stretch is used as soon as the one below it is too full" {
+  (crowd, size) = each(
+    (7, 16),
+    (8, 32),
+    (14, 32),
+    (15, 64),
+    (29, 64),
+    (30, 128),
+    (57, 128),
+    (58, 256),
+    (110, 256),
+    (111, 512),
+  )
+  expect expect_smallest_stretch(304, crowd, crowd + 1, 600) == size
+}
+
+test "the smallest stretch with room is respread, wherever the crowd is" (
+  spot: Spot,
+  above: Crowd,
+  below: Crowd,
+) {
+  _ = expect_smallest_stretch(spot, above, below, each(3, 600))
+}

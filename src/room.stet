@@ -1,19 +1,23 @@
 // Decides where to make room for a new line. This only reads the file.
 import ./activity { Activity }
-import ./fullness
+import ./contents { entry_count, has_entries_at }
+import ./fullness { Candidate }
 import ./layout { Stretch }
 import ./slots { Placed, Scan, Slots }
 
-// A stretch as it would be with the new line. `places` has the slots of the entries that are there
-// now, and `new_rank` is how many of those sort before the new one. `is_busy` covers them and
-// the new one.
+// A stretch as it would be with the new line, which belongs just before slot `at`. `places` has the
+// slots of the entries that are there now, and `new_rank` is how many of those sort before the new
+// one. `is_busy` covers them and the new one.
 pub type Survey {
   pub readonly stretch: Stretch,
+  pub readonly at: Size,
   pub readonly places: List<Size>,
   pub readonly new_rank: Size,
   pub readonly is_busy: List<Bool>,
 } where new_rank <= places.size and is_busy.size == places.size + 1
   claim layout.is_arrangement(@places, @stretch)
+  claim @stretch.start <= @at <= @stretch.end
+  claim every rank, slot in @places { (slot < @at) == (rank < @new_rank) }
 
 pub fn Survey.count(self) -> Size { @places.size + 1 }
 
@@ -29,32 +33,89 @@ pub fn Survey.spread_over(self, stretch: Stretch) -> (Size, List<Size>) {
 }
 
 fn survey(file: Slots, stretch: Stretch, at: Size, recent: Set<Text>) -> Survey {
-  var places = List<Size>(), is_busy = List<Bool>()
-  var scan = Scan.new(stretch)
-  while file.next_entry(edit scan) is some(Placed { slot, line }) {
-    invariant layout.is_arrangement(places, stretch)
-
-    push_in_order(edit places, slot, stretch)
-    is_busy.push(recent.has(line))
+  proved require stretch.start <= at <= stretch.end <= file.header.slot_count
+  claim if succeeds { result.stretch == stretch and result.at == at }
+  claim every found: List<Text> {
+    lines = file.lines(found)
+    if succeeds and file.began_as(found) {
+      has_entries_at(lines, stretch, result.places)
+        and result.places.size == entry_count(lines, stretch)
+    }
   }
 
-  new_rank = places.count(slot => slot < at)
+  var places = List<Size>(), is_busy = List<Bool>(), new_rank: Size = 0
+  var scan = Scan.new(stretch)
+  while file.next_entry(edit scan) is some(Placed { slot, line }) {
+    invariant stretch.start <= scan.rest.start and scan.rest.end == stretch.end
+
+    spec passed = Stretch { start: stretch.start, end: scan.rest.start }
+
+    invariant layout.is_arrangement(places, passed)
+    invariant new_rank <= places.size
+      and every rank, place in places { (place < at) == (rank < new_rank) }
+    invariant every found: List<Text> {
+      lines = file.lines(found)
+      if file.began_as(found) {
+        has_entries_at(lines, passed, places) and places.size == entry_count(lines, passed)
+      }
+    }
+
+    places.push(slot)
+    is_busy.push(recent.has(line))
+    if slot < at { new_rank += 1 }
+  }
+
   is_busy.insert(new_rank, true)
-  Survey { stretch, places, new_rank, is_busy }
-}
-
-fn push_in_order(edit places: List<Size>, slot: Size, stretch: Stretch) {
-  require stretch.has(slot), places.is_empty() or places[places.size - 1] < slot
-  claim if layout.is_arrangement(old places, stretch) { layout.is_arrangement(places, stretch) }
-
-  places.push(slot)
+  Survey { stretch, at, places, new_rank, is_busy }
 }
 
 pub type Room = blank(Size) | respread(Survey) | grow(Survey)
 
+spec fn has_room(lines: [Text], candidate: Candidate) -> Bool {
+  entry_count(lines, candidate.stretch) + 1 <= candidate.capacity
+}
+
+// The stretch is one of the candidates and has room, and none of the smaller ones has.
+pub spec fn is_smallest_with_room(
+  lines: [Text],
+  candidates: [Candidate],
+  stretch: Stretch,
+) -> Bool {
+  (any one in candidates { one.stretch == stretch and has_room(lines, one) })
+    and every one in candidates {
+      one.stretch.size() >= stretch.size() or not has_room(lines, one)
+    }
+}
+
+// This is the least work that makes room for a line in `gap`, and any survey in it is true.
+pub spec fn Room.suits(self, lines: [Text], gap: Stretch, candidates: [Candidate]) -> Bool {
+  match self {
+    :blank(slot) => gap.has(slot)
+    :respread(survey) => gap.size() == 0
+      and survey.at == gap.start
+      and has_entries_at(lines, survey.stretch, survey.places)
+      and is_smallest_with_room(lines, candidates, survey.stretch)
+    :grow(survey) => survey.at == gap.start
+      and survey.stretch.start == 0
+      and survey.stretch.end == lines.size
+      and has_entries_at(lines, survey.stretch, survey.places)
+      and 10 * (entry_count(lines, survey.stretch) + 1) > 7 * lines.size
+  }
+}
+
 // `gap` is all the blanks between the entries that the new line belongs between, which may be none.
 // `activity` already includes that line. Its count is corrected if the file has to be counted.
 pub fn find(file: Slots, gap: Stretch, edit activity: Activity) -> Room {
+  proved require gap.end <= file.header.slot_count
+  claim every found: List<Text> {
+    if succeeds and file.began_as(found) {
+      result.suits(file.lines(found), gap, fullness.candidates(gap.start, file.header.slot_count))
+    }
+  }
+
+  // The next addition doesn't have to count again.
+  claim if succeeds { activity.entry_count is not none }
+
   slot_count = file.header.slot_count
   recent = Set.of(activity.recent)
   if activity.entry_count is some(count) and not fullness.is_over_limit(count, slot_count) {
@@ -69,9 +130,23 @@ pub fn find(file: Slots, gap: Stretch, edit activity: Activity) -> Room {
 }
 
 fn find_nearby(file: Slots, gap: Stretch, recent: Set<Text>) -> Room? {
+  proved require gap.end <= file.header.slot_count
+  claim every found: List<Text> {
+    if succeeds and file.began_as(found) and result is some(room) {
+      room.suits(file.lines(found), gap, fullness.candidates(gap.start, file.header.slot_count))
+    }
+  }
+
   if gap.size() > 0 { return :blank(gap.start + gap.size() / 2) }
 
-  for candidate in fullness.candidates(gap.start, file.header.slot_count) {
+  candidates = fullness.candidates(gap.start, file.header.slot_count)
+  for tried, candidate in candidates {
+    invariant every found: List<Text> {
+      if file.began_as(found) {
+        every i in 0..tried { not has_room(file.lines(found), candidates[i]) }
+      }
+    }
+
     surveyed = survey(file, candidate.stretch, gap.start, recent)
     if surveyed.count() <= candidate.capacity { return :respread(surveyed) }
   }

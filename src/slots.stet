@@ -84,6 +84,7 @@ pub type Slots {
   pub readonly header: Header,
   writes: ProofOnly<List<Placed>> = proof_only([]),
 }
+  claim @header.slot_count >= layout.min_slot_count
 
 // What each slot holds now, if they held `found` when the file was opened.
 pub spec fn Slots.lines(self, found: [Text]) -> [Text] { after_writes(found, @writes) }

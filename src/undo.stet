@@ -95,6 +95,8 @@ pub fn shuffle(folder: Path, edit file: Slots, stretch: Stretch, changes: [Place
 
   old_slots = changes.map(change => Placed { slot: change.slot, line: file.read(change.slot) })
   prove every i, change in changes { old_slots[i].slot == change.slot }
+
+  // allow(slow-guard): a record is small, and one that recovery would refuse must never be saved.
   save_record(folder, Record { header: file.header, stretch, old_slots })
   finish(folder, edit file, stretch, changes)
 }
@@ -102,6 +104,7 @@ pub fn shuffle(folder: Path, edit file: Slots, stretch: Stretch, changes: [Place
 // Undoes an interrupted shuffle, if there was one. It's safe to interrupt this too.
 pub fn recover(folder: Path, edit file: Slots) {
   claim if succeeds { load_record returned none or finish returned _ }
+  claim if succeeds { io.sync(folder) returned _ }
   claim every found: List<Text> {
     if succeeds and file.began_as(found) {
       (load_record returned none and file.lines(found) == (old file).lines(found))
