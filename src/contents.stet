@@ -1,6 +1,6 @@
 // The words that claims use for what the file holds. `lines` has a line for each slot, and a blank
 // slot's is "". None of this is built into the program.
-import ./layout { Stretch }
+import ./layout { Stretch, is_arrangement }
 
 // Each entry sorts before all the later ones, so none is there twice.
 pub spec fn is_sorted(lines: [Text]) -> Bool {
@@ -28,4 +28,108 @@ pub spec fn entry_count(lines: [Text], stretch: Stretch) -> Int {
 pub spec fn has_entries_at(lines: [Text], stretch: Stretch, places: [Size]) -> Bool {
   stretch.end <= lines.size
     and every slot in stretch.start..stretch.end { (lines[slot] != "") == places.has(slot) }
+}
+
+// The file is sorted, and has each of these entries exactly once and no others. Blanks don't count.
+pub spec fn has_just(lines: [Text], entries: [Text]) -> Bool {
+  is_sorted(lines)
+    and (every entry in entries { entry == "" or lines.has(entry) })
+    and (every line in lines { line == "" or entries.has(line) })
+}
+
+// `after` has `line` at `slot`, and the entries of `before`, each once and in order.
+pub spec fn is_filed(after: [Text], before: [Text], line: Text, slot: Int) -> Bool {
+  has_just(after, before + [line]) and after.get(slot) == line
+}
+
+// The file is sorted, and `line` is a new entry that belongs just before slot `at`.
+pub spec fn belongs_at(lines: [Text], at: Int, line: Str) -> Bool {
+  is_sorted(lines) and line != "" and not lines.has(line) and divides(lines, at, line)
+}
+
+// `after` is `before` with the stretch's entries carried from the slots `from` to the slots `to`.
+pub spec fn is_moved(
+  after: [Text],
+  before: [Text],
+  stretch: Stretch,
+  from: [Size],
+  to: [Size],
+) -> Bool {
+  after.size == before.size
+    and from.size == to.size
+    and is_arrangement(from, stretch)
+    and is_arrangement(to, stretch)
+    and has_entries_at(before, stretch, from)
+    and has_entries_at(after, stretch, to)
+    and (every rank in 0..to.size { after[to[rank]] == before[from[rank]] })
+    and (every slot in 0..after.size {
+      stretch.start <= slot < stretch.end or after[slot] == before[slot]
+    })
+}
+
+pub proof fn moving_keeps_entries(
+  after: [Text],
+  before: [Text],
+  stretch: Stretch,
+  from: [Size],
+  to: [Size],
+) {
+  require is_sorted(before), is_moved(after, before, stretch, from, to)
+  claim has_just(after, before)
+}
+
+pub proof fn moving_keeps_place(
+  after: [Text],
+  before: [Text],
+  stretch: Stretch,
+  from: [Size],
+  to: [Size],
+  at: Int,
+  new_slot: Int,
+  line: Str,
+) {
+  require belongs_at(before, at, line), is_moved(after, before, stretch, from, to)
+  require stretch.start <= at <= stretch.end, stretch.start <= new_slot < stretch.end
+  require every rank in 0..to.size { (from[rank] < at) == (to[rank] < new_slot) }
+  claim belongs_at(after, new_slot, line) and has_just(after, before)
+
+  moving_keeps_entries(after, before, stretch, from, to)
+}
+
+pub proof fn filling_a_blank(lines: [Text], entries: [Text], slot: Int, line: Text) {
+  require has_just(lines, entries),
+    belongs_at(lines, slot, line),
+    0 <= slot < lines.size,
+    lines[slot] == ""
+  claim has_just(lines.with_item_at(slot, line), entries + [line])
+}
+
+pub proof fn one_more_move(
+  now: [Text],
+  before: [Text],
+  stretch: Stretch,
+  from: [Size],
+  was: [Size],
+  to: [Size],
+  left: Int,
+  taken: Int,
+) {
+  require is_moved(now, before, stretch, from, was),
+    is_arrangement(to, stretch),
+    to.size == was.size
+  require was.has(left),
+    not was.has(taken),
+    stretch.start <= taken < stretch.end,
+    stretch.start <= left < stretch.end
+  require every rank in 0..to.size {
+    to[rank] == if was[rank] == left { taken } else { was[rank] }
+  }
+
+  claim is_moved(
+    now.with_item_at(taken, now[left]).with_item_at(left, ""),
+    before,
+    stretch,
+    from,
+    to,
+  )
 }

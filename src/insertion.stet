@@ -1,6 +1,7 @@
 // Puts a new line in the file, moving others if it has to.
 import io
 import ./activity { Activity }
+import ./contents { has_just, is_filed, is_moved }
 import ./layout { Stretch }
 import ./plan { Plan }
 import ./room { Survey }
@@ -80,34 +81,142 @@ fn respread(
   claim never uses files except [files.read, undo.shuffle]
   claim if succeeds { undo.is_settled() }
 
+  // It ends with the entries that it began with and the new one, each once and in order.
+  claim every found: List<Text> {
+    before = (old file).lines(found)
+    if succeeds and file.began_as(found) and survey.is_for(before, line) {
+      is_filed(file.lines(found), before, line, result.slot)
+    }
+  }
+
+  // As each shuffle starts, the file is sorted and has the entries that it began with. That's the
+  // file that recovery puts back if the shuffle is interrupted.
+  claim before shuffle(_, now, _, _) {
+    every found: List<Text> {
+      before = (old file).lines(found)
+      if now.began_as(found) and survey.is_for(before, line) { has_just(now.lines(found), before) }
+    }
+  }
+
+  spec original = file
   stretch = survey.stretch
   (new_slot, targets) = survey.spread_over(stretch)
+  spec planned = targets
   var moves = Plan.new(stretch, survey.places, targets)
+  spec var places = survey.places
   var changes = Map<Size, Text>(), move_count = 0
   while moves.next_move() is some(move) {
     invariant moves.stretch == stretch and every slot, _ in changes { stretch.has(slot) }
     invariant undo.is_settled() and move_count <= max_moves and changes.size <= 2 * move_count
+    invariant moves.targets == planned and moves.places == places and file.header == original.header
+    invariant every rank, slot in moves.places {
+      slot == moves.targets[rank] or not changes.has(slot)
+    }
+
+    invariant every found: List<Text> {
+      before = original.lines(found)
+      if file.began_as(found) and survey.is_for(before, line) {
+        has_just(file.lines(found), before)
+          and is_moved(
+            with_changes(file.lines(found), changes),
+            before,
+            stretch,
+            survey.places,
+            moves.places,
+          )
+      }
+    }
 
     if move_count == max_moves {
-      undo.shuffle(folder, edit file, stretch, in_order(changes))
+      shuffle(folder, edit file, stretch, changes)
       changes = Map()
       move_count = 0
+      prove every found: List<Text> {
+        before = original.lines(found)
+        if file.began_as(found) and survey.is_for(before, line) {
+          has_just(file.lines(found), before)
+        }
+      } by {
+        contents.moving_keeps_entries(
+          file.lines(found),
+          original.lines(found),
+          stretch,
+          survey.places,
+          places,
+        )
+      }
     }
 
     // An entry only moves once, so the file still has it at its old slot.
     changes[move.to] = file.read(move.from)
     changes[move.from] = ""
     move_count += 1
+    spec places = moves.places
   }
 
+  prove every found: List<Text> {
+    before = original.lines(found)
+    if file.began_as(found) and survey.is_for(before, line) {
+      is_filed(
+        with_changes(file.lines(found), changes).with_item_at(new_slot, line),
+        before,
+        line,
+        new_slot,
+      )
+    }
+  } by {
+    before = original.lines(found)
+    moved = with_changes(file.lines(found), changes)
+    contents.moving_keeps_place(
+      moved, before, stretch, survey.places, planned, survey.at, new_slot, line,
+    )
+    contents.filling_a_blank(moved, before, new_slot, line)
+  }
+
+  spec moved_only = changes
   changes[new_slot] = line
-  undo.shuffle(folder, edit file, stretch, in_order(changes))
+  prove every found: List<Text> {
+    if file.began_as(found) and new_slot < found.size {
+      with_changes(file.lines(found), changes)
+        == with_changes(file.lines(found), moved_only).with_item_at(new_slot, line)
+    }
+  }
+
+  shuffle(folder, edit file, stretch, changes)
   Outcome { slot: new_slot, work: :respread(stretch) }
+}
+
+spec fn with_changes(lines: [Text], changes: Map<Size, Text>) -> [Text] {
+  opaque
+
+  claim result.size == lines.size
+  claim every slot in 0..lines.size { result[slot] == (changes.get(slot) else lines[slot]) }
+
+  range_list(0, lines.size).map(slot => changes.get(slot) else lines[slot])
+}
+
+// Makes the changes from the top of the file down.
+fn shuffle(folder: Path, edit file: Slots, stretch: Stretch, changes: Map<Size, Text>) {
+  proved require every slot, _ in changes { stretch.has(slot) }
+  claim file.header == old file.header
+  claim if succeeds { undo.is_settled() }
+  claim before undo.shuffle(_, _, recorded, listed) {
+    recorded == stretch and listed.size == changes.size
+  }
+
+  claim every found: List<Text> {
+    if succeeds and file.began_as(found) {
+      file.lines(found) == with_changes((old file).lines(found), changes)
+    }
+  }
+
+  undo.shuffle(folder, edit file, stretch, in_order(changes))
 }
 
 fn in_order(changes: Map<Size, Text>) -> List<Placed> {
   claim result.size == changes.size
-  claim every change in result { changes.has(change.slot) }
+  claim every change in result { changes.get(change.slot) == change.line }
+  claim every slot, _ in changes { result.any(change => change.slot == slot) }
 
   changes.map((slot, line) => Placed { slot, line }).sorted_by(change => change.slot)
 }

@@ -45,6 +45,12 @@ pub fn Plan.next_move(edit self) -> Move? {
     }
   }
 
+  claim if result is some(move) {
+    every i in 0..@places.size {
+      if (old @places)[i] == move.from { move.to == @targets[i] and move.from != @targets[i] }
+    }
+  }
+
   // No entry is overwritten, and nothing outside the stretch is touched.
   claim if result is some(move) {
     not (old @places).has(move.to) and @stretch.has(move.from) and @stretch.has(move.to)

@@ -1,6 +1,6 @@
 // Decides where to make room for a new line. This only reads the file.
 import ./activity { Activity }
-import ./contents { entry_count, has_entries_at }
+import ./contents { belongs_at, entry_count, has_entries_at }
 import ./fullness { Candidate }
 import ./layout { Stretch }
 import ./slots { Placed, Scan, Slots }
@@ -20,6 +20,11 @@ pub type Survey {
   claim every rank, slot in @places { (slot < @at) == (rank < @new_rank) }
 
 pub fn Survey.count(self) -> Size { @places.size + 1 }
+
+// It's true of these lines, and was made for this new one.
+pub spec fn Survey.is_for(self, lines: [Text], line: Str) -> Bool {
+  has_entries_at(lines, @stretch, @places) and belongs_at(lines, @at, line)
+}
 
 // Returns a slot in `stretch` for the new line, and one for each of the others.
 pub fn Survey.spread_over(self, stretch: Stretch) -> (Size, List<Size>) {
@@ -113,6 +118,14 @@ pub fn find(file: Slots, gap: Stretch, edit activity: Activity) -> Room {
     }
   }
 
+  claim if succeeds and result is :grow(whole) {
+    whole.stretch == file.all() and 10 * (whole.places.size + 1) > 7 * file.header.slot_count
+  }
+
+  claim if succeeds and result is :respread(part) {
+    8 * part.stretch.size() < 7 * file.header.slot_count + 8
+  }
+
   // The next addition doesn't have to count again.
   claim if succeeds { activity.entry_count is not none }
 
@@ -135,6 +148,11 @@ fn find_nearby(file: Slots, gap: Stretch, recent: Set<Text>) -> Room? {
     if succeeds and file.began_as(found) and result is some(room) {
       room.suits(file.lines(found), gap, fullness.candidates(gap.start, file.header.slot_count))
     }
+  }
+
+  claim if succeeds { result is not some(:grow(_)) }
+  claim if succeeds and result is some(:respread(part)) {
+    8 * part.stretch.size() < 7 * file.header.slot_count + 8
   }
 
   if gap.size() > 0 { return :blank(gap.start + gap.size() / 2) }

@@ -26,11 +26,14 @@ pub fn is_pending(folder: Path) -> Bool {
   io.exists(record_path(folder))
 }
 
+spec fn are_writes_synced() -> Bool {
+  io.File.write_at never failed and after io.File.write_at returned _ { io.File.sync returned _ }
+}
+
 // Every write so far has been synced, every undo record has been removed for good, and every
 // replacement of the file was a durable one.
 pub spec fn is_settled() -> Bool {
-  io.File.write_at never failed
-    and (after io.File.write_at returned _ { io.File.sync returned _ })
+  are_writes_synced()
     and (after save_record returned _ {
       any io.remove(_, durable) returned _ { durable }
     })
@@ -104,7 +107,7 @@ pub fn shuffle(folder: Path, edit file: Slots, stretch: Stretch, changes: [Place
 // Undoes an interrupted shuffle, if there was one. It's safe to interrupt this too.
 pub fn recover(folder: Path, edit file: Slots) {
   claim if succeeds { load_record returned none or finish returned _ }
-  claim if succeeds { io.sync(folder) returned _ }
+  claim if succeeds { io.sync(folder) returned _ and are_writes_synced() }
   claim every found: List<Text> {
     if succeeds and file.began_as(found) {
       (load_record returned none and file.lines(found) == (old file).lines(found))
@@ -175,7 +178,9 @@ fn finish(folder: Path, edit file: Slots, stretch: Stretch, changes: [Placed]) {
   // The record is only removed once all the writes are on the disk.
   claim before io.File.write_at(_, _, _) { io.File.sync never called }
   claim before io.remove(_, durable) { durable and io.File.sync returned _ }
-  claim if succeeds { io.remove(record_path(folder)) returned _ }
+  claim if succeeds {
+    io.remove(record_path(folder)) returned _ and are_writes_synced()
+  }
 
   for done, change in changes {
     invariant file.header == old file.header and every found: List<Text> {
