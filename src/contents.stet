@@ -32,6 +32,7 @@ pub spec fn has_entries_at(lines: [Text], stretch: Stretch, places: [Size]) -> B
 
 // The file is sorted, and has each of these entries exactly once and no others. Blanks don't count.
 pub spec fn has_just(lines: [Text], entries: [Text]) -> Bool {
+  opaque
   is_sorted(lines)
     and (every entry in entries { entry == "" or lines.has(entry) })
     and (every line in lines { line == "" or entries.has(line) })
@@ -55,6 +56,7 @@ pub spec fn is_moved(
   from: [Size],
   to: [Size],
 ) -> Bool {
+  opaque
   after.size == before.size
     and from.size == to.size
     and is_arrangement(from, stretch)
@@ -132,4 +134,15 @@ pub proof fn one_more_move(
     from,
     to,
   )
+}
+
+pub proof fn laying_out(lines: [Text], places: [Size], in_order: [Text], entries: [Text]) {
+  require has_just(in_order, entries), places.size == in_order.size
+  require every j in 0..places.size {
+    places[j] < lines.size and every i in 0..j { places[i] < places[j] }
+  }
+
+  require every rank, slot in places { lines[slot] == in_order[rank] }
+  require every slot in 0..lines.size { lines[slot] == "" or places.has(slot) }
+  claim has_just(lines, entries)
 }

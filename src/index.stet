@@ -44,7 +44,7 @@ pub fn create(
   slot_count = layout.slot_count_for(lines.size)
   header = Header { width, slot_count, variants_checksum: crc.crc32(0, variants_text) }
   places = layout.spread(Stretch { start: 0, end: slot_count }, List.filled(lines.size, false))
-  slots.save(slots.path_in(folder), header, places, rank => lines[rank])
+  _ = slots.save(slots.path_in(folder), header, places, rank => lines[rank])
   lines.size
 }
 

@@ -3,7 +3,7 @@ import io
 import ./activity { Activity }
 import ./contents { has_just, is_filed, is_moved }
 import ./layout { Stretch }
-import ./plan { Plan }
+import ./plan { Move, Plan }
 import ./room { Survey }
 import ./slots { Header, Placed, Slots }
 import ./undo
@@ -77,6 +77,7 @@ fn respread(
 
   claim before undo.shuffle(_, _, recorded, _) { recorded == survey.stretch }
   claim before undo.shuffle(_, _, _, changes) { changes.size <= 2 * max_moves + 1 }
+  claim before undo.save_record(_, record) { record.old_slots.size <= 2 * max_moves + 1 }
   claim if succeeds { result.work == :respread(survey.stretch) }
   claim never uses files except [files.read, undo.shuffle]
   claim if succeeds { undo.is_settled() }
@@ -147,10 +148,33 @@ fn respread(
       }
     }
 
-    // An entry only moves once, so the file still has it at its old slot.
-    changes[move.to] = file.read(move.from)
-    changes[move.from] = ""
+    spec earlier = changes
+    add_move(edit changes, file, move)
     move_count += 1
+    prove every found: List<Text> {
+      before = original.lines(found)
+      if file.began_as(found) and survey.is_for(before, line) {
+        is_moved(
+          with_changes(file.lines(found), changes),
+          before,
+          stretch,
+          survey.places,
+          moves.places,
+        )
+      }
+    } by {
+      contents.one_more_move(
+        with_changes(file.lines(found), earlier),
+        original.lines(found),
+        stretch,
+        survey.places,
+        places,
+        moves.places,
+        move.from,
+        move.to,
+      )
+    }
+
     spec places = moves.places
   }
 
@@ -195,6 +219,26 @@ spec fn with_changes(lines: [Text], changes: Map<Size, Text>) -> [Text] {
   range_list(0, lines.size).map(slot => changes.get(slot) else lines[slot])
 }
 
+fn add_move(edit changes: Map<Size, Text>, file: Slots, move: Move) {
+  // An entry only moves once, so the file still has it at its old slot.
+  proved require not changes.has(move.from)
+  claim changes.size <= old changes.size + 2
+  claim every slot, _ in changes {
+    (old changes).has(slot) or slot == move.from or slot == move.to
+  }
+
+  claim every found: List<Text> {
+    was = with_changes(file.lines(found), old changes)
+    if succeeds and file.began_as(found) and move.to < found.size and move.from < found.size {
+      with_changes(file.lines(found), changes)
+        == was.with_item_at(move.to, was[move.from]).with_item_at(move.from, "")
+    }
+  }
+
+  changes[move.to] = file.read(move.from)
+  changes[move.from] = ""
+}
+
 // Makes the changes from the top of the file down.
 fn shuffle(folder: Path, edit file: Slots, stretch: Stretch, changes: Map<Size, Text>) {
   proved require every slot, _ in changes { stretch.has(slot) }
@@ -223,12 +267,42 @@ fn in_order(changes: Map<Size, Text>) -> List<Placed> {
 
 // Writes a larger file beside the old one and renames it, which needs no undo record.
 fn grow(folder: Path, file: Slots, survey: Survey, line: Str) -> Outcome {
+  claim every found: List<Text> {
+    before = file.lines(found)
+    if succeeds
+        and file.began_as(found)
+        and survey.is_for(before, line)
+        and survey.stretch == file.all() {
+      any slots.save(_, _, _, _) returned saved { is_filed(saved, before, line, result.slot) }
+    }
+  }
+
   slot_count = layout.slot_count_for(survey.count())
   places = layout.spread(Stretch { start: 0, end: slot_count }, survey.is_busy)
-  slots.save(slots.path_in(folder), Header { ..file.header, slot_count }, places, rank => {
+  _saved = slots.save(slots.path_in(folder), Header { ..file.header, slot_count }, places, rank => {
     if rank == survey.new_rank { return line }
     file.read(survey.places[if rank < survey.new_rank { rank } else { rank - 1 }])
   })
+
+  prove every found: List<Text> {
+    before = file.lines(found)
+    if file.began_as(found) and survey.is_for(before, line) {
+      every slots.ask_for(rank, _) returned given {
+        rank < places.size and given == survey.entries(before, line)[rank]
+      }
+    }
+  }
+
+  prove every found: List<Text> {
+    before = file.lines(found)
+    if file.began_as(found) and survey.is_for(before, line) and survey.stretch == file.all() {
+      is_filed(_saved, before, line, places[survey.new_rank])
+    }
+  } by {
+    before = file.lines(found)
+    room.survey_lists_entries(survey, before, line)
+    contents.laying_out(_saved, places, survey.entries(before, line), before + [line])
+  }
 
   Outcome { slot: places[survey.new_rank], work: :grew(slot_count) }
 }

@@ -15,7 +15,7 @@ fn lay_out(slot_count: Size, is_used: fn(Size) -> Bool) {
   places = List.filled_by(slot_count, slot => Size(slot)).filter(slot => is_used(slot))
   io.make_folders("i")
   header = Header { width, slot_count, variants_checksum: 0 }
-  slots.save("i/index.txt", header, places, rank => line_in(places[rank]))
+  _ = slots.save("i/index.txt", header, places, rank => line_in(places[rank]))
   Activity { entry_count: places.size }.save("i")
 }
 

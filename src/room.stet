@@ -26,6 +26,30 @@ pub spec fn Survey.is_for(self, lines: [Text], line: Str) -> Bool {
   has_entries_at(lines, @stretch, @places) and belongs_at(lines, @at, line)
 }
 
+// The stretch's entries in order, with the new line among them.
+pub spec fn Survey.entries(self, lines: [Text], line: Text) -> [Text] {
+  opaque
+
+  claim result.size == @places.size + 1 and result[@new_rank] == line
+  claim every rank, slot in @places {
+    result[if rank < @new_rank { rank } else { rank + 1 }] == (lines.get(slot) else "")
+  }
+
+  claim every rank in 0..result.size {
+    rank == @new_rank
+      or result[rank]
+        == (lines.get(@places[if rank < @new_rank { rank } else { rank - 1 }]) else "")
+  }
+
+  others = @places.map(slot => lines.get(slot) else "")
+  others[..@new_rank] + [line] + others[@new_rank..]
+}
+
+pub proof fn survey_lists_entries(survey: Survey, lines: [Text], line: Text) {
+  require survey.is_for(lines, line), survey.stretch.start == 0, survey.stretch.end == lines.size
+  claim contents.has_just(survey.entries(lines, line), lines + [line])
+}
+
 // Returns a slot in `stretch` for the new line, and one for each of the others.
 pub fn Survey.spread_over(self, stretch: Stretch) -> (Size, List<Size>) {
   claim result.1.size == @places.size and layout.is_arrangement(result.1, stretch)

@@ -8,7 +8,7 @@ type Slot = Int where 0 <= it < 100
 
 // Each entry's line is its own slot's number.
 fn saved(places: [Size]) -> Slots {
-  save("index", header, places, rank => places[rank].zero_pad(3))
+  _ = save("index", header, places, rank => places[rank].zero_pad(3))
   Slots.of(io.open("index"))
 }
 

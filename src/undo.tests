@@ -9,7 +9,7 @@ fn open() -> Slots { Slots.of(io.open_to_write("i/index.txt", create: false)) }
 
 fn make_index() {
   io.make_folders("i")
-  slots.save("i/index.txt", header, [10, 11, 30], rank => "entry {rank}")
+  _ = slots.save("i/index.txt", header, [10, 11, 30], rank => "entry {rank}")
 }
 
 fn move_two_entries() {
