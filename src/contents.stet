@@ -34,8 +34,12 @@ pub spec fn has_entries_at(lines: [Text], stretch: Stretch, places: [Size]) -> B
 pub spec fn has_just(lines: [Text], entries: [Text]) -> Bool {
   opaque
   is_sorted(lines)
-    and (every entry in entries { entry == "" or lines.has(entry) })
-    and (every line in lines { line == "" or entries.has(line) })
+    and (every entry in entries {
+      entry == "" or any line in lines { line == entry }
+    })
+    and (every line in lines {
+      line == "" or any entry in entries { line == entry }
+    })
 }
 
 // `after` has `line` at `slot`, and the entries of `before`, each once and in order.
@@ -143,6 +147,9 @@ pub proof fn laying_out(lines: [Text], places: [Size], in_order: [Text], entries
   }
 
   require every rank, slot in places { lines[slot] == in_order[rank] }
-  require every slot in 0..lines.size { lines[slot] == "" or places.has(slot) }
+  require every slot in 0..lines.size {
+    lines[slot] == "" or any place in places { place == slot }
+  }
+
   claim has_just(lines, entries)
 }

@@ -2,6 +2,7 @@
 import crc
 import io
 import ./activity { Activity }
+import ./contents
 import ./filing { Filing }
 import ./insertion { MaxMoves, Outcome }
 import ./layout { Stretch }
@@ -26,8 +27,15 @@ pub fn create(
     any io.save_with(_, durable, _) returned _ { durable }
   }
 
+  // The new file is sorted, and has each of the lines exactly once.
+  claim if succeeds {
+    any slots.save(_, _, _, _) returned saved { contents.has_just(saved, lines) }
+  }
+
+  spec given = lines
   lines.sort()
   lines.dedup()
+  prove contents.has_just(lines, given)
 
   io.make_folders(folder)
   _lock = io.lock("{folder}/")
@@ -41,11 +49,24 @@ pub fn create(
 
   io.save(variants_path(folder), variants_text)
   Activity { entry_count: lines.size }.save(folder)
-  slot_count = layout.slot_count_for(lines.size)
-  header = Header { width, slot_count, variants_checksum: crc.crc32(0, variants_text) }
-  places = layout.spread(Stretch { start: 0, end: slot_count }, List.filled(lines.size, false))
-  _ = slots.save(slots.path_in(folder), header, places, rank => lines[rank])
+  save_evenly(slots.path_in(folder), width, crc.crc32(0, variants_text), lines)
   lines.size
+}
+
+fn save_evenly(path: Path, width: slots.Width, variants_checksum: u32, lines: [Text]) {
+  claim if succeeds and contents.is_sorted(lines) {
+    any slots.save(_, _, _, _) returned saved { contents.has_just(saved, lines) }
+  }
+
+  slot_count = layout.slot_count_for(lines.size)
+  places = layout.spread(Stretch { start: 0, end: slot_count }, List.filled(lines.size, false))
+  header = Header { width, slot_count, variants_checksum }
+  proof unfold slots.save
+  _saved = slots.save(path, header, places, rank => lines[rank])
+  prove every slots.ask_for(asked, _) returned line { asked < lines.size and lines[asked] == line }
+  prove if contents.is_sorted(lines) { contents.has_just(_saved, lines) } by {
+    contents.laying_out(_saved, places, lines, lines)
+  }
 }
 
 // This only reads what never changes, so it needs no lock.

@@ -1,7 +1,8 @@
 // Puts a new line in the file, moving others if it has to.
 import io
 import ./activity { Activity }
-import ./contents { has_just, is_filed, is_moved }
+import ./contents { has_just, is_filed, is_moved, is_sorted }
+import ./fullness
 import ./layout { Stretch }
 import ./plan { Move, Plan }
 import ./room { Survey }
@@ -20,13 +21,52 @@ pub data Outcome { slot: Size, work: Work }
 // The line is durable when this returns. The file must have been recovered, and can't be used
 // afterward, since it may have been replaced.
 pub fn insert(folder: Path, edit file: Slots, line: Str, max_moves: MaxMoves) -> Outcome {
+  // A sorted file stays sorted. It ends up with this line at the slot that's reported and with
+  // every entry that it had, each exactly once, and with nothing else.
+  claim every found: List<Text> {
+    before = (old file).lines(found)
+    if succeeds and file.began_as(found) and is_sorted(before) and line != "" {
+      (result.work is :already_filed) == before.has(line)
+        and if result.work is :grew(_) {
+          any slots.save(_, _, _, _) returned saved { is_filed(saved, before, line, result.slot) }
+        } else {
+          is_filed(file.lines(found), before, line, result.slot)
+        }
+    }
+  }
+
+  // No smaller stretch around the line's place had room.
+  claim before respread(_, _, survey, _, _) {
+    every found: List<Text> {
+      before = (old file).lines(found)
+      if (old file).began_as(found) and is_sorted(before) {
+        contents.divides(before, survey.at, line)
+          and room.is_smallest_with_room(
+            before,
+            fullness.candidates(survey.at, old file.header.slot_count),
+            survey.stretch,
+          )
+      }
+    }
+  }
+
   // The file is only rewritten if a survey of all of it shows that it would be over 70% full.
   claim before grow(_, _, survey, _) {
     survey.stretch == (old file).all()
       and 10 * (survey.places.size + 1) > 7 * old file.header.slot_count
   }
 
+  // That survey counted just the entries that the file has.
+  claim before grow(_, _, survey, _) {
+    every found: List<Text> {
+      if (old file).began_as(found) {
+        survey.places.size == contents.entry_count((old file).lines(found), survey.stretch)
+      }
+    }
+  }
+
   claim never uses slots.save except [grow]
+  claim never uses files except [files.read, Activity.save, undo.shuffle, slots.save]
 
   claim before undo.save_record(_, record) { record.old_slots.size <= 2 * max_moves + 1 }
   claim if succeeds { undo.is_settled() }
@@ -44,21 +84,43 @@ pub fn insert(folder: Path, edit file: Slots, line: Str, max_moves: MaxMoves) ->
 
   var activity = Activity.load(folder)
   activity.note_addition(line)
-  found = room.find(file, Stretch { start: at, end: next?.slot else file.all().end }, edit activity)
+  gap = Stretch { start: at, end: next?.slot else file.all().end }
+  prove every found: List<Text> {
+    before = file.lines(found)
+    if file.began_as(found) and is_sorted(before) and line != "" {
+      contents.belongs_at(before, at, line) and contents.is_blank_in(before, gap.start, gap.end)
+    }
+  }
+
+  way = room.find(file, gap, edit activity)
 
   // This comes first, so that nothing is left to fail once the line is filed.
   activity.save(folder)
 
-  match found {
-    :blank(slot) => {
-      undo.shuffle(folder, edit file, Stretch { start: slot, end: slot + 1 }, [
-        Placed { slot, line },
-      ])
-      Outcome { slot, work: :used_blank }
-    }
+  match way {
+    :blank(slot) => fill_blank(folder, edit file, slot, line)
     :respread(survey) => respread(folder, edit file, survey, line, max_moves)
     :grow(survey) => grow(folder, file, survey, line)
   }
+}
+
+fn fill_blank(folder: Path, edit file: Slots, slot: Size, line: Str) -> Outcome {
+  claim if succeeds {
+    result == Outcome { slot, work: :used_blank } and undo.is_settled()
+  }
+
+  claim every found: List<Text> {
+    before = (old file).lines(found)
+    if succeeds
+        and file.began_as(found)
+        and contents.belongs_at(before, slot, line)
+        and before.get(slot) == "" {
+      is_filed(file.lines(found), before, line, slot)
+    }
+  }
+
+  undo.shuffle(folder, edit file, Stretch { start: slot, end: slot + 1 }, [Placed { slot, line }])
+  Outcome { slot, work: :used_blank }
 }
 
 // The new line goes in with the last shuffle. If an earlier one is interrupted, the stretch is left
@@ -78,6 +140,7 @@ fn respread(
   claim before undo.shuffle(_, _, recorded, _) { recorded == survey.stretch }
   claim before undo.shuffle(_, _, _, changes) { changes.size <= 2 * max_moves + 1 }
   claim before undo.save_record(_, record) { record.old_slots.size <= 2 * max_moves + 1 }
+  claim file.header == old file.header
   claim if succeeds { result.work == :respread(survey.stretch) }
   claim never uses files except [files.read, undo.shuffle]
   claim if succeeds { undo.is_settled() }
@@ -275,6 +338,11 @@ fn grow(folder: Path, file: Slots, survey: Survey, line: Str) -> Outcome {
         and survey.stretch == file.all() {
       any slots.save(_, _, _, _) returned saved { is_filed(saved, before, line, result.slot) }
     }
+  }
+
+  claim if succeeds { result.work is :grew(_) }
+  claim before slots.save(path, header, _, _) {
+    path == slots.path_in(folder) and header.width == file.header.width
   }
 
   slot_count = layout.slot_count_for(survey.count())

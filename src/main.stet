@@ -17,6 +17,15 @@ import ./undo
 claim never uses io.File.write_at except [undo.shuffle, undo.recover]
 claim never uses slots.save except [index.create, insertion.insert]
 
+claim never uses files except [
+  files.read,
+  io.lock,
+  io.open_to_write,
+  index.create,
+  insertion.insert,
+  undo.recover,
+]
+
 // An undo record is small: it has two slots for each of at most 256 moves, and one for the new
 // line.
 claim before undo.save_record(_, record) { record.old_slots.size <= 2 * 256 + 1 }

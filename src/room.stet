@@ -128,7 +128,7 @@ pub spec fn Room.suits(self, lines: [Text], gap: Stretch, candidates: [Candidate
       and survey.stretch.start == 0
       and survey.stretch.end == lines.size
       and has_entries_at(lines, survey.stretch, survey.places)
-      and 10 * (entry_count(lines, survey.stretch) + 1) > 7 * lines.size
+      and survey.places.size == entry_count(lines, survey.stretch)
   }
 }
 

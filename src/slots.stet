@@ -68,6 +68,10 @@ pub fn save<E>(
     result.size == header.slot_count and is_saved_so_far(result, places)
   }
 
+  claim if succeeds {
+    any io.save_with(saved, durable, _) returned _ { saved == path and durable }
+  }
+
   var lines: ProofOnly<List<Text>> = proof_only([])
   io.save_with(path, add => {
     add(padded(header.line(), header.width))
