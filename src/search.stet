@@ -1,5 +1,6 @@
 // Finds baptisms by name and parish.
 import io
+import ./contents { is_sorted }
 import ./entry { Entry }
 import ./index { Index }
 import ./layout { Stretch }
@@ -48,14 +49,70 @@ pub fn find<E>(
   }
 }
 
+// These are entries of the file that sort after `after`, each once and in order.
+spec fn is_run(page: [Placed], lines: [Text], after: Str) -> Bool {
+  every j, one in page {
+    one.slot < lines.size
+      and lines[one.slot] == one.line
+      and one.line > after
+      and every i in 0..j { page[i].slot < one.slot }
+  }
+}
+
+// Lines with the same prefix are next to each other, so the first without it ends the search.
+proof fn prefix_is_contiguous(prefix: [u8], first: [u8], middle: [u8], last: [u8]) {
+  claim if first.starts_with(prefix) and last.starts_with(prefix) and first <= middle <= last {
+    middle.starts_with(prefix)
+  }
+}
+
 fn read_page(file: Slots, prefix: Str, after: Str, page_size: Size) -> List<Placed> {
+  require after.starts_with(prefix), page_size > 0
+  claim if succeeds {
+    every one in result { one.line.starts_with(prefix) }
+  }
+
+  // It has the file's next entries with this prefix, each once and in order, and skips none.
+  claim every found: List<Text> {
+    lines = file.lines(found)
+    if succeeds and file.began_as(found) and is_sorted(lines) {
+      is_run(result, lines, after) and every slot, line in lines {
+        if line > after and line.starts_with(prefix) {
+          result.any(one => one.slot == slot)
+            or (result.size == page_size and line > result[result.size - 1].line)
+        }
+      }
+    }
+  }
+
   var page = List<Placed>()
   var scan = Scan.new(Stretch { start: file.boundary(after), end: file.all().end })
   while page.size < page_size and file.next_entry(edit scan) is some(Placed { slot, line }) {
+    invariant page.size <= page_size and scan.rest.end == file.header.slot_count
+    invariant every one in page { one.line.starts_with(prefix) and one.slot < scan.rest.start }
+    invariant page.size < page_size or page[page.size - 1].slot + 1 == scan.rest.start
+    invariant every found: List<Text> {
+      lines = file.lines(found)
+      if file.began_as(found) and is_sorted(lines) {
+        is_run(page, lines, after) and every passed in 0..scan.rest.start {
+          lines[passed] <= after or page.any(one => one.slot == passed)
+        }
+      }
+    }
+
     // In a file that someone has put out of order, the pages could otherwise go round forever.
     if line < (page.last()?.line else after) { fail slots.damage_at(slot, "is out of order") }
     if line == after { continue }
-    if not line.starts_with(prefix) { break }
+    if not line.starts_with(prefix) {
+      prove every later: Text {
+        if after <= line <= later { not later.starts_with(prefix) }
+      } by {
+        prefix_is_contiguous(prefix.bytes, after.bytes, line.bytes, later.bytes)
+      }
+
+      break
+    }
+
     page.push(Placed { slot, line })
   }
 
