@@ -21,6 +21,11 @@ pub fn Entry.from_row(row: Str) -> Entry? {
 // which is by surname group, then parish and then date, since "/" and a tab come before anything in
 // a key. The last tab keeps a note's own spaces apart from the padding that follows it in the file.
 pub fn Entry.line(self, variants: Variants) -> Text {
+  // The line ends with every field, just as it was given.
+  claim if succeeds {
+    result.ends_with("\t{@date}\t{@surname}\t{@forename}\t{@parish}\t{@note}\t")
+  }
+
   if not is_date(@date) {
     fail Refusal { message: "the date has to be a real one, as YYYY, YYYY-MM or YYYY-MM-DD" }
   }

@@ -10,7 +10,7 @@ pub data Filing { variants: Variants, width: Width }
 
 // An entry that's too long is refused, since shortening it would lose its spelling.
 pub fn Filing.line(self, entry: Entry) -> Text {
-  claim if succeeds { result.size < @width }
+  claim if succeeds { result.size < @width and result == entry.line(@variants) }
 
   line = entry.line(@variants)
   if line.size >= @width {

@@ -115,7 +115,8 @@ pub fn Index.reading<T: Owned, E>(self, read: fn(Slots) -> T fails E | io.Error 
 
 // Files a line that `filing` made, unless it's there already. Either way it's durable on return.
 pub fn Index.add(self, line: Str, max_moves: MaxMoves = insertion.moves_per_shuffle) -> Outcome {
-  claim before insertion.insert(_, _, _, _) { undo.recover returned _ }
+  claim before insertion.insert(_, _, inserted, _) { inserted == line and undo.recover returned _ }
+  claim if succeeds { last insertion.insert returned outcome and outcome == result }
 
   // Nothing that it did, or that an earlier run left behind, can still be taken back.
   claim if succeeds { io.sync(@folder) returned _ and undo.is_settled() }

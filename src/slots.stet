@@ -43,12 +43,22 @@ pub fn damage_at(slot: Size, what: Str) -> Damage {
 
 fn padded(line: Str, width: Width) -> Text {
   require line.size < width
-  claim result.size == width
+  claim result.size == width and result.starts_with(line) and result[width - 1] == '\n'
+  claim every at in line.size..width - 1 { result[at] == ' ' }
 
   "{line}{" ".repeat(width - 1 - line.size)}\n"
 }
 
 fn unpadded(slot: Size, bytes: [u8]) -> Str {
+  // Padding and unpadding give back the line, unless it ends in a space. An entry's ends in a tab.
+  claim every line: Text {
+    every width: Width {
+      if line.size < width and not line.ends_with(" ") and bytes == padded(line, width).bytes {
+        succeeds and result == line
+      }
+    }
+  }
+
   body = bytes.strip_suffix("\n") else fail damage_at(slot, "has the wrong width")
   var size = body.size
   while size > 0 and body[size - 1] == ' ' { size -= 1 }
