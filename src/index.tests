@@ -1,4 +1,5 @@
 // These tests compare an index with a plain sorted list, by reading its file as text.
+import file_details
 import random
 import system { FakeDisk }
 import ./entry { Entry }
@@ -152,4 +153,82 @@ test "a search sees each entry once, though they're moved between its pages" {
   })
 
   expect seen == List.filled_by(40, n => numbered(1000 + n))
+}
+
+test "an index that was replaced by a different one isn't added to" {
+  index = new_index()
+  io.remove_tree("i")
+  (width, variants) = each((65, ""), (64, "Kane, Keane"))
+  _ = create("i", width, variants, [])
+  before = io.read("i/index.txt")
+  expect index.add(index.filing.line(numbered(1))) fails io.Error { reason: :changed, .. }
+  expect io.read("i/index.txt") == before
+}
+
+test "a search with nothing to repair needs no permission to write" {
+  index = new_index()
+  _ = index.add(index.filing.line(numbered(1)))
+  file_details.chmod("i/index.txt", 0x124)
+  expect index.add(index.filing.line(numbered(2))) fails io.Error { reason: :denied, .. }
+  expect index.reading(file => file.first_entry(file.all())) is not none
+}
+
+// Each spelling is listed with its group, so that the model below needs none of the real code.
+table Surname | spelling: Str | group: Int {
+  kane        | "Kane"        | 0
+  keane       | "keane"       | 0
+  cathain     | "Ó Catháin"   | 0
+  kan         | "Kan"         | 1
+  kanes       | "Kanes"       | 2
+}
+
+table Place | spelling: Str | group: Int {
+  doon      | "Doon"        | 0
+  loud_doon | "DOON"        | 0
+  doonbeg   | "Doon Beg"    | 1
+}
+
+table Forename | spelling: Str | group: Int {
+  sean         | "Seán"        | 0
+  plain_sean   | "sean"        | 0
+  unknown      | ""            | 1
+}
+
+data Baptism { surname: Surname, place: Place, forename: Forename }
+type Register = List<Baptism> where it.size <= 40
+
+fn Baptism.entry(self) -> Entry {
+  Entry {
+    date: "1850",
+    surname: @surname.spelling,
+    forename: @forename.spelling,
+    parish: @place.spelling,
+  }
+}
+
+test "a search finds just what a plain filter does" (
+  register: Register,
+  surname: Surname?,
+  place: Place?,
+  forename: Forename?,
+) {
+  _ = create("i", 64, "Kane, Keane, Ó Catháin", [])
+  index = Index.open("i")
+  for baptism in register { _ = index.add(index.filing.line(baptism.entry())) }
+
+  query = search.Query {
+    surname: surname.map(it => copy it.spelling),
+    forename: forename.map(it => copy it.spelling),
+    parish: place.map(it => copy it.spelling),
+  }
+
+  var rows = List<Text>()
+  search.find(index, query, 2, found => rows.push(found.row()))
+
+  matches = register.filter(
+    one => (surname is none or surname?.group == one.surname.group)
+      and (place is none or place?.group == one.place.group)
+      and (forename is none or forename?.group == one.forename.group)
+  )
+  expect rows.sorted() == Set.of(matches.map(one => one.entry().row())).keys().sorted()
 }

@@ -342,7 +342,8 @@ fn grow(folder: Path, file: Slots, survey: Survey, line: Str) -> Outcome {
 
   claim if succeeds { result.work is :grew(_) }
   claim before slots.save(path, header, _, _) {
-    path == slots.path_in(folder) and header.width == file.header.width
+    path == slots.path_in(folder)
+      and header == Header { ..file.header, slot_count: header.slot_count }
   }
 
   slot_count = layout.slot_count_for(survey.count())

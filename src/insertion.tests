@@ -119,3 +119,12 @@ test "the smallest stretch with room is respread, wherever the crowd is" (
 ) {
   _ = expect_smallest_stretch(spot, above, below, each(3, 600))
 }
+
+test "a file that grows leaves more room at a busy spot than elsewhere" {
+  lay_out(1000, slot => slot % 10 < 7)
+  slot = add(line_before(500)).slot
+  file = Slots.of(io.open("i/index.txt"))
+  expect file.header.slot_count == 1402
+  expect file.first_entry(Stretch { start: slot + 1, end: slot + 11 }) is none
+  expect file.first_entry(Stretch { start: slot - 10, end: slot }) is none
+}

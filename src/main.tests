@@ -80,6 +80,8 @@ test "an entry may fill its line" with scenarios {
 test "creating never overwrites" with scenarios {
   with_sample(() => {
     expect run_command("create i") == failure(2, "there's already an index there")
+    write_file("k/undo.json", "")
+    expect run_command("create k") == failure(2, "there's already an index there")
     write_file("j/variants.txt", "Kane, Keane")
     expect run_command("create j") == failure(2, "the folder already has a different variants.txt")
   })
@@ -266,5 +268,13 @@ test "whatever fails, several genealogists keep all that they were told is filed
     // Everyone can just submit their rows again.
     _ = output("add-rows i -", rows(100, 106))
     expect output("find i") == "{rows(0, 31)}{rows(100, 106)}"
+  })
+}
+
+test "the variants still work once the file has grown" with scenarios {
+  with_sample(() => {
+    expect output("add-rows i -", rows(0, 41)).contains("growing the file to 90 slots")
+    expect output("find i 'o murchu'") == "{mary}{sean}{john}"
+    expect output("check i") == "sound: 45 entries in 90 slots, 50% full\n"
   })
 }
