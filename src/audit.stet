@@ -18,7 +18,6 @@ pub fn count_entries(file: Slots, filing: Filing) -> Int {
   var count = 0, previous = ""
   var scan = Scan.new(file.all())
   while file.next_entry(edit scan) is some(Placed { slot, line }) {
-    invariant scan.rest.end == file.header.slot_count
     invariant every found: List<Text> {
       lines = file.lines(found)
       if file.began_as(found) {

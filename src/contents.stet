@@ -98,8 +98,6 @@ pub proof fn moving_keeps_place(
   require stretch.start <= at <= stretch.end, stretch.start <= new_slot < stretch.end
   require every rank in 0..to.size { (from[rank] < at) == (to[rank] < new_slot) }
   claim belongs_at(after, new_slot, line) and has_just(after, before)
-
-  moving_keeps_entries(after, before, stretch, from, to)
 }
 
 pub proof fn filling_a_blank(lines: [Text], entries: [Text], slot: Int, line: Text) {

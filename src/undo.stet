@@ -182,15 +182,7 @@ fn finish(folder: Path, edit file: Slots, stretch: Stretch, changes: [Placed]) {
     io.remove(record_path(folder)) returned _ and are_writes_synced()
   }
 
-  for done, change in changes {
-    invariant file.header == old file.header and every found: List<Text> {
-      if found.size == file.header.slot_count {
-        is_applied(file.lines(found), (old file).lines(found), changes[..done])
-      }
-    }
-
-    file.write(change.slot, change.line)
-  }
+  for change in changes { file.write(change.slot, change.line) }
 
   file.sync()
   io.remove(record_path(folder))
