@@ -73,6 +73,7 @@ pub spec fn is_moved(
     })
 }
 
+// Moving entries within a stretch, none past another, loses and repeats nothing.
 pub proof fn moving_keeps_entries(
   after: [Text],
   before: [Text],
@@ -80,10 +81,13 @@ pub proof fn moving_keeps_entries(
   from: [Size],
   to: [Size],
 ) {
-  require is_sorted(before), is_moved(after, before, stretch, from, to)
-  claim has_just(after, before)
+  about is_moved(after, before, stretch, from, to)
+  claim if is_sorted(before) and is_moved(after, before, stretch, from, to) {
+    has_just(after, before)
+  }
 }
 
+// If the entries around a new line end up on the same sides of `new_slot`, it belongs there.
 pub proof fn moving_keeps_place(
   after: [Text],
   before: [Text],
@@ -100,6 +104,7 @@ pub proof fn moving_keeps_place(
   claim belongs_at(after, new_slot, line) and has_just(after, before)
 }
 
+// Writing a new line in a blank where it belongs adds just that entry.
 pub proof fn filling_a_blank(lines: [Text], entries: [Text], slot: Int, line: Text) {
   require has_just(lines, entries),
     belongs_at(lines, slot, line),
@@ -108,6 +113,7 @@ pub proof fn filling_a_blank(lines: [Text], entries: [Text], slot: Int, line: Te
   claim has_just(lines.with_item_at(slot, line), entries + [line])
 }
 
+// One more entry goes from slot `left` to the blank slot `taken`, which turns `was` into `to`.
 pub proof fn one_more_move(
   now: [Text],
   before: [Text],
@@ -118,6 +124,10 @@ pub proof fn one_more_move(
   left: Int,
   taken: Int,
 ) {
+  about is_moved(now, before, stretch, from, was),
+    is_arrangement(to, stretch),
+    now.with_item_at(taken, now[left])
+
   require is_moved(now, before, stretch, from, was),
     is_arrangement(to, stretch),
     to.size == was.size
@@ -138,6 +148,7 @@ pub proof fn one_more_move(
   )
 }
 
+// A new file that has sorted entries at rising places, and is otherwise blank, has just those.
 pub proof fn laying_out(lines: [Text], places: [Size], in_order: [Text], entries: [Text]) {
   require has_just(in_order, entries), places.size == in_order.size
   require every j in 0..places.size {

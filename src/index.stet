@@ -4,10 +4,11 @@ import io
 import ./activity { Activity }
 import ./contents
 import ./filing { Filing }
-import ./insertion { MaxMoves, Outcome }
+import ./insertion { Outcome }
 import ./layout { Stretch }
 import ./names { Variants }
 import ./problems { Damage, Refusal }
+import ./respreading { MaxMoves }
 import ./slots { Header, Slots }
 import ./undo
 
@@ -114,7 +115,7 @@ pub fn Index.reading<T: Owned, E>(self, read: fn(Slots) -> T fails E | io.Error 
 }
 
 // Files a line that `filing` made, unless it's there already. Either way it's durable on return.
-pub fn Index.add(self, line: Str, max_moves: MaxMoves = insertion.moves_per_shuffle) -> Outcome {
+pub fn Index.add(self, line: Str, max_moves: MaxMoves = respreading.moves_per_shuffle) -> Outcome {
   claim before insertion.insert(_, _, inserted, _) { inserted == line and undo.recover returned _ }
   claim if succeeds { last insertion.insert returned outcome and outcome == result }
 

@@ -78,7 +78,7 @@ fn numbers_in(order: Order, count: Size) -> List<Int> {
 }
 
 test "the file matches a sorted list as it's respread and grows" {
-  outcomes = add_and_check(numbers_in(each(Order.all), 200), each(3, insertion.moves_per_shuffle))
+  outcomes = add_and_check(numbers_in(each(Order.all), 200), each(3, respreading.moves_per_shuffle))
   expect outcomes.any(outcome => outcome.work is :respread(_))
   expect outcomes.any(outcome => outcome.work is :grew(_))
 }

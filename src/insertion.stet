@@ -1,17 +1,13 @@
 // Puts a new line in the file, moving others if it has to.
 import io
 import ./activity { Activity }
-import ./contents { has_just, is_filed, is_moved, is_sorted }
+import ./contents { is_filed, is_sorted }
 import ./fullness
 import ./layout { Stretch }
-import ./plan { Move, Plan }
+import ./respreading { MaxMoves, respread }
 import ./room { Survey }
 import ./slots { Header, Placed, Slots }
 import ./undo
-
-// A move changes two slots, so this keeps every undo record small, however wide the stretch.
-pub const moves_per_shuffle = 256
-pub type MaxMoves = Int where 1 <= it <= moves_per_shuffle
 
 pub type Work = already_filed | used_blank | respread(Stretch) | grew(slot_count: Size)
 
@@ -71,6 +67,11 @@ pub fn insert(folder: Path, edit file: Slots, line: Str, max_moves: MaxMoves) ->
   claim before undo.save_record(_, record) { record.old_slots.size <= 2 * max_moves + 1 }
   claim if succeeds { undo.is_settled() }
 
+  // The stretch that's reported is the one that was respread.
+  claim if succeeds {
+    every respread(_, _, survey, _, _) returned _ { result.work == :respread(survey.stretch) }
+  }
+
   // A respreading is never a rewrite in disguise.
   claim before respread(_, _, survey, _, _) {
     8 * survey.stretch.size() < 7 * old file.header.slot_count + 8
@@ -99,7 +100,10 @@ pub fn insert(folder: Path, edit file: Slots, line: Str, max_moves: MaxMoves) ->
 
   match way {
     :blank(slot) => fill_blank(folder, edit file, slot, line)
-    :respread(survey) => respread(folder, edit file, survey, line, max_moves)
+    :respread(survey) => {
+      slot = respread(folder, edit file, survey, line, max_moves)
+      Outcome { slot, work: :respread(survey.stretch) }
+    }
     :grow(survey) => grow(folder, file, survey, line)
   }
 }
@@ -123,211 +127,6 @@ fn fill_blank(folder: Path, edit file: Slots, slot: Size, line: Str) -> Outcome 
   Outcome { slot, work: :used_blank }
 }
 
-// The new line goes in with the last shuffle. If an earlier one is interrupted, the stretch is left
-// partly respread, which is as good a file as any.
-fn respread(
-  folder: Path,
-  edit file: Slots,
-  survey: Survey,
-  line: Str,
-  max_moves: MaxMoves,
-) -> Outcome {
-  // Every byte that's written is in the stretch that's recorded and reported.
-  claim before io.File.write_at(_, at, bytes) {
-    (old file).is_within(survey.stretch, at, bytes.size)
-  }
-
-  claim before undo.shuffle(_, _, recorded, _) { recorded == survey.stretch }
-  claim before undo.shuffle(_, _, _, changes) { changes.size <= 2 * max_moves + 1 }
-  claim before undo.save_record(_, record) { record.old_slots.size <= 2 * max_moves + 1 }
-  claim file.header == old file.header
-  claim if succeeds { result.work == :respread(survey.stretch) }
-  claim never uses files except [files.read, undo.shuffle]
-  claim if succeeds { undo.is_settled() }
-
-  // It ends with the entries that it began with and the new one, each once and in order.
-  claim every found: List<Text> {
-    before = (old file).lines(found)
-    if succeeds and file.began_as(found) and survey.is_for(before, line) {
-      is_filed(file.lines(found), before, line, result.slot)
-    }
-  }
-
-  // As each shuffle starts, the file is sorted and has the entries that it began with. That's the
-  // file that recovery puts back if the shuffle is interrupted.
-  claim before shuffle(_, now, _, _) {
-    every found: List<Text> {
-      before = (old file).lines(found)
-      if now.began_as(found) and survey.is_for(before, line) { has_just(now.lines(found), before) }
-    }
-  }
-
-  spec original = file
-  stretch = survey.stretch
-  (new_slot, targets) = survey.spread_over(stretch)
-  spec planned = targets
-  var moves = Plan.new(stretch, survey.places, targets)
-  spec var places = survey.places
-  var changes = Map<Size, Text>(), move_count = 0
-  while moves.next_move() is some(move) {
-    invariant moves.stretch == stretch and every slot, _ in changes { stretch.has(slot) }
-    invariant undo.is_settled() and move_count <= max_moves and changes.size <= 2 * move_count
-    invariant moves.targets == planned and moves.places == places and file.header == original.header
-    invariant every rank, slot in moves.places {
-      slot == moves.targets[rank] or not changes.has(slot)
-    }
-
-    invariant every found: List<Text> {
-      before = original.lines(found)
-      if file.began_as(found) and survey.is_for(before, line) {
-        has_just(file.lines(found), before)
-          and is_moved(
-            with_changes(file.lines(found), changes),
-            before,
-            stretch,
-            survey.places,
-            moves.places,
-          )
-      }
-    }
-
-    if move_count == max_moves {
-      shuffle(folder, edit file, stretch, changes)
-      changes = Map()
-      move_count = 0
-      prove every found: List<Text> {
-        before = original.lines(found)
-        if file.began_as(found) and survey.is_for(before, line) {
-          has_just(file.lines(found), before)
-        }
-      } by {
-        contents.moving_keeps_entries(
-          file.lines(found),
-          original.lines(found),
-          stretch,
-          survey.places,
-          places,
-        )
-      }
-    }
-
-    spec earlier = changes
-    add_move(edit changes, file, move)
-    move_count += 1
-    prove every found: List<Text> {
-      before = original.lines(found)
-      if file.began_as(found) and survey.is_for(before, line) {
-        is_moved(
-          with_changes(file.lines(found), changes),
-          before,
-          stretch,
-          survey.places,
-          moves.places,
-        )
-      }
-    } by {
-      contents.one_more_move(
-        with_changes(file.lines(found), earlier),
-        original.lines(found),
-        stretch,
-        survey.places,
-        places,
-        moves.places,
-        move.from,
-        move.to,
-      )
-    }
-
-    spec places = moves.places
-  }
-
-  prove every found: List<Text> {
-    before = original.lines(found)
-    if file.began_as(found) and survey.is_for(before, line) {
-      is_filed(
-        with_changes(file.lines(found), changes).with_item_at(new_slot, line),
-        before,
-        line,
-        new_slot,
-      )
-    }
-  } by {
-    before = original.lines(found)
-    moved = with_changes(file.lines(found), changes)
-    contents.moving_keeps_place(
-      moved, before, stretch, survey.places, planned, survey.at, new_slot, line,
-    )
-    contents.filling_a_blank(moved, before, new_slot, line)
-  }
-
-  spec moved_only = changes
-  changes[new_slot] = line
-  prove every found: List<Text> {
-    if file.began_as(found) and new_slot < found.size {
-      with_changes(file.lines(found), changes)
-        == with_changes(file.lines(found), moved_only).with_item_at(new_slot, line)
-    }
-  }
-
-  shuffle(folder, edit file, stretch, changes)
-  Outcome { slot: new_slot, work: :respread(stretch) }
-}
-
-spec fn with_changes(lines: [Text], changes: Map<Size, Text>) -> [Text] {
-  opaque
-
-  claim result.size == lines.size
-  claim every slot in 0..lines.size { result[slot] == (changes.get(slot) else lines[slot]) }
-
-  range_list(0, lines.size).map(slot => changes.get(slot) else lines[slot])
-}
-
-fn add_move(edit changes: Map<Size, Text>, file: Slots, move: Move) {
-  // An entry only moves once, so the file still has it at its old slot.
-  proved require not changes.has(move.from)
-  claim changes.size <= old changes.size + 2
-  claim every slot, _ in changes {
-    (old changes).has(slot) or slot == move.from or slot == move.to
-  }
-
-  claim every found: List<Text> {
-    was = with_changes(file.lines(found), old changes)
-    if succeeds and file.began_as(found) and move.to < found.size and move.from < found.size {
-      with_changes(file.lines(found), changes)
-        == was.with_item_at(move.to, was[move.from]).with_item_at(move.from, "")
-    }
-  }
-
-  changes[move.to] = file.read(move.from)
-  changes[move.from] = ""
-}
-
-// Makes the changes from the top of the file down.
-fn shuffle(folder: Path, edit file: Slots, stretch: Stretch, changes: Map<Size, Text>) {
-  proved require every slot, _ in changes { stretch.has(slot) }
-  claim file.header == old file.header
-  claim if succeeds { undo.is_settled() }
-  claim before undo.shuffle(_, _, recorded, listed) {
-    recorded == stretch and listed.size == changes.size
-  }
-
-  claim every found: List<Text> {
-    if succeeds and file.began_as(found) {
-      file.lines(found) == with_changes((old file).lines(found), changes)
-    }
-  }
-
-  undo.shuffle(folder, edit file, stretch, in_order(changes))
-}
-
-fn in_order(changes: Map<Size, Text>) -> List<Placed> {
-  claim result.size == changes.size
-  claim every change in result { changes.get(change.slot) == change.line }
-  claim every slot, _ in changes { result.any(change => change.slot == slot) }
-
-  changes.map((slot, line) => Placed { slot, line }).sorted_by(change => change.slot)
-}
-
 // Writes a larger file beside the old one and renames it, which needs no undo record.
 fn grow(folder: Path, file: Slots, survey: Survey, line: Str) -> Outcome {
   claim every found: List<Text> {
@@ -340,7 +139,10 @@ fn grow(folder: Path, file: Slots, survey: Survey, line: Str) -> Outcome {
     }
   }
 
-  claim if succeeds { result.work is :grew(_) }
+  claim if succeeds {
+    result.work is :grew(_) and every io.save_with(_, durable, _) returned _ { durable }
+  }
+
   claim before slots.save(path, header, _, _) {
     path == slots.path_in(folder)
       and header == Header { ..file.header, slot_count: header.slot_count }

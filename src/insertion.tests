@@ -21,7 +21,7 @@ fn lay_out(slot_count: Size, is_used: fn(Size) -> Bool) {
 
 fn add(line: Str) -> Outcome {
   var file = Slots.of(io.open_to_write("i/index.txt", create: false))
-  insert("i", edit file, line, moves_per_shuffle)
+  insert("i", edit file, line, respreading.moves_per_shuffle)
 }
 
 test "a wide respreading is made of small shuffles" {

@@ -26,8 +26,7 @@ claim never uses files except [
   undo.recover,
 ]
 
-// An undo record is small: it has two slots for each of at most 256 moves, and one for the new
-// line.
+// An undo record is small, with two slots for each of at most 256 moves and one for the new line.
 claim before undo.save_record(_, record) { record.old_slots.size <= 2 * 256 + 1 }
 
 // No command looks at a slot until it has taken the lock, and has then either seen that there's no

@@ -82,6 +82,8 @@ pub fn save<E>(
     any io.save_with(saved, durable, _) returned _ { saved == path and durable }
   }
 
+  claim before io.save_with(_, durable, _) { durable }
+
   var lines: ProofOnly<List<Text>> = proof_only([])
   io.save_with(path, add => {
     add(padded(header.line(), header.width))
