@@ -16,6 +16,9 @@
 4. A search never sees a half-finished shuffle. It's repaired first.
 5. A respreading changes nothing outside its recorded stretch.
 6. The whole file is rewritten only when it's fuller than the limit.
+7. A respreading takes the smallest stretch with room, and each of its undo records is small.
+8. An addition doesn't go through all the entries, unless it grows the file or has to count them
+   because activity.json is lost or wrong.
 
 ## Other rules
 
