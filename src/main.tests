@@ -97,6 +97,20 @@ test "edited variants are noticed, since they would hide entries" with scenarios
   })
 }
 
+test "variants that aren't UTF-8 are refused, as rows are" with scenarios {
+  with_machine(() => {
+    write_file("latin", concat(["Murphy, ", [0xd3], " Murchu\n"]))
+    expect run_command("create i --variants latin") == failure(2, "the variants aren't UTF-8")
+  })
+}
+
+test "an index that has lost its variants is damaged" with scenarios {
+  with_sample(() => {
+    scenarios.main_host().edit_disk(disk => { _ = disk.files.swap_remove("i/variants.txt") })
+    expect run_command("check i") == failure(3, "the index is damaged: variants.txt is missing")
+  })
+}
+
 test "whatever fails, an index is created whole or not at all" with scenarios {
   with_machine(() => {
     check_all_or_nothing(
