@@ -111,6 +111,20 @@ test "an index that has lost its variants is damaged" with scenarios {
   })
 }
 
+test "no input is blamed on the system" (input: List<u8>) with scenarios {
+  with_machine(() => {
+    write_file("input", input)
+    expect run_command("create i {each("--variants", "--from")} input").exit_code is 0 | 2
+  })
+}
+
+test "whatever else is in one of an index's own files is damage" (junk: List<u8>) with scenarios {
+  with_sample(() => {
+    write_file("i/{each("index.txt", "variants.txt", "undo.json")}", junk)
+    expect run_command("check i").exit_code == 3
+  })
+}
+
 test "whatever fails, an index is created whole or not at all" with scenarios {
   with_machine(() => {
     check_all_or_nothing(
