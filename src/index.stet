@@ -73,16 +73,17 @@ fn save_evenly(path: Path, width: slots.Width, variants_checksum: u32, lines: [T
 // This only reads what never changes, so it needs no lock.
 pub fn Index.open(folder: Path) -> Index {
   Header { width, variants_checksum, .. } = Slots.of(io.open(slots.path_in(folder))).header
-  variants_text = io.read_text(variants_path(folder))
-  if crc.crc32(0, variants_text) != variants_checksum {
-    fail Damage { message: "variants.txt isn't the one that its entries were filed by" }
+  variants = load_variants(folder, variants_checksum)
+  Index { folder, filing: Filing { variants, width }, variants_checksum }
+}
+
+fn load_variants(folder: Path, checksum: u32) -> Variants {
+  saved = io.read(variants_path(folder)) catch io.Error { reason: :missing, .. } {
+    fail Damage { message: "variants.txt is missing" }
   }
 
-  Index {
-    folder,
-    filing: Filing { variants: Variants.parse(variants_text), width },
-    variants_checksum,
-  }
+  if crc.crc32(0, saved) == checksum and saved.utf8() is some(text) { return Variants.parse(text) }
+  fail Damage { message: "variants.txt isn't the one that its entries were filed by" }
 }
 
 // The file has to be opened again for each turn, since another run may have replaced it.

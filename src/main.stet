@@ -82,7 +82,8 @@ Find is cli.Cli { surname as "SURNAME" }
 fn create(folder: Path, options: Create) {
   claim before io.write_stdout(_) { index.create returned _ }
 
-  variants_text = if options.variants is some(file) { io.read_text(file.path()) } else { "" }
+  var variants_text = ""
+  if options.variants is some(file) { variants_text = names.supplied_text(io.read(file.path())) }
   filing = Filing { variants: Variants.parse(variants_text), width: options.width }
   var lines = List<Text>()
   if options.from is some(rows) { lines = filing.read_lines(io.reader_or_stdin(rows.path())) }

@@ -25,6 +25,11 @@ pub fn fold_required(name: Str, what: Str) -> Text {
   folded
 }
 
+// Returns the text of the variants that are supplied for a new index, or refuses it.
+pub fn supplied_text(bytes: [u8]) -> Text {
+  bytes.utf8() else fail Refusal { message: "the variants aren't UTF-8" }
+}
+
 // Maps each supplied spelling, folded, to its group's key.
 pub type Variants { keys: Map<Text, Text> }
 
