@@ -104,6 +104,21 @@ test "variants that aren't UTF-8 are refused, as rows are" with scenarios {
   })
 }
 
+test "variants with tabs for commas, or with CR for line breaks, are refused" with scenarios {
+  with_machine(() => {
+    (text, line) = each(
+      ("Murphy, Murphey\nKane\tKeane\n", 2),
+      ("Murphy, Murphey\rKane, Keane\r", 1),
+      ("# Clare\rKane, Keane\r", 1),
+    )
+    write_file("odd", text)
+    expect run_command("create i --variants odd") == failure(
+      2,
+      "line {line} of the variants: it has a control character, such as a tab in place of a comma",
+    )
+  })
+}
+
 test "an index that has lost its variants is damaged" with scenarios {
   with_sample(() => {
     scenarios.main_host().edit_disk(disk => { _ = disk.files.swap_remove("i/variants.txt") })
