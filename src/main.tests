@@ -119,6 +119,23 @@ test "variants with tabs for commas, or with CR for line breaks, are refused" wi
   })
 }
 
+// No surname can have a control character, so one in the variants is always between two spellings.
+test "whatever comes between two groups, they're kept apart or refused" with scenarios {
+  controls = List
+    .filled_by(0x2100, code => Char.of(u32(code)))
+    .filter_map(char => char)
+    .filter(char => char.is_unsafe_to_print())
+  (keane, cahane) = ("1850\tKeane\tTom\tDoon\t\n", "1850\tCahane\tTom\tDoon\t\n")
+  with_machine(() => {
+    for n, between in controls {
+      write_file("groups", "Kane,\tKeane{between}Cahan, Cahane\r\n")
+      created = run_command("create i{n} --variants groups --from -", input: "{keane}{cahane}")
+      if created.exit_code == 2 and between != '\n' { continue }
+      expect output("find i{n} Kane") == keane and output("find i{n} Cahan") == cahane
+    }
+  })
+}
+
 test "an index that has lost its variants is damaged" with scenarios {
   with_sample(() => {
     scenarios.main_host().edit_disk(disk => { _ = disk.files.swap_remove("i/variants.txt") })
