@@ -29,6 +29,8 @@
   filed", which is a success.
 - Each line of the variants is a group, with commas between its spellings, and the first gives the
   key. Lines that begin with # are comments. A spelling can't be in two groups.
+- `create` refuses variants that aren't UTF-8, or that have a control character, such as a lone CR. A
+  tab is allowed in a comment, and at either end of a spelling.
 - Variants apply only to surnames. O, Mac and Mc get no special treatment, so supply those forms.
 - One bad row refuses a whole input before anything is filed, and empty rows are skipped. After that,
   `add-rows` files and acknowledges the rows one at a time, in order, so a failure may leave some.

@@ -165,6 +165,11 @@ test "an index that was replaced by a different one isn't added to" {
   expect io.read("i/index.txt") == before
 }
 
+test "an index still opens if its variants would be refused today" {
+  _ = create("i", 64, "Kane\tKeane, Kean", [])
+  expect Index.open("i").filing.variants.key("Kean") == "KANEKEANE"
+}
+
 test "a search with nothing to repair needs no permission to write" {
   index = new_index()
   _ = index.add(index.filing.line(numbered(1)))

@@ -25,9 +25,32 @@ pub fn fold_required(name: Str, what: Str) -> Text {
   folded
 }
 
-// Returns the text of the variants that are supplied for a new index, or refuses it.
+// Returns the text of the variants that are supplied for a new index, or refuses it. `parse`
+// can't be this strict, since an index that exists has to go on reading its variants as it did.
 pub fn supplied_text(bytes: [u8]) -> Text {
-  bytes.utf8() else fail Refusal { message: "the variants aren't UTF-8" }
+  text = bytes.utf8() else fail Refusal { message: "the variants aren't UTF-8" }
+  for index, line in lines_of(text) {
+    if has_stray_control(line) {
+      fail refusal_at(index, "it has a control character, such as a tab in place of a comma")
+    }
+  }
+
+  text
+}
+
+// Folding would drop it, and so run two spellings together. A tab is harmless in a comment, or
+// at either end of a spelling.
+fn has_stray_control(line: Str) -> Bool {
+  line.chars.any(char => char != '\t' and char.is_unsafe_to_print())
+    or (not is_comment(line) and line.split(',').any(spelling => spelling.trim().has('\t')))
+}
+
+fn lines_of(text: Str) -> List<Str> { text.trim_prefix("\u{feff}").lines() }
+
+fn is_comment(line: Str) -> Bool { line.trim_start().starts_with("#") }
+
+fn refusal_at(index: Size, why: Str) -> Refusal {
+  Refusal { message: "line {index + 1} of the variants: {why}" }
 }
 
 // Maps each supplied spelling, folded, to its group's key.
@@ -37,11 +60,9 @@ pub type Variants { keys: Map<Text, Text> }
 // key. Blank lines and those that begin with # are skipped.
 pub fn Variants.parse(text: Str) -> Variants {
   var variants = Variants { keys: Map() }
-  for index, line in text.trim_prefix("\u{feff}").lines() {
-    if line.is_blank() or line.trim_start().starts_with("#") { continue }
-    variants.add_group(line) catch refusal {
-      fail Refusal { message: "line {index + 1} of the variants: {refusal.message}" }
-    }
+  for index, line in lines_of(text) {
+    if line.is_blank() or is_comment(line) { continue }
+    variants.add_group(line) catch refusal { fail refusal_at(index, refusal.message) }
   }
 
   variants

@@ -24,3 +24,8 @@ test "a spelling can't be in two groups, or be empty" {
     message: "line 1 of the variants: a spelling has no letters",
   }
 }
+
+test "a tab that joins no spellings is accepted" {
+  text = "\u{feff}# Clare\tand Kerry\r\n\t\n\tKane,\tKeane\t\r\n"
+  expect supplied_text(text) == text and Variants.parse(text).key("Keane") == "KANE"
+}
