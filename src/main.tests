@@ -87,6 +87,15 @@ test "creating never overwrites" with scenarios {
   })
 }
 
+test "creating leaves someone else's activity.json alone" with scenarios {
+  with_machine(() => {
+    write_file("i/activity.json", "a diary")
+    created = run_command("create i")
+    expect read_file("i/activity.json") == "a diary"
+    expect created == failure(2, "the folder already has an activity.json")
+  })
+}
+
 test "edited variants are noticed, since they would hide entries" with scenarios {
   with_sample(() => {
     write_file("i/variants.txt", "Murphey, Murphy")
