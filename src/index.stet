@@ -16,6 +16,11 @@ pub type Index { folder: Path, pub readonly filing: Filing, variants_checksum: u
 
 fn variants_path(folder: Path) -> Path { "{folder}/variants.txt" }
 
+// Nothing was at this path, once the lock had been taken.
+spec fn is_free(path: Path) -> Bool {
+  io.lock(shared: false) returned _ and after io.lock returned _ { io.exists(path) returned false }
+}
+
 // Makes an index that holds these lines, and returns how many different ones there were. It exists
 // from the moment that index.txt does, so a creation that was interrupted can be repeated.
 pub fn create(
@@ -31,6 +36,13 @@ pub fn create(
   // The new file is sorted, and has each of the lines exactly once.
   claim if succeeds {
     any slots.save(_, _, _, _) returned saved { contents.has_just(saved, lines) }
+  }
+
+  // No file that was in the folder is lost. A name is free, or already has just these bytes.
+  claim never uses files except [files.read, io.make_folders, io.lock, io.save, io.save_with]
+  claim before io.save_with(path, _, _) { is_free(path) }
+  claim before io.save(path, saved, _) {
+    is_free(path) or any io.read(read, _) returned had { read == path and had == saved }
   }
 
   spec given = lines
