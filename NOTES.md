@@ -41,4 +41,5 @@
   an interrupted shuffle to undo.
 - A reported line number is where the entry was then. Later additions may move it.
 - If activity.json is stale, as after a power cut, the file may grow somewhat after it passes 70%.
-- A new file has at least 64 slots. `create` never replaces an index, or a different variants.txt.
+- A new file has at least 64 slots. `create` refuses a folder that has an index.txt, an undo.json, an
+  activity.json or a different variants.txt.

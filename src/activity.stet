@@ -12,7 +12,7 @@ pub data Activity { entry_count: Size? = none, recent: List<Text> = [] }
 
 Activity is Json { is_saved = true }
 
-fn path_in(folder: Path) -> Path { "{folder}/activity.json" }
+pub fn path_in(folder: Path) -> Path { "{folder}/activity.json" }
 
 pub fn Activity.load(folder: Path) -> Activity {
   saved = io.read(path_in(folder)) catch io.Error { reason: :missing, .. } { return Activity {} }

@@ -60,9 +60,15 @@ pub fn create(
     fail Refusal { message: "the folder already has a different variants.txt" }
   }
 
+  if io.exists(activity.path_in(folder)) {
+    fail Refusal { message: "the folder already has an activity.json" }
+  }
+
   io.save(variants_path(folder), variants_text)
-  Activity { entry_count: lines.size }.save(folder)
   save_evenly(slots.path_in(folder), width, crc.crc32(0, variants_text), lines)
+
+  // This comes last, or it would be in the way when an interrupted creation is repeated.
+  Activity { entry_count: lines.size }.save(folder)
   lines.size
 }
 
