@@ -230,6 +230,15 @@ test "a check finds an edit that breaks the file" with scenarios {
   })
 }
 
+test "a check finds a header that has run into the next line" with scenarios {
+  with_sample(() => {
+    text = index_text()
+    write_file("i/index.txt", "{text[..127]}x{text[128..]}")
+    expect run_command("check i")
+      == failure(3, "the index is damaged: line 1 isn't an index's header")
+  })
+}
+
 test "a search stops at entries that are out of order" with scenarios {
   with_sample(() => {
     write_file("i/index.txt", index_text().replace("1860-11", "1800-11"))
