@@ -15,6 +15,8 @@ pub fn count_entries(file: Slots, filing: Filing) -> Int {
     }
   }
 
+  file.check_header()
+
   var count = 0, previous = ""
   var scan = Scan.new(file.all())
   while file.next_entry(edit scan) is some(Placed { slot, line }) {

@@ -41,6 +41,8 @@ pub fn damage_at(slot: Size, what: Str) -> Damage {
   Damage { message: "line {line_number(slot)} {what}" }
 }
 
+fn bad_header() -> Damage { Damage { message: "line 1 isn't an index's header" } }
+
 fn padded(line: Str, width: Width) -> Text {
   require line.size < width
   claim result.size == width and result.starts_with(line) and result[width - 1] == '\n'
@@ -171,7 +173,7 @@ pub spec fn Slots.began_as(self, found: [Text]) -> Bool {
 pub fn Slots.of(take file: io.File) -> Slots {
   size = file.size()
   start = file.read_exact(0, min(size, 64)) else fail file.error(:changed)
-  header = Header.parse(start) else fail Damage { message: "line 1 isn't an index's header" }
+  header = Header.parse(start) else fail bad_header()
   if size % header.width != 0
       or size / header.width != header.slot_count + 1
       or header.slot_count < layout.min_slot_count {
@@ -179,6 +181,12 @@ pub fn Slots.of(take file: io.File) -> Slots {
   }
 
   Slots { file, header }
+}
+
+// Opening the file only reads the header's words. This looks at every byte of its line.
+pub fn Slots.check_header(self) {
+  line = @file.read_exact(0, @header.width) else fail @file.error(:changed)
+  if line != padded(@header.line(), @header.width).bytes { fail bad_header() }
 }
 
 pub fn Slots.all(self) -> Stretch { Stretch { start: 0, end: @header.slot_count } }
