@@ -128,3 +128,9 @@ test "a file that grows leaves more room at a busy spot than elsewhere" {
   expect file.first_entry(Stretch { start: slot + 1, end: slot + 11 }) is none
   expect file.first_entry(Stretch { start: slot - 10, end: slot }) is none
 }
+
+test "the room at a busy spot isn't so large that an addition there is slow" {
+  lay_out(100_000, slot => slot % 10 < 7)
+  expect add(line_before(500)).work == :grew(140_002)
+  expect slots_read_to_add("{line_before(500)} 1") < 2 * few_slots
+}

@@ -64,3 +64,7 @@ awk -v slots=1431429 -v blanks=429429 '
 mv before.txt index/index.txt
 "$PROGRAM" add index 1901 Name77 Last 'Parish 5' | grep -q 'growing the file to 2004002 slots'
 [ "$("$PROGRAM" check index)" = "sound: 1,002,001 entries in 2004002 slots, 50% full" ]
+
+# The latest additions were favored as it grew, but not so much that their blanks are slow to read.
+expect_small_read find index name77
+expect_small_read add index 1902 Name77 Later 'Parish 5'
