@@ -14,6 +14,13 @@ pub spec fn is_arrangement(places: [Size], stretch: Stretch) -> Bool {
   }
 }
 
+// How many blanks come just before the entry of this rank, or after the last if there's no such
+// one.
+spec fn run_before(places: [Size], rank: Int, stretch: Stretch) -> Int {
+  start = if places.get(rank - 1) is some(above) { above + 1 } else { stretch.start }
+  (places.get(rank) else stretch.end) - start
+}
+
 pub const min_slot_count = 64
 
 // A new or rewritten file is half full.
@@ -32,6 +39,11 @@ pub fn spread(stretch: Stretch, is_busy: [Bool]) -> List<Size> {
 
   // Every entry gets a slot of its own, inside the stretch and in order.
   claim result.size == is_busy.size and is_arrangement(result, stretch)
+
+  // Commands read through blanks, so no run of them is over 128 times the average, rounded up.
+  claim every rank in 0..=result.size {
+    (run_before(result, rank, stretch) - 1) * result.size <= 128 * (stretch.size() - result.size)
+  }
 
   count = is_busy.size
   blanks = stretch.size() - count
