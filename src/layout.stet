@@ -29,39 +29,63 @@ pub fn slot_count_for(entry_count: Size) -> Size { max(2 * entry_count, min_slot
 // An entry is *busy* while it's one of this many latest additions.
 pub const busy_count = 32
 
+// A quiet entry weighs `busy_count`. Without a limit on the others, the blanks at a busy spot would
+// grow with the file, and so would the time to read through them.
+const max_weight = 128 * busy_count
+
 // Chooses a slot in the stretch for each entry, given whether each is busy.
 //
 // An entry gets its share of the blanks, half on either side, by its weight. A busy one weighs more
-// by the number of entries. So a stretch with all the latest additions gives half its blanks to
-// them and shares the other half evenly, and one with few of them is spread almost evenly.
+// by the number of entries, up to `max_weight`. So a stretch with all the latest additions gives up
+// to half its blanks to them and shares the rest evenly, and one with few is spread almost evenly.
 pub fn spread(stretch: Stretch, is_busy: [Bool]) -> List<Size> {
   require is_busy.size <= stretch.size()
 
   // Every entry gets a slot of its own, inside the stretch and in order.
   claim result.size == is_busy.size and is_arrangement(result, stretch)
 
-  // Commands read through blanks, so no run of them is over 128 times the average, rounded up.
+  // Commands read through blanks, so no run of them is over 128 times the average, plus one.
   claim every rank in 0..=result.size {
     (run_before(result, rank, stretch) - 1) * result.size <= 128 * (stretch.size() - result.size)
   }
 
   count = is_busy.size
   blanks = stretch.size() - count
-  weights = is_busy.map(busy => if busy { busy_count + count } else { busy_count })
+  busy_weight = min(busy_count + count, max_weight)
+  weights = is_busy.map(busy => if busy { busy_weight } else { busy_count })
   total = weights.sum()
+  prove every weight in weights { busy_count <= weight <= max_weight }
+  prove total >= busy_count * count
   var slots = List<Size>(), weight_before = 0, blanks_before = 0
   for rank, weight in weights {
     invariant blanks_before * total <= blanks * weight_before
     invariant every slot in slots { slot < stretch.start + rank + blanks_before }
+    invariant weight_before == weights[..rank].sum() and slots.size == rank
+    invariant blanks * (2 * weight_before - max_weight) <= (blanks_before + 1) * 2 * total
+    invariant rank == 0 or slots[rank - 1] == stretch.start + rank - 1 + blanks_before
+    invariant rank > 0 or blanks_before == 0
+    invariant every i in 0..rank { (run_before(slots, i, stretch) - 1) * count <= 128 * blanks }
 
     spec earlier = blanks_before
     blanks_before = share(blanks, 2 * weight_before + weight, 2 * total)
     prove earlier <= blanks_before
+    proof run_is_short(blanks, count, total, weight_before, earlier, blanks_before)
     slots.push(stretch.start + rank + blanks_before)
     weight_before += weight
   }
 
+  proof run_is_short(blanks, count, total, total, blanks_before, blanks)
   slots
+}
+
+// Two neighbors' shares of the blanks are at most `max_weight` apart, out of `total`.
+proof fn run_is_short(blanks: Int, count: Int, total: Int, weight: Int, earlier: Int, later: Int) {
+  require blanks >= 0, count >= 0, total >= busy_count * count
+  require blanks * (2 * weight - max_weight) <= (earlier + 1) * 2 * total
+  require later * 2 * total <= blanks * (2 * weight + max_weight)
+  claim (later - earlier - 1) * count <= 128 * blanks
+
+  prove (later - earlier - 1) * total <= blanks * max_weight
 }
 
 // Returns that fraction of `amount`, rounded down.
