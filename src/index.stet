@@ -16,6 +16,9 @@ pub type Index { folder: Path, pub readonly filing: Filing, variants_checksum: u
 
 fn variants_path(folder: Path) -> Path { "{folder}/variants.txt" }
 
+// With the slash, it's the folder that's locked, and a missing one is never made into a lock file.
+fn lock_path(folder: Path) -> Path { "{folder}/" }
+
 // Nothing was at this path, once the lock had been taken.
 spec fn is_free(path: Path) -> Bool {
   io.lock(shared: false) returned _ and after io.lock returned _ { io.exists(path) returned false }
@@ -51,7 +54,7 @@ pub fn create(
   prove contents.has_just(lines, given)
 
   io.make_folders(folder)
-  _lock = io.lock("{folder}/")
+  _lock = io.lock(lock_path(folder))
   if io.exists(slots.path_in(folder)) or undo.is_pending(folder) {
     fail Refusal { message: "there's already an index there" }
   }
@@ -118,7 +121,10 @@ fn Index.slots_of(self, take file: io.File) -> Slots {
 fn Index.writing<T: Owned, E>(self, change: fn(edit Slots) -> T fails E | io.Error | Damage) -> T {
   claim before undo.recover(_, _) { io.lock(shared: false) returned _ }
 
-  _lock = io.lock("{@folder}/")
+  // A file that was opened before the lock was taken might have been replaced by a growth.
+  claim before io.open_to_write(_, _, _) { io.lock(lock_path(@folder), shared: false) returned _ }
+
+  _lock = io.lock(lock_path(@folder))
   var file = @slots_of(io.open_to_write(slots.path_in(@folder), create: false))
   undo.recover(@folder, edit file)
   change(edit file)
@@ -127,7 +133,9 @@ fn Index.writing<T: Owned, E>(self, change: fn(edit Slots) -> T fails E | io.Err
 // Lets `read` look at the file while it's whole and nobody is changing it. This only needs
 // permission to write if there's something to repair.
 pub fn Index.reading<T: Owned, E>(self, read: fn(Slots) -> T fails E | io.Error | Damage) -> T {
-  lock = io.lock("{@folder}/", shared: true)
+  claim before io.open(_) { io.lock(lock_path(@folder)) returned _ }
+
+  lock = io.lock(lock_path(@folder), shared: true)
   if not undo.is_pending(@folder) { return read(@slots_of(io.open(slots.path_in(@folder)))) }
   _ = take lock
   @writing((edit file) => read(file))

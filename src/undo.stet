@@ -117,8 +117,9 @@ pub fn recover(folder: Path, edit file: Slots) {
     }
   }
 
+  // A slot is only written if the record lists it, and the record would outlast a power cut.
   claim before Slots.write(_, slot, _) {
-    any load_record(_) returned some(record) {
+    io.sync(folder) returned _ and any load_record(_) returned some(record) {
       record.old_slots.any(old_slot => old_slot.slot == slot)
     }
   }
