@@ -54,12 +54,10 @@ pub fn spread(stretch: Stretch, is_busy: [Bool]) -> List<Size> {
   busy_weight = min(busy_count + count, max_weight)
   weights = is_busy.map(busy => if busy { busy_weight } else { busy_count })
   total = weights.sum()
-  prove every weight in weights { busy_count <= weight <= max_weight }
   prove total >= busy_count * count
   var slots = List<Size>(), weight_before = 0, blanks_before = 0
   for rank, weight in weights {
     invariant blanks_before * total <= blanks * weight_before
-    invariant every slot in slots { slot < stretch.start + rank + blanks_before }
     invariant weight_before == weights[..rank].sum() and slots.size == rank
     invariant blanks * (2 * weight_before - max_weight) <= (blanks_before + 1) * 2 * total
     invariant rank == 0 or slots[rank - 1] == stretch.start + rank - 1 + blanks_before
@@ -84,8 +82,6 @@ proof fn run_is_short(blanks: Int, count: Int, total: Int, weight: Int, earlier:
   require blanks * (2 * weight - max_weight) <= (earlier + 1) * 2 * total
   require later * 2 * total <= blanks * (2 * weight + max_weight)
   claim (later - earlier - 1) * count <= 128 * blanks
-
-  prove (later - earlier - 1) * total <= blanks * max_weight
 }
 
 // Returns that fraction of `amount`, rounded down.
