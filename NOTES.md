@@ -4,9 +4,18 @@
 
 - **Are two identical entries one baptism?** They're taken to be, so that an addition can be
   repeated after a crash. Two baptisms that agree in every other field need different notes.
+  `create --from` merges them too, and only its count shows that.
 - **May the variants change once an index exists?** Not in place: that would refile entries all over
   the file, and SPEC.md allows a rewrite only for fullness. Make a new index from the old one.
 - **What is the limit on fullness?** SPEC.md gives no number. It's 70% of the slots.
+- **Should a line of the variants with no comma be refused?** It isn't, since a list may have a
+  surname with no variants. But then "Kane; Keane" is quietly one spelling, as is "Keane # Clare".
+- **Should a last row with no line break be refused?** It isn't, since some editors save files so. But
+  then input that was cut off in a parish or a note is filed as it stands.
+- **Should `check` notice an entry that was edited or blanked?** It can't. That needs a checksum in
+  each line, which changes the format, and a count that's more than a hint.
+- **Should runs be served in order?** They aren't. During a long `add-rows`, others only get a turn
+  by luck, and on a slow disk that could take long. A pause between rows would slow the import.
 
 ## Rules that must always hold
 
@@ -36,10 +45,12 @@
   `add-rows` files and acknowledges the rows one at a time, in order, so a failure may leave some.
 - An entry that was interrupted before its acknowledgment may or may not be in the index.
 - `find` matches whole names, and prints by surname group, parish and date. No match is a success.
+  A `--forename` with no letters matches the entries whose forename has none.
   A long search may or may not show entries that are added while it runs.
 - Runs wait for each other with no time limit. A search needs permission to write only if there's
   an interrupted shuffle to undo.
 - A reported line number is where the entry was then. Later additions may move it.
-- If activity.json is stale, as after a power cut, the file may grow somewhat after it passes 70%.
+- If activity.json is stale, as after a power cut, the file may grow late, by as many entries as its
+  count is short. If it can't be read or saved, an addition fails before it files anything.
 - A new file has at least 64 slots. `create` refuses a folder that has an index.txt, an undo.json, an
   activity.json or a different variants.txt.
