@@ -161,8 +161,10 @@ test "no input is blamed on the system" (input: List<u8>) with scenarios {
 
 test "whatever else is in one of an index's own files is damage" (junk: List<u8>) with scenarios {
   with_sample(() => {
-    write_file("i/{each("index.txt", "variants.txt", "undo.json")}", junk)
-    expect run_command("check i").exit_code == 3
+    path = "i/{each("index.txt", "variants.txt", "undo.json")}"
+    is_unchanged = scenarios.read_file_bytes(path) == junk
+    write_file(path, junk)
+    expect run_command("check i").exit_code == if is_unchanged { 0 } else { 3 }
   })
 }
 
