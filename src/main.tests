@@ -145,6 +145,19 @@ test "whatever comes between two groups, they're kept apart or refused" with sce
   })
 }
 
+test "variants with a semicolon for a comma, or a comment after them, are refused" with scenarios {
+  with_machine(() => {
+    (text, line, char) = each(
+      ("Murphy, Murphey\nKane; Keane\n", 2, ";"),
+      ("# Clare\n\nMurphy, Murphey # Clare\n", 3, "#"),
+    )
+    write_file("odd", text)
+    expect run_command("create i --variants odd")
+      == failure(2, "line {line} of the variants: a spelling can't hold \"{char}\"")
+    expect read_file("i/index.txt") is none and read_file("i/variants.txt") is none
+  })
+}
+
 test "an index that has lost its variants is damaged" with scenarios {
   with_sample(() => {
     scenarios.main_host().edit_disk(disk => { _ = disk.files.swap_remove("i/variants.txt") })
