@@ -158,6 +158,42 @@ test "variants with a semicolon for a comma, or a comment after them, are refuse
   })
 }
 
+// What may follow a spelling in a list of variants. A mark is meant as a comma would be.
+type Gap = comma | padded_comma | line_break | comment_line | mark(Mark)
+type Mark = u8 where it < 128 and not (it.is_letter() or it.is_digit() or "\n .-'`\"".has(it))
+type Gaps = List<Gap> where it.size <= 6
+
+test "if variants are accepted, each spelling finds its whole group" (gaps: Gaps) with scenarios {
+  var text = "O'Name 0", groups: List<List<Int>> = [[0]]
+  for index, gap in gaps {
+    text.add(match gap {
+      :comma => ","
+      :padded_comma => "\t,\t "
+      :line_break => "\r\n"
+      :comment_line => "\n# Clare; p. 3\n\n"
+      :mark(mark) => " {Char(mark)} "
+    })
+
+    text.add("O'Name {index + 1}")
+    if gap is :line_break | :comment_line { groups.push([]) }
+    groups[groups.size - 1].push(index + 1)
+  }
+
+  with_machine(() => {
+    write_file("groups", text)
+    register = rows_named(groups.flatten())
+    created = run_command("create i --variants groups --from -", input: register)
+    if created.exit_code == 2 and gaps.any(gap => gap is :mark(_)) { return }
+    for group in groups {
+      for n in group { expect output("find i oname{n}") == rows_named(group) }
+    }
+  })
+}
+
+fn rows_named(numbers: [Int]) -> Text {
+  numbers.map(n => "1850\tO'Name {n}\tTom\tDoon\t\n").join("")
+}
+
 test "an index that has lost its variants is damaged" with scenarios {
   with_sample(() => {
     scenarios.main_host().edit_disk(disk => { _ = disk.files.swap_remove("i/variants.txt") })
