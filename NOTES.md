@@ -8,8 +8,6 @@
 - **May the variants change once an index exists?** Not in place: that would refile entries all over
   the file, and SPEC.md allows a rewrite only for fullness. Make a new index from the old one.
 - **What is the limit on fullness?** SPEC.md gives no number. It's 70% of the slots.
-- **Should a line of the variants with no comma be refused?** It isn't, since a list may have a
-  surname with no variants. But then "Kane; Keane" is quietly one spelling, as is "Keane # Clare".
 - **Should a last row with no line break be refused?** It isn't, since some editors save files so. But
   then input that was cut off in a parish or a note is filed as it stands.
 - **Should `check` notice an entry that was edited or blanked?** It can't. That needs a checksum in
@@ -28,6 +26,7 @@
 7. A respreading takes the smallest stretch with room, and each of its undo records is small.
 8. An addition doesn't go through all the entries, unless it grows the file or has to count them
    because activity.json is lost or wrong.
+9. Any spelling that I list in variants that are accepted finds its whole group.
 
 ## Other rules
 
@@ -37,9 +36,12 @@
 - Entries are the same only if every field is spelled the same. A repeat is reported as "already
   filed", which is a success.
 - Each line of the variants is a group, with commas between its spellings, and the first gives the
-  key. Lines that begin with # are comments. A spelling can't be in two groups.
+  key. A group may have just one. Lines that begin with # are comments. A spelling can't be in two
+  groups.
 - `create` refuses variants that aren't UTF-8, or that have a control character, such as a lone CR. A
   tab is allowed in a comment, and at either end of a spelling.
+- A refusal of an ASCII character in a spelling gives the line's number and the character, with a
+  control character written as U+0009. An index that exists opens whatever its variants hold.
 - Variants apply only to surnames. O, Mac and Mc get no special treatment, so supply those forms.
 - One bad row refuses a whole input before anything is filed, and empty rows are skipped. After that,
   `add-rows` files and acknowledges the rows one at a time, in order, so a failure may leave some.

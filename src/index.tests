@@ -166,7 +166,7 @@ test "an index that was replaced by a different one isn't added to" {
 }
 
 test "an index still opens if its variants would be refused today" {
-  _ = create("i", 64, "Kane\tKeane, Kean", [])
+  _ = create("i", 64, "Kane{each("\t", "; ", " # ")}Keane, Kean", [])
   expect Index.open("i").filing.variants.key("Kean") == "KANEKEANE"
 }
 

@@ -115,16 +115,14 @@ test "variants that aren't UTF-8 are refused, as rows are" with scenarios {
 
 test "variants with tabs for commas, or with CR for line breaks, are refused" with scenarios {
   with_machine(() => {
-    (text, line) = each(
-      ("Murphy, Murphey\nKane\tKeane\n", 2),
-      ("Murphy, Murphey\rKane, Keane\r", 1),
-      ("# Clare\rKane, Keane\r", 1),
+    (text, line, why) = each(
+      ("Murphy, Murphey\nKane\tKeane\n", 2, "a spelling can't hold a control character (U+0009)"),
+      ("Murphy, Murphey\rKane, Keane\r", 1, "a spelling can't hold a control character (U+000D)"),
+      ("# Clare\rKane, Keane\r", 1, "it has a control character"),
     )
     write_file("odd", text)
-    expect run_command("create i --variants odd") == failure(
-      2,
-      "line {line} of the variants: it has a control character, such as a tab in place of a comma",
-    )
+    expect run_command("create i --variants odd")
+      == failure(2, "line {line} of the variants: {why}, such as a tab in place of a comma")
   })
 }
 

@@ -30,7 +30,11 @@ pub fn fold_required(name: Str, what: Str) -> Text {
 pub fn supplied_text(bytes: [u8]) -> Text {
   text = bytes.utf8() else fail Refusal { message: "the variants aren't UTF-8" }
   for index, line in lines_of(text) {
-    if has_stray_control(line) {
+    if not is_comment(line) and stray_character(line) is some(char) {
+      fail refusal_at(index, "a spelling can't hold {describe(char)}")
+    }
+
+    if line.chars.any(char => char != '\t' and char.is_unsafe_to_print()) {
       fail refusal_at(index, "it has a control character, such as a tab in place of a comma")
     }
   }
@@ -38,11 +42,23 @@ pub fn supplied_text(bytes: [u8]) -> Text {
   text
 }
 
-// Folding would drop it, and so run two spellings together. A tab is harmless in a comment, or
-// at either end of a spelling.
-fn has_stray_control(line: Str) -> Bool {
-  line.chars.any(char => char != '\t' and char.is_unsafe_to_print())
-    or (not is_comment(line) and line.split(',').any(spelling => spelling.trim().has('\t')))
+// The ASCII characters that names aren't written with. Folding would drop one that was meant to
+// separate two spellings, and so run them together.
+const strays = ascii_set_where(c => not (c.is_letter() or c.is_digit() or " .-'`\"".has(c)))
+
+// Returns the first of those in a group's spellings. A tab is harmless at either end of one.
+fn stray_character(line: Str) -> Char? {
+  for padded in line.split(',') {
+    spelling = padded.trim_chars(ascii_set(" \t")).bytes
+    if spelling.find_in(strays) is some(at) { return Char(spelling[at]) }
+  }
+
+  none
+}
+
+fn describe(char: Char) -> Text {
+  if not char.is_unsafe_to_print() { return "\"{char}\"" }
+  "a control character (U+{Int(char).hex(4).upper_ascii()}), such as a tab in place of a comma"
 }
 
 fn lines_of(text: Str) -> List<Str> { text.trim_prefix("\u{feff}").lines() }
