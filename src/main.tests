@@ -260,6 +260,23 @@ test "each row is acknowledged, and one bad row stops them all" with scenarios {
   })
 }
 
+fn cut_off(row_number: Int) -> CommandResult {
+  failure(2, "row {row_number}: it has no line break, so the input may have been cut off")
+}
+
+test "a last row that's cut off on standard input is refused" with scenarios {
+  with_sample(() => {
+    before = index_text()
+    input = "1851\tO'Brien\tMary\tDoon\n1852\tO'Brien\tPat\tKilke"
+    expect run_command("add-rows i -", input: input) == cut_off(2)
+    expect index_text() == before
+
+    cut_note = "1843\tKane\tTom\tDoon\n1844\tKane\tAnn\tDoon\tof Pat and N"
+    expect run_command("create doon --from -", input: cut_note) == cut_off(2)
+    expect read_file("doon/index.txt") is none and read_file("doon/variants.txt") is none
+  })
+}
+
 table Harm     | text: Str   | replacement: Str | report: Str {
   wrong_key    | "\tBrien"   | "\tBrian"        | "line 57 is under the wrong key"
   bad_date     | "1851"      | "185x"           | "line 57 isn't an entry: the date has to be a real one"
