@@ -277,6 +277,48 @@ test "a last row that's cut off on standard input is refused" with scenarios {
   })
 }
 
+// Each way to send a row, with what a search then prints for it. They're in the file's order.
+const sent_rows: List<(Text, Text)> = [
+  ("\u{feff}1843\tKane\tTom\tKilkee\n", "1843\tKane\tTom\tKilkee\t\n"),
+  ("\n", ""),
+  ("1844\tKane\t\tKilkee\tof Nóra\r\n", "1844\tKane\t\tKilkee\tof Nóra\n"),
+  ("\r\n", ""),
+  ("1845\tKane\tAnn\tKilkee\t\n", "1845\tKane\tAnn\tKilkee\t\n"),
+]
+
+test "wherever standard input is cut, only rows that were sent whole are filed" with scenarios {
+  is_adding = each(true, false)
+  whole = sent_rows.map(sent => copy sent.0).join("").bytes
+  with_machine(() => {
+    for size in 0..=whole.size {
+      input = whole[..size]
+      if is_adding { _ = output("create i{size}") }
+      command = if is_adding { "add-rows i{size} -" } else { "create i{size} --from -" }
+      ran = run_command(command, input: input)
+
+      found = run_command("find i{size}")
+      complete = input.count(byte => byte == '\n')
+      if input.is_empty() or input == "\u{feff}".bytes or input.ends_with("\n") {
+        expect ran.exit_code == 0 and found.exit_code == 0
+        expect found.stdout == sent_rows[..complete].map(sent => copy sent.1).join("")
+      } else {
+        expect found.stdout == "" and found.exit_code == if is_adding { 0 } else { 1 }
+        expect ran == cut_off(complete + 1)
+      }
+    }
+  })
+}
+
+test "a file that's given by name may end without a line break" with scenarios {
+  with_machine(() => {
+    write_file("saved", "\u{feff}{mary}{ann.trim_suffix("\n")}")
+    _ = output("create i --from saved")
+    _ = output("create j")
+    _ = output("add-rows j saved")
+    expect output("find i") == "{ann}{mary}" and output("find j") == "{ann}{mary}"
+  })
+}
+
 table Harm     | text: Str   | replacement: Str | report: Str {
   wrong_key    | "\tBrien"   | "\tBrian"        | "line 57 is under the wrong key"
   bad_date     | "1851"      | "185x"           | "line 57 isn't an entry: the date has to be a real one"
