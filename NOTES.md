@@ -8,8 +8,9 @@
 - **May the variants change once an index exists?** Not in place: that would refile entries all over
   the file, and SPEC.md allows a rewrite only for fullness. Make a new index from the old one.
 - **What is the limit on fullness?** SPEC.md gives no number. It's 70% of the slots.
-- **Should a last row with no line break be refused?** It isn't, since some editors save files so. But
-  then input that was cut off in a parish or a note is filed as it stands.
+- **Should a pipe that's given by name need its last line break?** It doesn't, since any file that's
+  given by name may end without one. So a row that's cut off in /dev/stdin, a named pipe or `<(…)`
+  is filed as it stands. The alternative is to let off only regular files.
 - **Should `check` notice an entry that was edited or blanked?** It can't. That needs a checksum in
   each line, which changes the format, and a count that's more than a hint.
 - **Should runs be served in order?** They aren't. During a long `add-rows`, others only get a turn
@@ -27,6 +28,7 @@
 8. An addition doesn't go through all the entries, unless it grows the file or has to count them
    because activity.json is lost or wrong.
 9. Any spelling that I list in variants that are accepted finds its whole group.
+10. Wherever standard input (`-`) is cut, no entry is filed that differs from the row being sent.
 
 ## Other rules
 
@@ -45,6 +47,8 @@
 - Variants apply only to surnames. O, Mac and Mc get no special treatment, so supply those forms.
 - One bad row refuses a whole input before anything is filed, and empty rows are skipped. After that,
   `add-rows` files and acknowledges the rows one at a time, in order, so a failure may leave some.
+- `-` needs its last line break even if it's redirected from a file, and a lone CR isn't one. Input
+  that's empty, or only a byte-order mark, has no rows and needs none.
 - An entry that was interrupted before its acknowledgment may or may not be in the index.
 - `find` matches whole names, and prints by surname group, parish and date. No match is a success.
   A `--forename` with no letters matches the entries whose forename has none.

@@ -1,5 +1,7 @@
 // Turns what people submit into the lines of one index, or refuses it.
 import io
+import streams
+import system
 import ./entry { Entry }
 import ./names { Variants }
 import ./problems { Refusal }
@@ -22,18 +24,31 @@ pub fn Filing.line(self, entry: Entry) -> Text {
   line
 }
 
-// Reads every row, so that a mistake in any of them is found before anything is filed.
-pub fn Filing.read_lines(self, take rows: io.Reader) -> List<Text> {
-  var lines = List<Text>(), row_number = 0
-  rows.each_line(row => {
-    row_number += 1
-    if row.is_empty() { return }
-    lines.push(@line(parse_row(row))) catch refusal {
-      fail Refusal { message: "row {row_number}: {refusal.message}" }
+// Reads every row of a file, or of standard input if there's no path, so that a mistake in any of
+// them is found before anything is filed.
+pub fn Filing.read_lines(self, path: Path?) -> List<Text> {
+  var input = io.reader_or_stdin(path), rows = streams.LineReader.new(system.no_limit)
+  var lines = List<Text>()
+  while rows.next(() => input.next()) catch streams.LineTooLong(_) { panic("there's no limit") } {
+    var row = rows.line()
+    if rows.number == 1 and row.strip_prefix("\u{feff}") is some(rest) { row = rest }
+    if row.is_empty() { continue }
+
+    // What's left of a row may still be a valid one. A file is let off, as editors save them so.
+    if path is none and not rows.line_with_ending().ends_with("\n") {
+      fail refusal_at(rows.number, "it has no line break, so the input may have been cut off")
     }
-  })
+
+    lines.push(@line(parse_row(row))) catch refusal {
+      fail refusal_at(rows.number, refusal.message)
+    }
+  }
 
   lines
+}
+
+fn refusal_at(row_number: Size, why: Str) -> Refusal {
+  Refusal { message: "row {row_number}: {why}" }
 }
 
 fn parse_row(row: [u8]) -> Entry {

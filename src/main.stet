@@ -86,7 +86,7 @@ fn create(folder: Path, options: Create) {
   if options.variants is some(file) { variants_text = names.supplied_text(io.read(file.path())) }
   filing = Filing { variants: Variants.parse(variants_text), width: options.width }
   var lines = List<Text>()
-  if options.from is some(rows) { lines = filing.read_lines(io.reader_or_stdin(rows.path())) }
+  if options.from is some(rows) { lines = filing.read_lines(rows.path()) }
   count = index.create(folder, options.width, variants_text, lines)
   io.write_stdout("created an index of {count.with_noun("entry", "entries")}\n")
 }
@@ -104,7 +104,7 @@ fn add_rows(folder: Path, rows: Path?) {
   claim never uses Stdout except [acknowledge]
 
   opened = Index.open(folder)
-  for line in opened.filing.read_lines(io.reader_or_stdin(rows)) { acknowledge(opened.add(line)) }
+  for line in opened.filing.read_lines(rows) { acknowledge(opened.add(line)) }
 }
 
 fn acknowledge(outcome: Outcome) {

@@ -62,8 +62,9 @@ test "bad rows make no index" with scenarios {
       2,
       "row 2: expected a date, surname, forename, parish and perhaps a note, between tabs",
     )
-    expect run_command("create i --from -", input: [0xd3]) == failure(2, "row 1: it isn't UTF-8")
-    expect run_command("create i --from - --width 64", input: "1850\tA\tB\tC\t{"x".repeat(48)}")
+    expect run_command("create i --from -", input: [0xd3, '\n'])
+      == failure(2, "row 1: it isn't UTF-8")
+    expect run_command("create i --from - --width 64", input: "1850\tA\tB\tC\t{"x".repeat(48)}\n")
       == failure(2, "row 1: the entry needs a width of 65 bytes, and the index has 64")
     expect run_command("find i") == failure(1, "i/index.txt: no such file or folder")
   })

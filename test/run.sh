@@ -25,6 +25,14 @@ expect_exit 0 "$PROGRAM" create index --variants variants --from rows
 expect_exit 0 "$PROGRAM" find index murphy --parish doon
 diff rows out
 
+printf '1852\tMurphy\tPat\tKilke' > cut
+cat cut | expect_exit 2 "$PROGRAM" add-rows index -
+expect_text err 'row 1: it has no line break, so the input may have been cut off'
+expect_exit 2 "$PROGRAM" add-rows index - < cut
+expect_exit 0 "$PROGRAM" add-rows index - < /dev/null
+expect_exit 0 "$PROGRAM" find index
+diff rows out
+
 expect_exit 1 "$PROGRAM" find missing
 expect_text err 'no such file or folder'
 
