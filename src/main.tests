@@ -70,6 +70,19 @@ test "bad rows make no index" with scenarios {
   })
 }
 
+test "a creation says how many repeated rows it merged" with scenarios {
+  tom = "1843\tKane\tTom\tDoon\n"
+  (input, created) = each(
+    ("{tom}{ann}{mary}{tom}", "3 entries, merging 1 repeated row"),
+    (tom.repeat(3), "1 entry, merging 2 repeated rows"),
+    (tom.repeat(1001), "1 entry, merging 1,000 repeated rows"),
+    ("{tom}1843\tKANE\tTom\tDoon\r\n\n", "2 entries"),
+  )
+  with_machine(() => {
+    expect output("create i --from -", input) == "created an index of {created}\n"
+  })
+}
+
 test "an entry may fill its line" with scenarios {
   with_machine(() => {
     row = "1850\tA\tB\tC\t{"x".repeat(46)} \n"
