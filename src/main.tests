@@ -83,6 +83,37 @@ test "a creation says how many repeated rows it merged" with scenarios {
   })
 }
 
+// Rows with the same number give the same entry, and an empty row gives none.
+table GivenRow | text: Str                    | entry: Int? {
+  no_note      | "1843\tKane\tTom\tDoon\n"    | 1
+  empty_note   | "1843\tKane\tTom\tDoon\t\n"  | 1
+  with_cr      | "1843\tKane\tTom\tDoon\r\n"  | 1
+  blank_note   | "1843\tKane\tTom\tDoon\t \n" | 2
+  capitals     | "1843\tKANE\tTom\tDoon\n"    | 3
+  murphy       | "1843\tMurphy\tTom\tDoon\n"  | 4
+  variant      | "1843\tMurphey\tTom\tDoon\n" | 5
+  empty        | "\n"                         | none
+  empty_cr     | "\r\n"                       | none
+}
+
+test "every row that's given is reported as an entry or a repeat" (given: List<GivenRow>)
+    with scenarios {
+  numbers = given.filter_map(one => one.entry)
+  entry_count = Set.of(numbers).size
+  merging = match numbers.size - entry_count {
+    0 => ""
+    1 => ", merging 1 repeated row"
+    else => ", merging {(numbers.size - entry_count).with_commas()} repeated rows"
+  }
+
+  with_machine(() => {
+    input = given.map(one => one.text).join("")
+    expect output("create i --variants variants --from -", input)
+      == "created an index of {entry_count.with_noun("entry", "entries")}{merging}\n"
+    expect output("find i").count("\n") == entry_count
+  })
+}
+
 test "an entry may fill its line" with scenarios {
   with_machine(() => {
     row = "1850\tA\tB\tC\t{"x".repeat(46)} \n"
