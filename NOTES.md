@@ -4,7 +4,6 @@
 
 - **Are two identical entries one baptism?** They're taken to be, so that an addition can be
   repeated after a crash. Two baptisms that agree in every other field need different notes.
-  `create --from` merges them too, and only its count shows that.
 - **May the variants change once an index exists?** Not in place: that would refile entries all over
   the file, and SPEC.md allows a rewrite only for fullness. Make a new index from the old one.
 - **What is the limit on fullness?** SPEC.md gives no number. It's 70% of the slots.
@@ -29,6 +28,8 @@
    because activity.json is lost or wrong.
 9. Any spelling that I list in variants that are accepted finds its whole group.
 10. Wherever standard input (`-`) is cut, no entry is filed that differs from the row being sent.
+11. The entries and the repeated rows that `create` reports add up to the rows that I gave it, apart
+    from empty ones.
 
 ## Other rules
 
@@ -36,7 +37,7 @@
   digit, and a forename may be empty. No field may have a control character.
 - An entry that doesn't fit in a line is refused, and never shortened. A width is 64 to 4,096 bytes.
 - Entries are the same only if every field is spelled the same. A repeat is reported as "already
-  filed", which is a success.
+  filed", which is a success. A missing note and an empty one are the same.
 - Each line of the variants is a group, with commas between its spellings, and the first gives the
   key. A group may have just one. Lines that begin with # are comments. A spelling can't be in two
   groups.

@@ -87,8 +87,15 @@ fn create(folder: Path, options: Create) {
   filing = Filing { variants: Variants.parse(variants_text), width: options.width }
   var lines = List<Text>()
   if options.from is some(rows) { lines = filing.read_lines(rows.path()) }
-  count = index.create(folder, options.width, variants_text, lines)
-  io.write_stdout("created an index of {count.with_noun("entry", "entries")}\n")
+  row_count = lines.size
+  entry_count = index.create(folder, options.width, variants_text, lines)
+  io.write_stdout(creation_report(entry_count, repeat_count: row_count - entry_count))
+}
+
+fn creation_report(entry_count: Size, repeat_count: Size) -> Text {
+  created = "created an index of {entry_count.with_noun("entry", "entries")}"
+  if repeat_count == 0 { return "{created}\n" }
+  "{created}, merging {repeat_count.with_noun("repeated row")}\n"
 }
 
 fn add(folder: Path, options: Add) {

@@ -36,7 +36,8 @@ fn failure(exit_code: Int, message: Str) -> CommandResult {
 // The index "i" has Ann, Mary, Seán and John.
 fn with_sample(scene: fn()) {
   with_machine(() => {
-    expect output("create i --variants variants --from rows") == "created an index of 4 entries\n"
+    expect output("create i --variants variants --from rows")
+      == "created an index of 4 entries, merging 1 repeated row\n"
     scene()
   })
 }
@@ -361,6 +362,24 @@ test "a file that's given by name may end without a line break" with scenarios {
     _ = output("create j")
     _ = output("add-rows j saved")
     expect output("find i") == "{ann}{mary}" and output("find j") == "{ann}{mary}"
+  })
+}
+
+test "a register is loaded, refuses a cut row, and is found by its variants" with scenarios {
+  with_machine(() => {
+    write_file(
+      "v.txt",
+      "# Clare; see p. 3 / p. 4\nO'Brien, Ó Briain, O`Bryan\n\"St. John\", Saint-John\nRyan\n",
+    )
+    obrien = "1843\tO'Brien\tJohn\tKilkee"
+    obriain = "1844\tÓ Briain\tSeán\tKilkee\tof Pat; p. 7"
+    write_file("register", "{obrien}\n1850\tSaint-John\tAnn\tDoon\n\n{obrien}\t\n{obriain}")
+    expect output("create clare --variants v.txt --from register")
+      == "created an index of 3 entries, merging 1 repeated row\n"
+
+    input = "1851\tO'Brien\tMary\tDoon\n1852\tO'Brien\tPat\tKilke"
+    expect run_command("add-rows clare -", input: input) == cut_off(2)
+    expect output("find clare OBryan") == "{obrien}\t\n{obriain}\n"
   })
 }
 
