@@ -42,6 +42,16 @@ pub spec fn has_just(lines: [Text], entries: [Text]) -> Bool {
     })
 }
 
+// Leaves out each line that's the same as any earlier one.
+pub spec fn without_repeats(lines: [Text]) -> [Text] {
+  claim result.size <= lines.size and result.all_distinct(line => line)
+  claim every line: Text { result.has(line) == lines.has(line) }
+
+  last = lines.last() else return []
+  earlier = lines[..lines.size - 1]
+  if earlier.has(last) { without_repeats(earlier) } else { without_repeats(earlier) + [last] }
+}
+
 // `after` has `line` at `slot`, and the entries of `before`, each once and in order.
 pub spec fn is_filed(after: [Text], before: [Text], line: Text, slot: Int) -> Bool {
   has_just(after, before + [line]) and after.get(slot) == line
@@ -161,4 +171,14 @@ pub proof fn laying_out(lines: [Text], places: [Size], in_order: [Text], entries
   }
 
   claim has_just(lines, entries)
+}
+
+// However the repeats are taken out, the same number of lines is left.
+pub proof fn counting_each_once(merged: [Text], given: [Text]) {
+  require merged.all_distinct(line => line),
+    every line: Text { merged.has(line) == given.has(line) }
+  claim merged.size == without_repeats(given).size
+
+  pigeonhole(merged, line => line, without_repeats(given))
+  pigeonhole(without_repeats(given), line => line, merged)
 }

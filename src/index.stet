@@ -41,6 +41,9 @@ pub fn create(
     any slots.save(_, _, _, _) returned saved { contents.has_just(saved, lines) }
   }
 
+  // Each different line is counted once.
+  claim if succeeds { result == contents.without_repeats(lines).size }
+
   // No file that was in the folder is lost. A name is free, or already has just these bytes.
   claim never uses files except [files.read, io.make_folders, io.lock, io.save, io.save_with]
   claim before io.save_with(path, _, _) { is_free(path) }
@@ -52,6 +55,7 @@ pub fn create(
   lines.sort()
   lines.dedup()
   prove contents.has_just(lines, given)
+  proof contents.counting_each_once(lines, given)
 
   io.make_folders(folder)
   _lock = io.lock(lock_path(folder))

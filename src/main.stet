@@ -3,6 +3,7 @@ import cli
 import io
 import system
 import ./audit
+import ./contents
 import ./entry { Entry }
 import ./filing { Filing }
 import ./index { Index }
@@ -81,6 +82,14 @@ Find is cli.Cli { surname as "SURNAME" }
 
 fn create(folder: Path, options: Create) {
   claim before io.write_stdout(_) { index.create returned _ }
+
+  // The entries and the repeats that are reported add up to the rows that were read.
+  claim before io.write_stdout(printed) {
+    every Filing.read_lines(_, _) returned read {
+      different = contents.without_repeats(read).size
+      printed == creation_report(different, repeat_count: read.size - different).bytes
+    }
+  }
 
   var variants_text = ""
   if options.variants is some(file) { variants_text = names.supplied_text(io.read(file.path())) }

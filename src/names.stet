@@ -75,8 +75,19 @@ pub type Variants { keys: Map<Text, Text> }
 // Reads a group from each line, such as "Murphy, Murphey, Ó Murchú". The first spelling gives the
 // key. Blank lines and those that begin with # are skipped.
 pub fn Variants.parse(text: Str) -> Variants {
+  // No spelling that's listed is left out of its group, whatever the later lines say.
+  claim if succeeds {
+    every line in lines_of(text) {
+      line.is_blank() or is_comment(line) or result.has_group(line)
+    }
+  }
+
   var variants = Variants { keys: Map() }
   for index, line in lines_of(text) {
+    invariant every earlier in lines_of(text)[..index] {
+      earlier.is_blank() or is_comment(earlier) or variants.has_group(earlier)
+    }
+
     if line.is_blank() or is_comment(line) { continue }
     variants.add_group(line) catch refusal { fail refusal_at(index, refusal.message) }
   }
@@ -84,9 +95,25 @@ pub fn Variants.parse(text: Str) -> Variants {
   variants
 }
 
+// Every spelling on the line has the key of the first.
+spec fn Variants.has_group(self, line: Str) -> Bool {
+  opaque
+  every spelling in line.split(',').list() { @keys.get(fold(spelling)) == fold(line.cut(',').0) }
+}
+
 fn Variants.add_group(edit self, line: Str) {
+  claim if succeeds { @has_group(line) }
+  claim every folded, key in old @keys { @keys.get(folded) == key }
+  claim every other: Text {
+    if (old self).has_group(other) { @has_group(other) }
+  }
+
   key = fold(line.cut(',').0)
   for spelling in line.split(',') {
+    invariant every listed in line.split(',').list() {
+      _rest.remaining().has(listed) or @keys.get(fold(listed)) == key
+    }
+
     known_key = @keys.get_or_insert(fold_required(spelling, "a spelling"), key)
     if known_key != key {
       fail Refusal { message: "{spelling.trim()} is already a variant of {known_key}" }
@@ -96,6 +123,15 @@ fn Variants.add_group(edit self, line: Str) {
 
 // A surname that's in no group is a group of its own.
 pub fn Variants.key(self, surname: Str) -> Text {
+  // A surname that folds as any spelling of a group does gets that group's key.
+  claim every line: Text {
+    every spelling in line.split(',').list() {
+      if succeeds and @has_group(line) and fold(surname) == fold(spelling) {
+        result == fold(line.cut(',').0)
+      }
+    }
+  }
+
   folded = fold_required(surname, "the surname")
   if @keys.get(folded) is some(key) { key } else { folded }
 }
