@@ -2,18 +2,9 @@
 
 ## Open questions
 
-- **Are two identical entries one baptism?** They're taken to be, so that an addition can be
-  repeated after a crash. Two baptisms that agree in every other field need different notes.
-- **May the variants change once an index exists?** Not in place: that would refile entries all over
-  the file, and SPEC.md allows a rewrite only for fullness. Make a new index from the old one.
-- **What is the limit on fullness?** SPEC.md gives no number. It's 70% of the slots.
 - **Should a pipe that's given by name need its last line break?** It doesn't, since any file that's
   given by name may end without one. So a row that's cut off in /dev/stdin, a named pipe or `<(…)`
   is filed as it stands. The alternative is to let off only regular files.
-- **Should `check` notice an entry that was edited or blanked?** It can't. That needs a checksum in
-  each line, which changes the format, and a count that's more than a hint.
-- **Should runs be served in order?** They aren't. During a long `add-rows`, others only get a turn
-  by luck, and on a slow disk that could take long. A pause between rows would slow the import.
 
 ## Rules that must always hold
 
@@ -22,7 +13,7 @@
 3. An entry comes back exactly as I spelled it, and any supplied variant of its surname finds it.
 4. A search never sees a half-finished shuffle. It's repaired first.
 5. A respreading changes nothing outside its recorded stretch.
-6. The whole file is rewritten only when it's fuller than the limit.
+6. The whole file is rewritten only when it's fuller than the limit, which is 70% of its slots.
 7. A respreading takes the smallest stretch with room, and each of its undo records is small.
 8. An addition doesn't go through all the entries, unless it grows the file or has to count them
    because activity.json is lost or wrong.
@@ -36,8 +27,9 @@
 - A date is a real one, as YYYY, YYYY-MM or YYYY-MM-DD. A surname and a parish need a letter or a
   digit, and a forename may be empty. No field may have a control character.
 - An entry that doesn't fit in a line is refused, and never shortened. A width is 64 to 4,096 bytes.
-- Entries are the same only if every field is spelled the same. A repeat is reported as "already
-  filed", which is a success. A missing note and an empty one are the same.
+- Identical entries are one baptism, so that an addition can be repeated after a crash. They're the
+  same only if every field is spelled the same, and a missing note is an empty one. An addition
+  reports a repeat as "already filed", which is a success.
 - Each line of the variants is a group, with commas between its spellings, and the first gives the
   key. A group may have just one. Lines that begin with # are comments. A spelling can't be in two
   groups.
@@ -45,6 +37,8 @@
   tab is allowed in a comment, and at either end of a spelling.
 - A refusal of an ASCII character in a spelling gives the line's number and the character, with a
   control character written as U+0009. An index that exists opens whatever its variants hold.
+- The variants can't be changed in place, since that would refile entries all over the file. Make a
+  new index from the old one.
 - Variants apply only to surnames. O, Mac and Mc get no special treatment, so supply those forms.
 - One bad row refuses a whole input before anything is filed, and empty rows are skipped. After that,
   `add-rows` files and acknowledges the rows one at a time, in order, so a failure may leave some.
@@ -54,8 +48,10 @@
 - `find` matches whole names, and prints by surname group, parish and date. No match is a success.
   A `--forename` with no letters matches the entries whose forename has none.
   A long search may or may not show entries that are added while it runs.
-- Runs wait for each other with no time limit. A search needs permission to write only if there's
-  an interrupted shuffle to undo.
+- Runs wait for each other with no time limit, and needn't be served in order, so a long `add-rows`
+  may keep others waiting. A search needs permission to write only if there's an interrupted shuffle
+  to undo.
+- Entries carry no checksums, so `check` can't notice a valid edit or a blanked line.
 - A reported line number is where the entry was then. Later additions may move it.
 - If activity.json is stale, as after a power cut, the file may grow late, by as many entries as its
   count is short. If it can't be read or saved, an addition fails before it files anything.
