@@ -25,6 +25,15 @@ awk 'BEGIN {
 }' > day
 
 "$PROGRAM" create index --from rows --width 80
+
+# Through a pipe, the same rows make the same index however they repeat, and none if they're cut.
+report=$(head -n 1234 rows | cat rows - | "$PROGRAM" create piped --from - --width 80)
+[ "$report" = "created an index of 1,000,000 entries, merging 1,234 repeated rows" ]
+cmp index/index.txt piped/index.txt
+rm -r piped
+head -c -3 rows | "$PROGRAM" create piped --from - 2>&1 | grep -q 'row 1000000: .* cut off'
+[ ! -e piped ]
+
 cp -r index copy
 expect_small_read add copy 1901 Name78 First 'Parish 5'
 expect_small_read find copy name78
