@@ -2,25 +2,37 @@
 
 ## Open questions
 
-- **Should a pipe that's given by name need its last line break?** It doesn't, since any file that's
-  given by name may end without one. So a row that's cut off in /dev/stdin, a named pipe or `<(…)`
-  is filed as it stands. The alternative is to let off only regular files.
+- **May a correction finish a growth that's overdue?** It does, in one case: a stale activity.json has
+  let the file pass 70%, and no stretch has room for the new reading. The alternative is to fail
+  until an addition has grown the file.
+- **What should a list that another run spoils exit with?** It's 2, with the row's number, although
+  the rows before it stay made. Any other exit of 2 has changed nothing.
 
 ## Rules that must always hold
 
-1. Once I'm told that a baptism is filed, it's in the index exactly once, whatever crashes later.
+1. Once I'm told that a baptism is filed, it's in the index exactly once until I correct or withdraw
+   it, whatever crashes later.
 2. The file stays sorted and readable, in lines of equal width.
 3. An entry comes back exactly as I spelled it, and any supplied variant of its surname finds it.
 4. A search never sees a half-finished shuffle. It's repaired first.
 5. A respreading changes nothing outside its recorded stretch.
 6. The whole file is rewritten only when it's fuller than the limit, which is 70% of its slots.
+   Only the entries that remain count, and the file never shrinks.
 7. A respreading takes the smallest stretch with room, and each of its undo records is small.
 8. An addition doesn't go through all the entries, unless it grows the file or has to count them
    because activity.json is lost or wrong.
 9. Any spelling that I list in variants that are accepted finds its whole group.
-10. Wherever standard input (`-`) is cut, no entry is filed that differs from the row being sent.
+10. Wherever standard input (`-`) or a pipe is cut, no entry is filed and no change is made that
+    differs from the row being sent.
 11. The entries and the repeated rows that `create` reports add up to the rows that I gave it, apart
     from empty ones.
+12. Whatever crashes, the next command finds a change wholly made or not at all, so a correction never
+    leaves both readings or neither. An acknowledged change stays made.
+13. The history has each change that took effect exactly once, and no other.
+14. A change that's refused or repeated changes nothing, and nor does a list with a bad row.
+15. A withdrawal only blanks its line. Apart from the old entry's line, a correction disturbs no more
+    than an addition may.
+16. Making a change goes through neither all the entries nor all the history.
 
 ## Other rules
 
@@ -42,18 +54,30 @@
 - Variants apply only to surnames. O, Mac and Mc get no special treatment, so supply those forms.
 - One bad row refuses a whole input before anything is filed, and empty rows are skipped. After that,
   `add-rows` files and acknowledges the rows one at a time, in order, so a failure may leave some.
-- `-` needs its last line break even if it's redirected from a file, and a lone CR isn't one. Input
-  that's empty, or only a byte-order mark, has no rows and needs none.
-- An entry that was interrupted before its acknowledgment may or may not be in the index.
+- Only a regular file that's given by name may lack its last line break. `-` needs one even if it's
+  redirected from a file, and a lone CR isn't one. Input that's empty, or only a byte-order mark, has
+  no rows and needs none.
+- A change is judged by its old entry first. So an absent one is `no such entry` even if it could
+  never have been filed, or if the result would be refused too.
+- Two changes are the same if their old entries are, and their results are. A repeat succeeds whatever
+  has become of its result since. If the old entry has been added again, it's no repeat.
+- A list is refused by its first bad row, and empty rows count in the numbering. A row that repeats a
+  change isn't bad, but its entries count as having appeared. If another run makes a row's change
+  meanwhile, that row is a repeat, and the list goes on.
+- A corrected entry keeps its line if it still sorts there. Otherwise room is made while the old
+  reading is still filed, so a stretch with no blank at all has no room, even if it holds that reading.
+- `history` prints the changes that had been made when it began.
+- An addition or a change that was interrupted before its acknowledgment may or may not have been made.
 - `find` matches whole names, and prints by surname group, parish and date. No match is a success.
   A `--forename` with no letters matches the entries whose forename has none.
   A long search may or may not show entries that are added while it runs.
 - Runs wait for each other with no time limit, and needn't be served in order, so a long `add-rows`
-  may keep others waiting. A search needs permission to write only if there's an interrupted shuffle
-  to undo.
+  or `change-rows` may keep others waiting. A search or `history` needs permission to write only if
+  there's an interrupted shuffle to undo.
 - Entries carry no checksums, so `check` can't notice a valid edit or a blanked line.
 - A reported line number is where the entry was then. Later additions may move it.
 - If activity.json is stale, as after a power cut, the file may grow late, by as many entries as its
-  count is short. If it can't be read or saved, an addition fails before it files anything.
+  count is short. If it can't be read or saved, an addition or a correction fails before it changes
+  anything. A withdrawal saves it last, and so may be made and still fail.
 - A new file has at least 64 slots. `create` refuses a folder that has an index.txt, an undo.json, an
-  activity.json or a different variants.txt.
+  activity.json, a history.txt, a lookup or a different variants.txt.
