@@ -30,8 +30,34 @@ cat cut | expect_exit 2 "$PROGRAM" add-rows index -
 expect_text err 'row 1: it has no line break, so the input may have been cut off'
 expect_exit 2 "$PROGRAM" add-rows index - < cut
 expect_exit 0 "$PROGRAM" add-rows index - < /dev/null
+
+# Sends a file through a named pipe, which is the command's last argument.
+expect_exit_with_pipe() {
+  cat "$1" > pipe &
+  shift
+  expect_exit "$@" pipe
+  wait
+}
+
+mkfifo pipe
+for command in 'add-rows index' 'create piped --from'; do
+  expect_exit_with_pipe cut 2 "$PROGRAM" $command
+  expect_text err 'row 1: it has no line break'
+  cat cut | expect_exit 2 "$PROGRAM" $command /dev/stdin
+  expect_text err 'row 1: it has no line break'
+  cat cut | expect_exit 2 "$PROGRAM" $command /dev/fd/3 3<&0
+  expect_text err 'row 1: it has no line break'
+  expect_exit_with_pipe rows 0 "$PROGRAM" $command
+done
+
+expect_exit 0 "$PROGRAM" find piped
+diff rows out
 expect_exit 0 "$PROGRAM" find index
 diff rows out
+
+# It's what the name leads to that counts.
+ln -s cut link
+expect_exit 0 "$PROGRAM" create linked --from link
 
 expect_exit 1 "$PROGRAM" find missing
 expect_text err 'no such file or folder'
