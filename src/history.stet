@@ -1,0 +1,124 @@
+// The changes that have been made, as rows in history.txt, oldest first.
+//
+// Each row is also in one of the files in lookup/, which is chosen by the entry that it took out.
+// So a repeat can be recognized without going through the history. Rows are only ever added to the
+// ends of these files, under an undo record that says where they ended before.
+import crc
+import io
+import streams
+import system
+import ./change { Change }
+import ./entry { Entry }
+import ./problems { Damage }
+
+// Which of the lookup's files. This is part of the index's format, as is `bucket_of`.
+pub type Bucket = Int where 0 <= it < 4096
+
+fn bucket_of(entry: Entry) -> Bucket { crc.crc32(0, entry.row()) % 4096 }
+
+// One of the files, by its name inside the index's folder.
+type Log { name: Text, path: Path }
+
+fn main_log(folder: Path) -> Log { Log { name: "history.txt", path: "{folder}/history.txt" } }
+
+fn lookup_path(folder: Path) -> Path { "{folder}/lookup" }
+
+fn bucket_log(folder: Path, bucket: Bucket) -> Log {
+  name = "{bucket.hex(3)}.txt"
+  Log { name: "lookup/{name}", path: "{lookup_path(folder)}/{name}" }
+}
+
+fn Log.damage(self, what: Str) -> Damage { Damage { message: "{@name} {what}" } }
+
+// A file isn't made until it gets its first row.
+fn Log.size(self) -> Size {
+  file = io.open(@path) catch io.Error { reason: :missing, .. } { return 0 }
+  file.size()
+}
+
+// Passes on the changes in the file's first `size` bytes.
+fn Log.each_change<E>(self, size: Size, found: fn(Change) fails E | io.Error | Damage) {
+  if size == 0 { return }
+  var input = io.open(@path).into_reader(max_bytes: size)
+  var rows = streams.LineReader.new(system.no_limit)
+  while rows.next(() => input.next()) catch streams.LineTooLong(_) { panic("there's no limit") } {
+    found(parse(rows.line_with_ending()) else fail @damage("line {rows.number} isn't a change"))
+  }
+}
+
+// Unlike a proofreader's row, this has to be whole.
+fn parse(line: [u8]) -> Change? {
+  change = try Change.from_row(try (try line.strip_suffix("\n")).utf8())
+  if line_of(change).bytes == line { change } else { none }
+}
+
+fn line_of(change: Change) -> Text { "{change.row()}\n" }
+
+// Makes the file if it's missing, and returns its size.
+fn Log.prepare(self) -> Size {
+  file = io.open_to_write(@path)
+  size = file.size()
+  if size > 0 and file.read_exact(size - 1, 1) != "\n".bytes { fail @damage("ends in mid-line") }
+  size
+}
+
+fn Log.append(self, size: Size, change: Change) {
+  file = io.open_to_write(@path, create: false)
+  file.write_at(size, line_of(change))
+  file.sync()
+}
+
+fn Log.rewind(self, size: Size) {
+  file = io.open_to_write(@path, create: false) catch io.Error { reason: :missing, .. } {
+    fail @damage("is missing")
+  }
+
+  if file.size() < size { fail @damage("is shorter than undo.json says") }
+  file.resize(size)
+  file.sync()
+}
+
+// Where the two files that get a change's row end without it.
+pub data Mark { history_size: Size, bucket: Bucket, bucket_size: Size }
+
+// Returns where this change's row will go. Both files durably exist afterward.
+pub fn prepare(folder: Path, change: Change) -> Mark {
+  io.make_folders(lookup_path(folder))
+  bucket = bucket_of(change.entry)
+  Mark {
+    history_size: main_log(folder).prepare(),
+    bucket,
+    bucket_size: bucket_log(folder, bucket).prepare(),
+  }
+}
+
+// The row is durable when this returns.
+pub fn append(folder: Path, mark: Mark, change: Change) {
+  main_log(folder).append(mark.history_size, change)
+  bucket_log(folder, mark.bucket).append(mark.bucket_size, change)
+}
+
+// Durably takes back whatever was written after the mark. This needs no free space.
+pub fn rewind(folder: Path, mark: Mark) {
+  main_log(folder).rewind(mark.history_size)
+  bucket_log(folder, mark.bucket).rewind(mark.bucket_size)
+}
+
+// The history's size in bytes. Once that's been read under the lock, those bytes never change.
+pub fn size(folder: Path) -> Size { main_log(folder).size() }
+
+// Passes on the changes that had been made when the history had this size, oldest first.
+pub fn each_change<E>(folder: Path, end: Size, found: fn(Change) fails E | io.Error | Damage) {
+  main_log(folder).each_change(end, found)
+}
+
+// Returns the latest change that took this entry out, if any has.
+pub fn latest(folder: Path, entry: Entry) -> Change? {
+  log = bucket_log(folder, bucket_of(entry))
+  var last: Change? = none
+  log.each_change(log.size(), change => {
+    if change.entry == entry { last = change }
+  })
+
+  last
+}

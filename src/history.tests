@@ -1,0 +1,63 @@
+import system { FakeDisk }
+
+with Fs, Disk, FileInfo, FileControl = FakeDisk.new()
+
+fn numbered(n: Int) -> Entry {
+  Entry { date: "1850", surname: "Kane", forename: "Áine {n}", parish: "Doon" }
+}
+
+fn add(change: Change) { append("i", prepare("i", change), change) }
+
+fn all_changes() -> List<Change> {
+  var changes = List<Change>()
+  each_change("i", size("i"), change => changes.push(change))
+  changes
+}
+
+test "a folder with no history has an empty one" {
+  io.make_folders("i")
+  expect all_changes().is_empty() and latest("i", numbered(1)) is none
+}
+
+test "a row is in history.txt, and in the lookup under its old entry's checksum" {
+  add(Change { entry: numbered(1) })
+  row = "withdraw\t1850\tKane\tÁine 1\tDoon\t\n"
+  expect io.read_text("i/history.txt") == row and io.read_text("i/lookup/93f.txt") == row
+}
+
+test "the latest change is that of the same entry, whatever shares its file" {
+  other = List
+      .filled_by(20_000, n => numbered(n + 2))
+      .first_where(entry => bucket_of(entry) == bucket_of(numbered(1)))
+    else panic("one does")
+  changes: List<Change> = [
+    Change { entry: numbered(1) },
+    Change { entry: numbered(1), corrected: numbered(0) },
+    Change { entry: other, corrected: numbered(1) },
+  ]
+  for change in changes { add(change) }
+  expect all_changes() == changes
+  expect latest("i", numbered(1)) == changes[1] and latest("i", other) == changes[2]
+  expect latest("i", numbered(0)) is none
+}
+
+test "rewinding takes back a row, and only that" {
+  first = Change { entry: numbered(1) }
+  second = Change { entry: numbered(1), corrected: numbered(2) }
+  add(first)
+  mark = prepare("i", second)
+  append("i", mark, second)
+  rewind("i", mark)
+  expect all_changes() == [first] and latest("i", numbered(1)) == first
+}
+
+test "a history that's cut in mid-line is neither read nor added to" {
+  change = Change { entry: numbered(1) }
+  add(change)
+  mark = prepare("i", change)
+  whole = io.read("i/history.txt")
+  io.save("i/history.txt", whole[..each(1..whole.size)])
+  expect all_changes() fails Damage { .. }
+  expect prepare("i", change) fails Damage { .. }
+  expect rewind("i", mark) fails Damage { .. }
+}
