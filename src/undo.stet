@@ -2,15 +2,19 @@
 //
 // A *shuffle* changes some slots of one stretch, all or nothing. It saves what they hold in an undo
 // record, writes and syncs them, and then removes the record. So if there's a record, a shuffle was
-// interrupted, and writing it back restores the file.
+// interrupted, and writing it back restores the file. A withdrawal or a correction is one shuffle,
+// whose record covers its row in the history too.
 import io
 import json { Json }
+import ./change { Change }
+import ./history { Mark }
 import ./layout { Stretch }
 import ./problems { Damage }
 import ./slots { Header, Placed, Slots }
 
-// `header` ties the record to the file that it was made for.
-data Record { header: Header, stretch: Stretch, old_slots: List<Placed> }
+// `header` ties the record to the file that it was made for. `history_end` is where the history
+// ended, if the shuffle adds to it.
+data Record { header: Header, stretch: Stretch, old_slots: List<Placed>, history_end: Mark? = none }
   where stretch.end <= header.slot_count
     and old_slots.all(old_slot => stretch.has(old_slot.slot) and old_slot.line.size < header.width)
 
@@ -104,6 +108,23 @@ pub fn shuffle(folder: Path, edit file: Slots, stretch: Stretch, changes: [Place
   finish(folder, edit file, stretch, changes)
 }
 
+// A shuffle that also adds a row to the history, so that both happen or neither does.
+pub fn shuffle_with_row(
+  folder: Path,
+  edit file: Slots,
+  stretch: Stretch,
+  changes: [Placed],
+  row: Change,
+) {
+  proved require every change in changes { stretch.has(change.slot) }
+
+  old_slots = changes.map(change => Placed { slot: change.slot, line: file.read(change.slot) })
+  history_end = history.prepare(folder, row)
+  save_record(folder, Record { header: file.header, stretch, old_slots, history_end })
+  history.append(folder, history_end, row)
+  finish(folder, edit file, stretch, changes)
+}
+
 // Undoes an interrupted shuffle, if there was one. It's safe to interrupt this too.
 pub fn recover(folder: Path, edit file: Slots) {
   claim if succeeds { load_record returned none or finish returned _ }
@@ -130,6 +151,7 @@ pub fn recover(folder: Path, edit file: Slots) {
 
   if load_record(folder) is some(record) {
     if record.header != file.header { fail Damage { message: "undo.json is for another file" } }
+    if record.history_end is some(mark) { history.rewind(folder, mark) }
     finish(folder, edit file, record.stretch, record.old_slots)
   }
 }

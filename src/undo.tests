@@ -1,4 +1,5 @@
 import system { FakeDisk }
+import ./entry { Entry }
 
 with Fs, Disk, FileInfo, FileControl = FakeDisk.new()
 
@@ -61,4 +62,39 @@ test "a record that can't be trusted is kept, and nothing is written" {
   io.save("i/undo.json", bad)
   expect open_and_recover() fails Damage { .. }
   expect is_pending("i") and io.read("i/index.txt") == before
+}
+
+fn withdrawal(note: Str) -> Change {
+  Change { entry: Entry { date: "1850", surname: "Kane", forename: "Tom", parish: "Doon", note } }
+}
+
+fn withdraw(slot: Size, change: Change) {
+  var file = open()
+  stretch = Stretch { start: slot, end: slot + 1 }
+  shuffle_with_row("i", edit file, stretch, [Placed { slot, line: "" }], change)
+}
+
+test "a shuffle and its row are both there or both undone, wherever they're cut off" {
+  make_index()
+
+  // The second row runs on into another of the disk's blocks.
+  (first, second) = (withdrawal("a".repeat(3000)), withdrawal("b".repeat(3000)))
+  withdraw(10, first)
+  Disk.garbles_torn_writes = each(false, true)
+  changes_before_cut = each(0..=24)
+  Disk.power_loss_after = changes_before_cut
+  var is_acknowledged = true
+  withdraw(11, second) catch _ { is_acknowledged = false }
+  if changes_before_cut == 24 { expect is_acknowledged }  // So no point was left out.
+
+  Disk.restart(each(0..6))
+  open_and_recover()
+  var rows = List<Change>()
+  history.each_change("i", history.size("i"), change => rows.push(change))
+  latest = history.latest("i", second.entry)
+  if is_acknowledged or used_slots() != [11, 30] {
+    expect used_slots() == [30] and rows == [first, second] and latest == second
+  } else {
+    expect rows == [first] and latest is none
+  }
 }
