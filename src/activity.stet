@@ -28,3 +28,7 @@ pub fn Activity.note_addition(edit self, line: Str) {
   @recent = copy @recent.last_items(layout.busy_count)
   if @entry_count is some(count) { @entry_count = Size.of(count + 1) }
 }
+
+pub fn Activity.note_withdrawal(edit self) {
+  if @entry_count is some(count) { @entry_count = Size.of(count - 1) }
+}

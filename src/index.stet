@@ -2,8 +2,11 @@
 import crc
 import io
 import ./activity { Activity }
+import ./change { Change }
+import ./changing { Effect }
 import ./contents
 import ./filing { Filing }
+import ./history
 import ./insertion { Outcome }
 import ./layout { Stretch }
 import ./names { Variants }
@@ -126,7 +129,9 @@ fn Index.writing<T: Owned, E>(self, change: fn(edit Slots) -> T fails E | io.Err
   claim before undo.recover(_, _) { io.lock(shared: false) returned _ }
 
   // A file that was opened before the lock was taken might have been replaced by a growth.
-  claim before io.open_to_write(_, _, _) { io.lock(lock_path(@folder), shared: false) returned _ }
+  claim before io.open_to_write(_, _, _) {
+    io.lock(lock_path(@folder), shared: false) returned _
+  } except [change]
 
   _lock = io.lock(lock_path(@folder))
   var file = @slots_of(io.open_to_write(slots.path_in(@folder), create: false))
@@ -137,7 +142,7 @@ fn Index.writing<T: Owned, E>(self, change: fn(edit Slots) -> T fails E | io.Err
 // Lets `read` look at the file while it's whole and nobody is changing it. This only needs
 // permission to write if there's something to repair.
 pub fn Index.reading<T: Owned, E>(self, read: fn(Slots) -> T fails E | io.Error | Damage) -> T {
-  claim before io.open(_) { io.lock(lock_path(@folder)) returned _ }
+  claim before io.open(_) { io.lock(lock_path(@folder)) returned _ } except [read]
 
   lock = io.lock(lock_path(@folder), shared: true)
   if not undo.is_pending(@folder) { return read(@slots_of(io.open(slots.path_in(@folder)))) }
@@ -154,4 +159,15 @@ pub fn Index.add(self, line: Str, max_moves: MaxMoves = respreading.moves_per_sh
   claim if succeeds { io.sync(@folder) returned _ and undo.is_settled() }
 
   @writing((edit file) => insertion.insert(@folder, edit file, line, max_moves))
+}
+
+// Makes a change, unless it's a repeat or is refused. If this returns, the change is durable.
+pub fn Index.change(self, change: Change) -> Effect {
+  @writing((edit file) => changing.make(@folder, edit file, @filing, change))
+}
+
+// Passes on the changes that have been made so far, oldest first. Later ones only add to the
+// history, so the lock isn't held while it's read, and a slow reader doesn't keep others waiting.
+pub fn Index.each_change<E>(self, found: fn(Change) fails E | io.Error | Damage) {
+  history.each_change(@folder, @reading(_ => history.size(@folder)), found)
 }

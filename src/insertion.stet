@@ -77,22 +77,13 @@ pub fn insert(folder: Path, edit file: Slots, line: Str, max_moves: MaxMoves) ->
     8 * survey.stretch.size() < 7 * old file.header.slot_count + 8
   }
 
-  at = file.boundary(line)
-  next = file.first_entry(Stretch { start: at, end: file.all().end })
-  if next is some(same) and same.line == line {
-    return Outcome { slot: same.slot, work: :already_filed }
+  gap = match file.locate(line) {
+    :filed(slot) => return Outcome { slot, work: :already_filed }
+    :absent(blanks) => blanks
   }
 
   var activity = Activity.load(folder)
   activity.note_addition(line)
-  gap = Stretch { start: at, end: next?.slot else file.all().end }
-  prove every found: List<Text> {
-    before = file.lines(found)
-    if file.began_as(found) and is_sorted(before) and line != "" {
-      contents.belongs_at(before, at, line) and contents.is_blank_in(before, gap.start, gap.end)
-    }
-  }
-
   way = room.find(file, gap, edit activity)
 
   // This comes first, so that nothing is left to fail once the line is filed.

@@ -3,6 +3,8 @@ import cli
 import io
 import system
 import ./audit
+import ./change { Change }
+import ./changing { Effect }
 import ./contents
 import ./entry { Entry }
 import ./filing { Filing }
@@ -15,7 +17,7 @@ import ./slots { line_number }
 import ./undo
 
 // Nothing is written in place except under an undo record, and nothing else replaces the file.
-claim never uses io.File.write_at except [undo.shuffle, undo.recover]
+claim never uses io.File.write_at except [undo.shuffle, undo.shuffle_with_row, undo.recover]
 claim never uses slots.save except [index.create, insertion.insert]
 
 claim never uses files except [
@@ -24,6 +26,7 @@ claim never uses files except [
   io.open_to_write,
   index.create,
   insertion.insert,
+  changing.make,
   undo.recover,
 ]
 
@@ -37,6 +40,10 @@ claim before slots.Slots.read_bytes(_, _, _) inside Index.reading, Index.writing
     and after io.lock returned _ { undo.is_pending returned false or undo.recover returned _ }
 }
 
+// What's done in a turn, such as opening the history, also comes after the lock is taken.
+claim before io.open(_) inside Index.reading, Index.writing { io.lock returned _ }
+claim before io.open_to_write(_, _, _) inside Index.writing { io.lock(shared: false) returned _ }
+
 // Each acknowledgment reports the latest addition, which has succeeded, and so is on the disk.
 claim before acknowledge(outcome) {
   last Index.add returned added and added == outcome and Index.add never failed
@@ -45,11 +52,13 @@ claim before acknowledge(outcome) {
 // Keeps a surname index of baptisms, as a sorted text file in the folder INDEX.
 type Command =
   | create(index: cli.File, Create)  // make an index
-  | add(index: cli.File, Add)        // file one baptism
+  | add(index: cli.File, Baptism)    // file one baptism
   // file each row of a file, or of - for standard input
   | add_rows(index: cli.File, rows: cli.FileOrDash)
-  | find(index: cli.File, Find)  // print the baptisms that match, or all of them
-  | check(index: cli.File)       // verify every line, and say how full the file is
+  | withdraw(index: cli.File, Baptism)  // take out one baptism, spelled exactly as it's filed
+  | history(index: cli.File)            // print every change that has been made, oldest first
+  | find(index: cli.File, Find)         // print the baptisms that match, or all of them
+  | check(index: cli.File)              // verify every line, and say how full the file is
 
 data Create {
   variants: cli.File?,       // groups of spellings, one to a line, with commas between
@@ -57,7 +66,7 @@ data Create {
   width: slots.Width = 128,  // bytes in each line
 }
 
-data Add {
+data Baptism {
   date: Text,  // YYYY, YYYY-MM or YYYY-MM-DD
   surname: Text,
   forename: Text,
@@ -74,11 +83,16 @@ data Find {
 Command is cli.Cli
 Create is cli.Cli
 
-Add is cli.Cli {
+Baptism is cli.Cli {
   date as "DATE", surname as "SURNAME", forename as "FORENAME", parish as "PARISH"
 }
 
 Find is cli.Cli { surname as "SURNAME" }
+
+fn Baptism.entry(self) -> Entry {
+  Baptism { date, surname, forename, parish, note } = self
+  Entry { date, surname, forename, parish, note }
+}
 
 fn create(folder: Path, options: Create) {
   claim before io.write_stdout(_) { index.create returned _ }
@@ -107,12 +121,11 @@ fn creation_report(entry_count: Size, repeat_count: Size) -> Text {
   "{created}, merging {repeat_count.with_noun("repeated row")}\n"
 }
 
-fn add(folder: Path, options: Add) {
+fn add(folder: Path, options: Baptism) {
   claim never uses Stdout except [acknowledge]
 
   opened = Index.open(folder)
-  Add { date, surname, forename, parish, note } = options
-  acknowledge(opened.add(opened.filing.line(Entry { date, surname, forename, parish, note })))
+  acknowledge(opened.add(opened.filing.line(options.entry())))
 }
 
 // Each row is filed and acknowledged in a turn of its own, so that others can work in between.
@@ -133,6 +146,23 @@ fn acknowledge(outcome: Outcome) {
     }
     :grew(slot_count) => "{filed}, growing the file to {slot_count} slots\n"
   })
+}
+
+fn change_one(folder: Path, change: Change) {
+  acknowledge_change(change, Index.open(folder).change(change))
+}
+
+fn acknowledge_change(change: Change, effect: Effect) {
+  done = if change.corrected is none { "withdrawn" } else { "corrected" }
+  io.write_stdout(match effect {
+    :made => "{done}\n"
+    :already_made => "already {done}\n"
+  })
+}
+
+fn print_history(folder: Path) {
+  opened = Index.open(folder)
+  io.with_stdout(print => opened.each_change(change => print("{change.row()}\n")))
 }
 
 fn find(folder: Path, options: Find) {
@@ -157,6 +187,8 @@ fn run(command: Command) {
     :create(folder, options) => create(folder.path(), options)
     :add(folder, options) => add(folder.path(), options)
     :add_rows(folder, rows) => add_rows(folder.path(), rows.path())
+    :withdraw(folder, options) => change_one(folder.path(), Change { entry: options.entry() })
+    :history(folder) => print_history(folder.path())
     :find(folder, options) => find(folder.path(), options)
     :check(folder) => check(folder.path())
   }

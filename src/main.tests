@@ -528,3 +528,73 @@ test "the variants still work once the file has grown" with scenarios {
     expect output("check i") == "sound: 45 entries in 90 slots, 50% full\n"
   })
 }
+
+const withdraw_mary = "withdraw i 1840-01-09 Murphey Mary Doon --note 'page 4'"
+
+// Every file on the machine, to show that a command changed none.
+fn all_files() -> Map<Text, List<u8>> {
+  var files = Map<Text, List<u8>>()
+  scenarios.main_host().edit_disk(disk => { files = disk.files })
+  files
+}
+
+fn expect_no_change(command: Str, expected: CommandResult, input: Str = "") {
+  before = all_files()
+  expect run_command(command, input: input) == expected
+  expect all_files() == before
+}
+
+test "a withdrawal blanks its line, and is in the history once" with scenarios {
+  with_sample(() => {
+    expect_no_change("history i", CommandResult {})
+    before = index_text()
+    expect output(withdraw_mary) == "withdrawn\n"
+    line = "MURPHY/DOON\t{mary.replace("\n", "\t")}"
+    expect index_text() == before.replace(line, " ".repeat(line.size))
+    expect_no_change(withdraw_mary, CommandResult { stdout: "already withdrawn\n" })
+    expect output("history i") == "withdraw\t{mary}"
+    expect output("check i") == "sound: 3 entries in 64 slots, 4% full\n"
+  })
+}
+
+test "an entry is only named by its exact spelling" with scenarios {
+  with_sample(() => {
+    named = each(
+      "1840-01-09 Murphy Mary Doon --note 'page 4'",
+      "1840-01-09 Murphey MARY Doon --note 'page 4'",
+      "1840-01-09 Murphey Mary Doon --note 'page 4 '",
+      "1840-01-09 Murphey Mary Doon",
+      "1840-13 Murphey Mary Doon --note 'page 4'",
+      "1840-01-09 Murphey Mary '?' --note 'page 4'",
+      "1840-01-09 Murphey Mary Doon --note {"x".repeat(200)}",
+    )
+    expect_no_change("withdraw i {named}", failure(2, "no such entry"))
+  })
+}
+
+test "an entry that was withdrawn can be added and withdrawn again" with scenarios {
+  with_sample(() => {
+    _ = output(withdraw_mary)
+    expect output("add-rows i -", mary).starts_with("filed")
+    expect output("find i") == "{mary}{sean}{john}{ann}"
+    expect output(withdraw_mary) == "withdrawn\n"
+    expect output("history i") == "withdraw\t{mary}".repeat(2)
+  })
+}
+
+test "a withdrawal makes room, so the next addition doesn't grow the file" with scenarios {
+  with_situation(:full, () => {
+    _ = output("withdraw i 1800 Kane Tom Doon")
+    expect read_file("i/activity.json")?.contains(`"entry_count":43`) == true
+    _ = output(next_kane)
+    expect output("check i") == "sound: 44 entries in 64 slots, 68% full\n"
+  })
+}
+
+test "whatever fails, a withdrawal and its history happen whole or not at all" with scenarios {
+  set_time_limit(120s)
+  with_sample(() => {
+    if each(false, true) { _ = output("withdraw i 1851 Brien Ann Ennis") }
+    check_all_or_nothing(withdraw_mary, reads: ["history i", "find i"], ignored_files: hints)
+  })
+}

@@ -326,3 +326,14 @@ pub fn Slots.boundary(self, target: Str) -> Size {
 
   low
 }
+
+// Where a line is, or else all the blanks between the entries that it belongs between, which may be
+// none.
+pub type Place = filed(slot: Size) | absent(gap: Stretch)
+
+pub fn Slots.locate(self, line: Str) -> Place {
+  at = @boundary(line)
+  next = @first_entry(Stretch { start: at, end: @all().end })
+  if next is some(same) and same.line == line { return :filed(same.slot) }
+  :absent(Stretch { start: at, end: next?.slot else @all().end })
+}
