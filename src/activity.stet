@@ -7,7 +7,7 @@ import json { Json }
 import ./layout
 
 // `entry_count` saves reading the whole file to see how full it is. It's none if it isn't known.
-// `recent` has the lines of the latest additions, oldest first.
+// `recent` has the lines of the latest additions and corrections, oldest first.
 pub data Activity { entry_count: Size? = none, recent: List<Text> = [] }
 
 Activity is Json { is_saved = true }
@@ -23,9 +23,13 @@ pub fn Activity.save(self, folder: Path) {
   io.save(path_in(folder), json.encode(self), durable: false)
 }
 
-pub fn Activity.note_addition(edit self, line: Str) {
+pub fn Activity.note_recent(edit self, line: Str) {
   @recent.push(line)
   @recent = copy @recent.last_items(layout.busy_count)
+}
+
+pub fn Activity.note_addition(edit self, line: Str) {
+  @note_recent(line)
   if @entry_count is some(count) { @entry_count = Size.of(count + 1) }
 }
 

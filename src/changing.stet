@@ -1,15 +1,24 @@
 // Decides whether a change can be made, and makes it.
+//
+// A change is one shuffle of at most two slots. If a correction needs room, that's made first, with
+// the old reading still filed, so a crash meanwhile leaves just the entries that there were.
 import ./activity { Activity }
 import ./change { Change }
 import ./filing { Filing }
 import ./history
+import ./insertion
 import ./layout { Stretch }
 import ./problems { Refusal }
+import ./respreading { MaxMoves, respread }
+import ./room
 import ./slots { Placed, Slots }
 import ./undo
 
 // What a change that isn't refused comes to.
-pub type Verdict = repeat | withdraw(slot: Size)
+pub type Verdict = repeat | withdraw(slot: Size) | correct(Correction)
+
+// `old_line` is at `old_slot`, and `new_line` belongs in `gap`.
+pub data Correction { old_line: Text, old_slot: Size, new_line: Text, gap: Stretch }
 
 fn no_such_entry() -> Refusal { Refusal { message: "no such entry" } }
 
@@ -22,19 +31,33 @@ pub fn judge(folder: Path, file: Slots, filing: Filing, change: Change) -> Verdi
     fail no_such_entry()
   }
 
-  :withdraw(slot)
+  corrected = change.corrected else return :withdraw(slot)
+  new_line = filing.line(corrected)
+  :absent(gap) = file.locate(new_line)
+    else fail Refusal { message: "the corrected entry is already in the index" }
+
+  :correct(Correction { old_line, old_slot: slot, new_line, gap })
 }
 
 pub type Effect = made | already_made
 
-// The change is durable when this returns. The file must have been recovered.
-pub fn make(folder: Path, edit file: Slots, filing: Filing, change: Change) -> Effect {
+// The change is durable when this returns an effect. The file must have been recovered. If it had
+// to be replaced by a larger one, this returns none, and the change has yet to be made.
+pub fn make(
+  folder: Path,
+  edit file: Slots,
+  filing: Filing,
+  change: Change,
+  max_moves: MaxMoves,
+) -> Effect? {
   match judge(folder, file, filing, change) {
-    :repeat => return :already_made
-    :withdraw(slot) => withdraw(folder, edit file, change, slot)
+    :repeat => :already_made
+    :withdraw(slot) => {
+      withdraw(folder, edit file, change, slot)
+      :made
+    }
+    :correct(correction) => correct(folder, edit file, change, correction, max_moves)
   }
-
-  :made
 }
 
 fn withdraw(folder: Path, edit file: Slots, change: Change, slot: Size) {
@@ -44,6 +67,47 @@ fn withdraw(folder: Path, edit file: Slots, change: Change, slot: Size) {
   // This comes last, since a count that's too low would let the file pass its limit.
   activity.note_withdrawal()
   activity.save(folder)
+}
+
+fn correct(
+  folder: Path,
+  edit file: Slots,
+  change: Change,
+  correction: Correction,
+  max_moves: MaxMoves,
+) -> Effect? {
+  Correction { old_line, old_slot, new_line, gap } = correction
+  if old_slot + 1 == gap.start or old_slot == gap.end {
+    overwrite(folder, edit file, change, old_slot, new_line)
+    return :made
+  }
+
+  var activity = Activity.load(folder)
+  activity.note_recent(new_line)
+  way = room.find_for_correction(file, gap, old_slot, edit activity)
+  activity.save(folder)
+
+  match way {
+    :blank(slot) => refile(folder, edit file, change, old_slot, Placed { slot, line: new_line })
+    :respread(survey) => {
+      slot = respread(folder, edit file, survey, "", max_moves)
+      :filed(moved_to) =
+        file.locate(old_line) else fail slots.damage_at(old_slot, "is out of order")
+      refile(folder, edit file, change, moved_to, Placed { slot, line: new_line })
+    }
+    :grow(survey) => {
+      _ = insertion.grow(folder, file, survey, "")
+      return none
+    }
+  }
+
+  :made
+}
+
+fn refile(folder: Path, edit file: Slots, change: Change, old_slot: Size, new: Placed) {
+  stretch = Stretch { start: min(old_slot, new.slot), end: max(old_slot, new.slot) + 1 }
+  changes = [Placed { slot: old_slot, line: "" }, new]
+  undo.shuffle_with_row(folder, edit file, stretch, changes, change)
 }
 
 fn overwrite(folder: Path, edit file: Slots, change: Change, slot: Size, line: Str) {

@@ -18,6 +18,13 @@ pub fn is_over_limit(entry_count: Size, slot_count: Size) -> Bool {
 // A stretch that could be respread, if it would then have no more than `capacity` entries.
 pub data Candidate { stretch: Stretch, capacity: Size } where capacity <= stretch.size()
 
+// An entry that's being corrected doesn't count toward the capacity. But it keeps its slot until
+// the new reading has one, so a stretch can't take more than its size.
+pub fn Candidate.not_counting(self, slot: Size) -> Candidate {
+  if not @stretch.has(slot) { return self }
+  Candidate { stretch: @stretch, capacity: min(@capacity + 1, @stretch.size()) }
+}
+
 // Returns the stretches around the point just before slot `at`, from the smallest to the widest.
 pub fn candidates(at: Size, slot_count: Size) -> List<Candidate> {
   require at <= slot_count, slot_count >= layout.min_slot_count

@@ -162,8 +162,16 @@ pub fn Index.add(self, line: Str, max_moves: MaxMoves = respreading.moves_per_sh
 }
 
 // Makes a change, unless it's a repeat or is refused. If this returns, the change is durable.
-pub fn Index.change(self, change: Change) -> Effect {
-  @writing((edit file) => changing.make(@folder, edit file, @filing, change))
+pub fn Index.change(
+  self,
+  change: Change,
+  max_moves: MaxMoves = respreading.moves_per_shuffle,
+) -> Effect {
+  // It only takes another turn if the file had to grow first.
+  loop {
+    made = @writing((edit file) => changing.make(@folder, edit file, @filing, change, max_moves))
+    if made is some(effect) { return effect }
+  }
 }
 
 // Passes on the changes that have been made so far, oldest first. Later ones only add to the

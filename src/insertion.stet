@@ -118,8 +118,9 @@ fn fill_blank(folder: Path, edit file: Slots, slot: Size, line: Str) -> Outcome 
   Outcome { slot, work: :used_blank }
 }
 
-// Writes a larger file beside the old one and renames it, which needs no undo record.
-fn grow(folder: Path, file: Slots, survey: Survey, line: Str) -> Outcome {
+// Writes a larger file beside the old one and renames it, which needs no undo record. To make room
+// and file nothing, pass a blank line.
+pub fn grow(folder: Path, file: Slots, survey: Survey, line: Str) -> Outcome {
   claim every found: List<Text> {
     before = file.lines(found)
     if succeeds

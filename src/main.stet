@@ -18,7 +18,7 @@ import ./undo
 
 // Nothing is written in place except under an undo record, and nothing else replaces the file.
 claim never uses io.File.write_at except [undo.shuffle, undo.shuffle_with_row, undo.recover]
-claim never uses slots.save except [index.create, insertion.insert]
+claim never uses slots.save except [index.create, insertion.insert, changing.make]
 
 claim never uses files except [
   files.read,
@@ -56,6 +56,7 @@ type Command =
   // file each row of a file, or of - for standard input
   | add_rows(index: cli.File, rows: cli.FileOrDash)
   | withdraw(index: cli.File, Baptism)  // take out one baptism, spelled exactly as it's filed
+  | correct(index: cli.File, Correct)   // replace some of one baptism's fields
   | history(index: cli.File)            // print every change that has been made, oldest first
   | find(index: cli.File, Find)         // print the baptisms that match, or all of them
   | check(index: cli.File)              // verify every line, and say how full the file is
@@ -74,6 +75,21 @@ data Baptism {
   note: Text = "",  // such as the parents, or the register's page
 }
 
+data Correct {
+  date: Text,  // as it's filed, like the other three
+  surname: Text,
+  forename: Text,
+  parish: Text,
+  note: Text = "",  // as it's filed
+  to_date: Text?,
+  to_surname: Text?,
+  to_forename: Text?,
+  to_parish: Text?,
+  to_note: Text?,
+}
+  where (to_date else to_surname else to_forename else to_parish else to_note) is not none,
+    "give at least one of --to-date, --to-surname, --to-forename, --to-parish and --to-note"
+
 data Find {
   surname: Text?,  // in any of its spellings
   forename: Text?,
@@ -87,11 +103,29 @@ Baptism is cli.Cli {
   date as "DATE", surname as "SURNAME", forename as "FORENAME", parish as "PARISH"
 }
 
+Correct is cli.Cli {
+  date as "DATE", surname as "SURNAME", forename as "FORENAME", parish as "PARISH"
+}
+
 Find is cli.Cli { surname as "SURNAME" }
 
 fn Baptism.entry(self) -> Entry {
   Baptism { date, surname, forename, parish, note } = self
   Entry { date, surname, forename, parish, note }
+}
+
+fn Correct.change(self) -> Change {
+  Correct { date, surname, forename, parish, note, .. } = self
+  Change {
+    entry: Entry { date, surname, forename, parish, note },
+    corrected: Entry {
+      date: @to_date else date,
+      surname: @to_surname else surname,
+      forename: @to_forename else forename,
+      parish: @to_parish else parish,
+      note: @to_note else note,
+    },
+  }
 }
 
 fn create(folder: Path, options: Create) {
@@ -188,6 +222,7 @@ fn run(command: Command) {
     :add(folder, options) => add(folder.path(), options)
     :add_rows(folder, rows) => add_rows(folder.path(), rows.path())
     :withdraw(folder, options) => change_one(folder.path(), Change { entry: options.entry() })
+    :correct(folder, options) => change_one(folder.path(), options.change())
     :history(folder) => print_history(folder.path())
     :find(folder, options) => find(folder.path(), options)
     :check(folder) => check(folder.path())

@@ -598,3 +598,97 @@ test "whatever fails, a withdrawal and its history happen whole or not at all" w
     check_all_or_nothing(withdraw_mary, reads: ["history i", "find i"], ignored_files: hints)
   })
 }
+
+const correct_mary = "correct i 1840-01-09 Murphey Mary Doon --note 'page 4'"
+
+test "a correction replaces just the fields that it names" with scenarios {
+  (options, corrected) = each(
+    ("--to-date 1841", "1841\tMurphey\tMary\tDoon\tpage 4\n"),
+    ("--to-surname Keane", "1840-01-09\tKeane\tMary\tDoon\tpage 4\n"),
+    ("--to-forename ''", "1840-01-09\tMurphey\t\tDoon\tpage 4\n"),
+    ("--to-parish Cree", "1840-01-09\tMurphey\tMary\tCree\tpage 4\n"),
+    ("--to-note ''", "1840-01-09\tMurphey\tMary\tDoon\t\n"),
+    ("--to-note p5 --to-surname Murphy", "1840-01-09\tMurphy\tMary\tDoon\tp5\n"),
+  )
+  with_sample(() => {
+    expect output("{correct_mary} {options}") == "corrected\n"
+    expect_no_change("{correct_mary} {options}", CommandResult { stdout: "already corrected\n" })
+    expect output("find i") == "{corrected}{sean}{john}{ann}"
+    expect output("history i") == "correct\t{mary.replace("\n", "\t")}{corrected}"
+    expect output("check i") == "sound: 4 entries in 64 slots, 6% full\n"
+  })
+}
+
+test "a correction that's refused changes nothing" with scenarios {
+  is_there = "the corrected entry is already in the index"
+  (command, why) = each<(Text, Text)>(
+    ("{correct_mary} --to-forename Mary", is_there),
+    ("correct i 1851 Brien Ann Ennis --to-date 1852", is_there),
+    ("{correct_mary} --to-parish '?'", "the parish has no letters"),
+    (
+      "{correct_mary} --to-note 'a\tb'",
+      "a field has a tab, a line break or another control character",
+    ),
+    (
+      "{correct_mary} --to-note {"x".repeat(90)}",
+      "the entry needs a width of 133 bytes, and the index has 128",
+    ),
+    ("correct i 1851 \"O'Brien\" Ann Ennis --to-date 1853", "no such entry"),
+    ("correct i 1850 Brien Ann Ennis --to-date 1851", "no such entry"),
+    ("correct i 1850 Brien Ann Ennis --to-date never", "no such entry"),
+  )
+  with_sample(() => {
+    _ = output("add i 1852 Brien Ann Ennis")
+    expect_no_change(command, failure(2, why))
+  })
+}
+
+test "a correction has to name a field to replace" with scenarios {
+  with_sample(() => {
+    ran = run_command(correct_mary)
+    expect ran.exit_code == 2 and ran.stderr.contains("give at least one of --to-date")
+  })
+}
+
+test "only the latest change that took an entry out can be repeated" with scenarios {
+  with_sample(() => {
+    (first, second) = ("{correct_mary} --to-date 1841", "{correct_mary} --to-date 1842")
+    _ = output(first)
+    expect_no_change(second, failure(2, "no such entry"))
+    expect_no_change(withdraw_mary, failure(2, "no such entry"))
+
+    // What has become of the result doesn't matter.
+    _ = output("correct i 1841 Murphey Mary Doon --note 'page 4' --to-date 1843")
+    expect output(first) == "already corrected\n"
+
+    _ = output("add-rows i -", mary)
+    expect output(second) == "corrected\n"
+    expect_no_change(first, failure(2, "no such entry"))
+  })
+}
+
+// The first Kane goes where the next one would be added.
+const correct_kane = "correct i 1800 Kane Tom Doon --to-date 1900"
+
+test "a correction doesn't grow a file that's at its limit" with scenarios {
+  with_situation(:full, () => {
+    expect output(correct_kane) == "corrected\n"
+    expect output("find i") == "{rows(1, 44)}{row(100)}"
+    expect output("check i") == "sound: 44 entries in 64 slots, 68% full\n"
+  })
+}
+
+test "whatever fails, a correction and its history happen whole or not at all" with scenarios {
+  set_time_limit(120s)
+  with_situation(each(Situation.all), () => {
+    check_all_or_nothing(correct_kane, reads: ["find i", "history i"], ignored_files: hints)
+  })
+}
+
+test "a correction and another command act as if one ran after the other" with scenarios {
+  set_time_limit(120s)
+  other = each(correct_kane, "withdraw i 1800 Kane Tom Doon", next_kane, "find i", "history i")
+  with_situation(:crowded, () => {
+    check_concurrent(correct_kane, other, reads: ["find i", "history i"])
+  })
+}

@@ -12,7 +12,8 @@ pub const moves_per_shuffle = 256
 pub type MaxMoves = Int where 1 <= it <= moves_per_shuffle
 
 // Returns the new line's slot. That line goes in with the last shuffle. If an earlier one is
-// interrupted, the stretch is left partly respread, which is as good a file as any.
+// interrupted, the stretch is left partly respread, which is as good a file as any. To make
+// room and file nothing, pass a blank line.
 pub fn respread(
   folder: Path,
   edit file: Slots,

@@ -154,23 +154,47 @@ pub fn find(file: Slots, gap: Stretch, edit activity: Activity) -> Room {
   claim if succeeds { activity.entry_count is not none }
 
   slot_count = file.header.slot_count
+  candidates = fullness.candidates(gap.start, slot_count)
   recent = Set.of(activity.recent)
   if activity.entry_count is some(count) and not fullness.is_over_limit(count, slot_count) {
-    if find_nearby(file, gap, recent) is some(nearby) { return nearby }
+    if find_nearby(file, gap, candidates, recent) is some(nearby) { return nearby }
   }
 
   // Only a true count can justify a rewrite.
   whole = survey(file, file.all(), gap.start, recent)
   activity.entry_count = whole.count()
   if fullness.is_over_limit(whole.count(), slot_count) { return :grow(whole) }
-  find_nearby(file, gap, recent) else panic("a file within its limit has a stretch with room")
+  find_nearby(file, gap, candidates, recent)
+    else panic("a file within its limit has a stretch with room")
 }
 
-fn find_nearby(file: Slots, gap: Stretch, recent: Set<Text>) -> Room? {
+// The same, for the new reading of the entry at `old_slot`. That leaves the file as full as it was,
+// so there's no need to know how full, unless no stretch has room.
+pub fn find_for_correction(
+  file: Slots,
+  gap: Stretch,
+  old_slot: Size,
+  edit activity: Activity,
+) -> Room {
+  proved require gap.end <= file.header.slot_count
+
+  slot_count = file.header.slot_count
+  candidates = fullness.candidates(gap.start, slot_count).map(one => one.not_counting(old_slot))
+  recent = Set.of(activity.recent)
+  if find_nearby(file, gap, candidates, recent) is some(nearby) { return nearby }
+
+  // A stale count has let the file pass its limit, so it should have grown already.
+  whole = survey(file, file.all(), gap.start, recent)
+  activity.entry_count = whole.places.size
+  if fullness.is_over_limit(whole.places.size, slot_count) { return :grow(whole) }
+  panic("a file within its limit has a stretch with room")
+}
+
+fn find_nearby(file: Slots, gap: Stretch, candidates: [Candidate], recent: Set<Text>) -> Room? {
   proved require gap.end <= file.header.slot_count
   claim every found: List<Text> {
     if succeeds and file.began_as(found) and result is some(room) {
-      room.suits(file.lines(found), gap, fullness.candidates(gap.start, file.header.slot_count))
+      room.suits(file.lines(found), gap, candidates)
     }
   }
 
@@ -181,7 +205,6 @@ fn find_nearby(file: Slots, gap: Stretch, recent: Set<Text>) -> Room? {
 
   if gap.size() > 0 { return :blank(gap.start + gap.size() / 2) }
 
-  candidates = fullness.candidates(gap.start, file.header.slot_count)
   for tried, candidate in candidates {
     invariant every found: List<Text> {
       if file.began_as(found) {
