@@ -1,0 +1,217 @@
+// These tests compare an index with a plain list of entries and a plain list of changes.
+import io
+import random
+import system { FakeDisk }
+import ./entry { Entry }
+import ./index { Index }
+import ./names { Variants }
+
+with Fs, Disk, FileInfo, FileControl = FakeDisk.new()
+
+fn numbered(n: Int) -> Entry {
+  Entry { date: "1850", surname: "N{n.zero_pad(6)}", forename: "Áine", parish: "Doon" }
+}
+
+fn line_of(n: Int) -> Text { numbered(n).line(Variants.parse("")) }
+
+fn change_of(from: Int, to: Int?) -> Change {
+  Change { entry: numbered(from), corrected: to.map(n => numbered(n)) }
+}
+
+// Makes an index in which each slot that `is_used` has the entry whose number is ten times the
+// slot.
+fn lay_out(slot_count: Size, is_used: fn(Size) -> Bool) -> Index {
+  _ = index.create("i", 64, "", [])
+  places = List.filled_by(slot_count, slot => Size(slot)).filter(slot => is_used(slot))
+  header = slots.Header { width: 64, slot_count, variants_checksum: 0 }
+  _ = slots.save("i/index.txt", header, places, rank => line_of(10 * places[rank]))
+  Activity { entry_count: places.size }.save("i")
+  Index.open("i")
+}
+
+fn file_slots() -> List<Text> {
+  io.read_text("i/index.txt").lines()[1..].map(line => line.trim_chars(" "))
+}
+
+fn entries() -> List<Text> { file_slots().filter(line => line != "") }
+
+fn history_of(opened: Index) -> List<Change> {
+  var changes = List<Change>()
+  opened.each_change(change => changes.push(change))
+  changes
+}
+
+// The lines that adding this entry may write. The addition is then taken back.
+fn reach_of_addition(opened: Index, n: Int) -> Stretch {
+  (file, hints) = (io.read("i/index.txt"), io.read("i/activity.json"))
+  outcome = opened.add(line_of(n))
+  io.save("i/index.txt", file)
+  io.save("i/activity.json", hints)
+  match outcome.work {
+    :already_filed | :used_blank => Stretch { start: outcome.slot, end: outcome.slot + 1 }
+    :respread(stretch) => stretch
+    :grew(slot_count) => Stretch { start: 0, end: slot_count }
+  }
+}
+
+type Model { numbers: List<Int>, changes: List<Change> = [] }
+
+// The ticket's rules, in its own order.
+fn Model.answer(self, from: Int, to: Int?) -> Str {
+  if not @numbers.has(from) {
+    latest = @changes.last_where(change => change.entry == numbered(from))
+    return if latest == change_of(from, to) { "already_made" } else { "no such entry" }
+  }
+
+  if to is some(n) and @numbers.has(n) {
+    "the corrected entry is already in the index"
+  } else {
+    "made"
+  }
+}
+
+// Tries a change on both the index and the model, and checks the rules. Returns the answer.
+fn Model.try_change(edit self, opened: Index, from: Int, to: Int?, max_moves: MaxMoves) -> Text {
+  before = file_slots()
+  var reach = Stretch { start: 0, end: 0 }
+  if to is some(n) { reach = reach_of_addition(opened, n) }
+  answer = "{opened.change(change_of(from, to), max_moves).name}" catch Refusal(refusal) {
+    refusal.message
+  }
+
+  expect answer == @answer(from, to)
+  after = file_slots()
+  if answer == "made" {
+    @numbers.retain(n => n != from)
+    if to is some(n) { @numbers.push(n) }
+    @changes.push(change_of(from, to))
+  } else {
+    expect after == before
+  }
+
+  expect after.size == before.size and entries() == @numbers.sorted().map(n => line_of(n))
+  for slot, line in before {
+    expect after[slot] == line or line == line_of(from) or reach.has(slot)
+  }
+
+  expect history_of(opened) == @changes and Activity.load("i").entry_count == @numbers.size
+  answer
+}
+
+type Number = Int where 0 <= it < 12
+type Step = add(Number) | withdraw(Number) | correct(Number, Number)
+type Steps = List<Step> where it.size <= 40
+
+test "any additions and changes agree with the model" (steps: Steps) {
+  opened = lay_out(64, _ => false)
+  var model = Model { numbers: [] }
+  for step in steps {
+    match step {
+      :add(n) => {
+        expect (opened.add(line_of(n)).work is :already_filed) == model.numbers.has(n)
+        model.numbers.push_unique(n)
+      }
+      :withdraw(n) => _ = model.try_change(opened, n, none, 256)
+      :correct(from, to) => _ = model.try_change(opened, from, to, 256)
+    }
+  }
+}
+
+test "corrections that crowd into one spot of a file at its limit agree with the model" {
+  set_time_limit(120s)
+  (spot, max_moves) = each((0, 256), (455, 3), (2000, 256))
+  opened = lay_out(100, slot => slot % 10 < 7)
+  var model = Model { numbers: List.filled_by(100, slot => 10 * slot).filter(n => n % 100 < 70) }
+  var rng = random.new(1)
+  for _ in 0..150 {
+    from = model.numbers[rng.below(model.numbers.size)]
+    _ = model.try_change(opened, from, spot + rng.below(100), max_moves)
+  }
+
+  expect model.changes.size > 50
+}
+
+test "a correction that still sorts in its place changes only its own line" {
+  opened = lay_out(64, slot => slot < 40)
+  before = file_slots()
+  to = each(191, 209)
+  _ = opened.change(change_of(200, to))
+  expect file_slots() == before[..20] + [line_of(to)] + before[21..]
+}
+
+test "the old entry isn't counted, when only that lets the widest stretch take the new reading" {
+  opened = lay_out(80, slot => 12 <= slot < 68)
+  var model = Model { numbers: List.filled_by(56, i => 120 + 10 * i) }
+  expect model.try_change(opened, 120, 395, 256) == "made"
+  expect file_slots()[..5] == ["", "", "", "", ""]
+}
+
+test "a file that a stale count has let fill up grows, so that it can still be corrected" {
+  opened = lay_out(64, _ => true)
+  Activity { entry_count: 1 }.save("i")
+  before = entries()
+  expect opened.change(change_of(0, 9999)) == :made
+  expect entries() == before[1..] + [line_of(9999)] and history_of(opened) == [change_of(0, 9999)]
+  expect Activity.load("i").entry_count == 64
+}
+
+test "a correction can lose power in any of the shuffles that make room, or in a growth" {
+  set_time_limit(120s)
+  used = each(10, 64)
+  opened = lay_out(64, slot => slot < used)
+  (before, change) = (entries(), change_of(20, 55))
+
+  changes_before_cut = each(0..=90)
+  Disk.power_loss_after = changes_before_cut
+  var is_acknowledged = true
+  _ = opened.change(change, max_moves: 2) catch _ { is_acknowledged = false }
+  if changes_before_cut == 90 { expect is_acknowledged }  // So no point was left out.
+
+  Disk.restart(each(0..4))
+  is_made = history_of(opened) == [change]
+  expect is_made or (not is_acknowledged and history_of(opened).is_empty() and entries() == before)
+  expect opened.change(change) == if is_made { :already_made } else { :made }
+  expect entries() == before[..2] + before[3..6] + [line_of(55)] + before[6..]
+  expect history_of(opened) == [change]
+}
+
+test "a change that fills the disk is undone by a search, with the disk still full" {
+  opened = lay_out(64, slot => slot < 10)
+  (before, change) = (entries(), change_of(20, 55))
+  free_bytes = 20 * each(0..=100)
+  Fs.free_bytes = free_bytes
+  var is_acknowledged = true
+  _ = opened.change(change) catch _ { is_acknowledged = false }
+  if free_bytes == 2000 { expect is_acknowledged }
+
+  Fs.free_bytes = 0
+  expect history_of(opened).size == if is_acknowledged { 1 } else { 0 }
+  expect (entries() == before) == not is_acknowledged
+}
+
+// Tries a change, and returns how many bytes that read.
+fn bytes_read_by(opened: Index, change: Change) -> Int {
+  earlier = Disk.read_at.calls.size
+  _ = opened.change(change) catch Refusal(_) {}
+  Disk.read_at.calls[earlier..].sum(call => if call.result is some(:ok(size)) { size } else { 0 })
+}
+
+test "a change, a repeat and a refusal read little of the entries and the history" {
+  set_time_limit(120s)
+  opened = lay_out(4000, slot => slot % 10 < 7)
+  for n in 0..2000 {
+    earlier = change_of(50_000 + n, 60_000 + n)
+    history.append("i", history.prepare("i", earlier), earlier)
+  }
+
+  // There's no count to go by, and none is needed.
+  io.remove("i/activity.json")
+  for change in [
+    change_of(10, 20_015),
+    change_of(20, none),
+    change_of(10, 20_015),
+    change_of(5, 6),
+  ] {
+    expect bytes_read_by(opened, change) < history.size("i") / 3
+  }
+}
