@@ -4,6 +4,10 @@ import ./entry { Entry }
 // It takes `entry` out. A correction puts `corrected` in its place, and a withdrawal has none.
 pub data Change { entry: Entry, corrected: Entry? = none }
 
+pub fn Change.entries(self) -> List<Entry> {
+  if @corrected is some(corrected) { [@entry, corrected] } else { [@entry] }
+}
+
 pub fn Change.row(self) -> Text {
   corrected = @corrected else return "withdraw\t{@entry.row()}"
   "correct\t{@entry.row()}\t{corrected.row()}"

@@ -174,6 +174,11 @@ pub fn Index.change(
   }
 }
 
+// Refuses a change that would be refused now, and otherwise does nothing.
+pub fn Index.vet(self, change: Change) {
+  _ = @reading(file => changing.judge(@folder, file, @filing, change))
+}
+
 // Passes on the changes that have been made so far, oldest first. Later ones only add to the
 // history, so the lock isn't held while it's read, and a slow reader doesn't keep others waiting.
 pub fn Index.each_change<E>(self, found: fn(Change) fails E | io.Error | Damage) {

@@ -12,6 +12,8 @@ import ./index { Index }
 import ./insertion { Outcome }
 import ./names { Variants }
 import ./problems { Damage, Refusal }
+import ./proofreading { Listed }
+import ./rows { refusal_at }
 import ./search
 import ./slots { line_number }
 import ./undo
@@ -57,9 +59,11 @@ type Command =
   | add_rows(index: cli.File, rows: cli.FileOrDash)
   | withdraw(index: cli.File, Baptism)  // take out one baptism, spelled exactly as it's filed
   | correct(index: cli.File, Correct)   // replace some of one baptism's fields
-  | history(index: cli.File)            // print every change that has been made, oldest first
-  | find(index: cli.File, Find)         // print the baptisms that match, or all of them
-  | check(index: cli.File)              // verify every line, and say how full the file is
+  // make each change in a list, from a file or from - for standard input
+  | change_rows(index: cli.File, rows: cli.FileOrDash)
+  | history(index: cli.File)     // print every change that has been made, oldest first
+  | find(index: cli.File, Find)  // print the baptisms that match, or all of them
+  | check(index: cli.File)       // verify every line, and say how full the file is
 
 data Create {
   variants: cli.File?,       // groups of spellings, one to a line, with commas between
@@ -186,6 +190,21 @@ fn change_one(folder: Path, change: Change) {
   acknowledge_change(change, Index.open(folder).change(change))
 }
 
+// As with additions, each row has a turn of its own.
+fn change_rows(folder: Path, list: Path?) {
+  opened = Index.open(folder)
+  for Listed { row_number, change } in proofreading.read_list(opened, list) {
+    effect = opened.change(change) catch Refusal(refusal) {
+      fail refusal_at(
+        row_number,
+        "{refusal.message}, after another run's work. Earlier rows are done",
+      )
+    }
+
+    acknowledge_change(change, effect)
+  }
+}
+
 fn acknowledge_change(change: Change, effect: Effect) {
   done = if change.corrected is none { "withdrawn" } else { "corrected" }
   io.write_stdout(match effect {
@@ -223,6 +242,7 @@ fn run(command: Command) {
     :add_rows(folder, rows) => add_rows(folder.path(), rows.path())
     :withdraw(folder, options) => change_one(folder.path(), Change { entry: options.entry() })
     :correct(folder, options) => change_one(folder.path(), options.change())
+    :change_rows(folder, rows) => change_rows(folder.path(), rows.path())
     :history(folder) => print_history(folder.path())
     :find(folder, options) => find(folder.path(), options)
     :check(folder) => check(folder.path())

@@ -692,3 +692,131 @@ test "a correction and another command act as if one ran after the other" with s
     check_concurrent(correct_kane, other, reads: ["find i", "history i"])
   })
 }
+
+test "a register is corrected by hand and by lists, and keeps its history" with scenarios {
+  with_machine(() => {
+    john_row = "1843-05-02\tMurphy\tJohn\tKilkee\tof Pat"
+    joan_row = "1843-05-02\tKeane\tJoan\tKilkee\tof Pat"
+    sean_rows = "1844\tÓ Murchú\tSeán\tKilkee\tp. 7\t1841-11\tÓ Murchú\tSeán\tDoon"
+    twice = "1850\tKane\tMary\tDoon\tentered twice"
+    write_file("v.txt", "Murphy, Murphey, Ó Murchú\nKane, Keane\n")
+    write_file(
+      "register",
+      "{john_row}\n1850\tKane\tMary\tDoon\t\n{twice}\n"
+        + "1844\tÓ Murchú\tSeán\tKilkee\tp. 7\n1851\tKane\tAnn\tDoon\t\n1842\tMurphey\tTom\tKilkee\t\n",
+    )
+    expect output("create clare --variants v.txt --from register")
+      == "created an index of 6 entries\n"
+    expect output(
+      "correct clare 1843-05-02 Murphy John Kilkee --note 'of Pat' --to-surname Keane --to-forename Joan"
+    ) == "corrected\n"
+
+    list = "withdraw\t{twice}\ncorrect\t{john_row}\t{joan_row}\n\ncorrect\t{sean_rows}\n"
+    expect output("change-rows clare -", list) == "withdrawn\nalready corrected\ncorrected\n"
+    expect_no_change(
+      "change-rows clare -",
+      failure(2, "row 2: no such entry"),
+      "withdraw\t1851\tKane\tAnn\tDoon\t\nwithdraw\t1842\tMurphy\tTom\tKilkee\t\n",
+    )
+    expect_no_change(
+      "correct clare 1851 Kane Ann Doon --to-date 1850 --to-forename Mary",
+      failure(2, "the corrected entry is already in the index"),
+    )
+    expect output("withdraw clare 1850 Kane Mary Doon --note 'entered twice'")
+      == "already withdrawn\n"
+    expect output("find clare")
+      == "1850\tKane\tMary\tDoon\t\n1851\tKane\tAnn\tDoon\t\n{joan_row}\n"
+        + "1841-11\tÓ Murchú\tSeán\tDoon\t\n1842\tMurphey\tTom\tKilkee\t\n"
+    expect output("history clare")
+      == "correct\t{john_row}\t{joan_row}\nwithdraw\t{twice}\ncorrect\t{sean_rows}\t\n"
+  })
+}
+
+fn withdrawal(n: Int) -> Text { "withdraw\t{row(n)}" }
+
+fn correction(from: Int, to: Int) -> Text { "correct\t{row(from).replace("\n", "\t")}{row(to)}" }
+
+test "a list is refused whole, by its first bad row" with scenarios {
+  in_row_1 = "one of its entries is also in row 1"
+  (bad, why) = each<(Text, Text)>(
+    (withdrawal(0), in_row_1),
+    (withdrawal(50), in_row_1),
+    (correction(0, 50), in_row_1),
+    (correction(1, 0), in_row_1),
+    (correction(1, 50), in_row_1),
+    (correction(50, 51), in_row_1),
+    ("withdraw\t1800\tKane\tTom\tDoon\n", in_row_1),
+    (withdrawal(9), "no such entry"),
+    (correction(1, 1), "the corrected entry is already in the index"),
+    (correction(1, 2), "the corrected entry is already in the index"),
+    (correction(1, 9000), "the date has to be a real one, as YYYY, YYYY-MM or YYYY-MM-DD"),
+    (row(1), "expected withdraw and five fields, or correct and ten, between tabs"),
+  )
+  with_situation(:blank, () => {
+    list = "{correction(0, 50)}\n{bad}{withdrawal(2)}nonsense\n"
+    expect_no_change("change-rows i -", failure(2, "row 3: {why}"), list)
+  })
+}
+
+test "wherever a list is cut, only changes that were sent whole are made" with scenarios {
+  whole = "{withdrawal(0)}{correction(1, 50).replace("\n", "p. 7\n")}"
+  with_situation(:blank, () => {
+    for size in 1..whole.size {
+      input = whole[..size]
+      if not input.ends_with("\n") {
+        expect_no_change("change-rows i -", cut_off(input.count("\n") + 1), input)
+      }
+    }
+
+    write_file("list", whole.trim_suffix("\n"))
+    expect output("change-rows i list") == "withdrawn\ncorrected\n"
+    expect output("history i") == whole
+  })
+}
+
+test "a list stops at a row that another run has spoiled, and passes one that it has done"
+    with scenarios {
+  with_situation(:blank, () => {
+    list = scenarios.start_command("change-rows i -")
+    list.type_text("{withdrawal(0)}{withdrawal(1)}\n{correction(2, 50)}{withdrawal(3)}")
+    scenarios.wait(1s)
+    _ = output("withdraw i 1801 Kane Tom Doon")
+    _ = output("add-rows i -", row(50))
+    list.close_input()
+
+    expect list.wait_for_exit(10s) == 2 and list.stdout() == "withdrawn\nalready withdrawn\n"
+    expect list.stderr().starts_with("baptisms: row 4: the corrected entry is already in the index")
+    expect output("find i") == "{rows(2, 4)}{row(50)}"
+    expect output("history i") == "{withdrawal(1)}{withdrawal(0)}"
+  })
+}
+
+test "whatever fails, several proofreaders' changes are each made once" with scenarios {
+  set_time_limit(120s)
+  changes: List<Text> = [correction(0, 100), withdrawal(1), correction(2, 101)]
+  lists: List<Text> = ["{changes[0]}{changes[1]}", "{changes[0]}{changes[2]}"]
+  with_situation(:crowded, () => {
+    runs = simulate(() => tasks.map_index(2, person => {
+      run_command("change-rows i -", input: lists[person])
+    }))
+
+    power_loss()
+
+    (history, found) = (output("history i"), output("find i"))
+    is_made = changes.map(change => history.contains(change))
+    expect history.count("\n") == is_made.count(made => made)
+    for person, ran in runs {
+      acknowledged = lists[person].lines()[..ran.stdout.count("\n")]
+      expect acknowledged.all(change => history.contains(change))
+    }
+
+    kept = List.filled_by(31, n => n).filter(n => n >= 3 or not is_made[n])
+    added = [(0, 100), (2, 101)].filter(one => is_made[one.0]).map(one => one.1)
+    expect found == (kept + added).map(n => row(n)).join("")
+
+    // Everyone can just submit their lists again.
+    for list in lists { _ = output("change-rows i -", list) }
+    expect output("find i") == "{rows(3, 31)}{rows(100, 102)}"
+    expect output("history i").lines().map(line => "{line}\n").sorted() == changes.sorted()
+  })
+}
