@@ -72,8 +72,8 @@
   A `--forename` with no letters matches the entries whose forename has none.
   A long search may or may not show entries that are added while it runs.
 - Runs wait for each other with no time limit, and needn't be served in order, so a long `add-rows`
-  or `change-rows` may keep others waiting. A search or `history` needs permission to write only if
-  there's an interrupted shuffle to undo.
+  may keep others waiting. `change-rows` pauses for 2 ms after every 25 ms, to let them in.
+- A search or `history` needs permission to write only if there's an interrupted shuffle to undo.
 - Entries carry no checksums, so `check` can't notice a valid edit or a blanked line.
 - A reported line number is where the entry was then. Later additions may move it.
 - If activity.json is stale, as after a power cut, the file may grow late, by as many entries as its

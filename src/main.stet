@@ -2,6 +2,7 @@
 import cli
 import io
 import system
+import tasks
 import ./audit
 import ./change { Change }
 import ./changing { Effect }
@@ -190,10 +191,22 @@ fn change_one(folder: Path, change: Change) {
   acknowledge_change(change, Index.open(folder).change(change))
 }
 
+// A run that's waiting for the lock tries it about once a millisecond, and would seldom hit the
+// moment between two turns. So a list pauses now and then, for long enough to let one in.
+const work_between_pauses = 25ms
+const pause = 2ms
+
 // As with additions, each row has a turn of its own.
 fn change_rows(folder: Path, list: Path?) {
   opened = Index.open(folder)
-  for Listed { row_number, change } in proofreading.read_list(opened, list) {
+  listed = proofreading.read_list(opened, list)
+  var paused_at = Clock.monotonic()
+  for Listed { row_number, change } in listed {
+    if Clock.monotonic() - paused_at >= work_between_pauses {
+      _ = tasks.sleep(pause)
+      paused_at = Clock.monotonic()
+    }
+
     effect = opened.change(change) catch Refusal(refusal) {
       fail refusal_at(
         row_number,

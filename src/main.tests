@@ -820,3 +820,14 @@ test "whatever fails, several proofreaders' changes are each made once" with sce
     expect output("history i").lines().map(line => "{line}\n").sorted() == changes.sorted()
   })
 }
+
+test "a long list lets another run in before it ends" with scenarios {
+  with_situation(:crowded, () => {
+    scenarios.set_disk_fault(:slow(3ms))
+    input = List.filled_by(30, n => withdrawal(n)).join("")
+    list = scenarios.start_command("change-rows i -", piped_input: copy input.bytes)
+    scenarios.wait_for(10s, () => list.stdout() != "")
+    expect 1 <= output("history i").count("\n") < 30
+    expect list.wait_for_exit(60s) == 0 and output("history i") == input
+  })
+}
