@@ -74,6 +74,7 @@
 - Runs wait for each other with no time limit, and needn't be served in order, so a long `add-rows`
   may keep others waiting. `change-rows` pauses for 2 ms after every 25 ms, to let them in.
 - A search or `history` needs permission to write only if there's an interrupted shuffle to undo.
+- `check` also reads the history, and calls it damage if lookup/ doesn't have the same rows.
 - Entries carry no checksums, so `check` can't notice a valid edit or a blanked line.
 - A reported line number is where the entry was then. Later additions may move it.
 - If activity.json is stale, as after a power cut, the file may grow late, by as many entries as its

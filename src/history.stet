@@ -122,3 +122,30 @@ pub fn latest(folder: Path, entry: Entry) -> Change? {
 
   last
 }
+
+// Reads all of the history, and fails unless the lookup has the same rows in the same order.
+pub fn check(folder: Path) {
+  var expected = Map<Bucket, Text>()
+  each_change(folder, size(folder), change => {
+    expected.get_or_insert(bucket_of(change.entry), "").add(line_of(change))
+  })
+
+  names = io.list_names(lookup_path(folder)) catch io.Error { reason: :missing, .. } { [] }
+  for name in names {
+    if name.strip_suffix(".txt")?.parse_digits(16) is some(number)
+        and Bucket.of(number) is some(bucket) {
+      _ = expected.get_or_insert(bucket, "")
+    }
+  }
+
+  for bucket, rows in expected {
+    log = bucket_log(folder, bucket)
+    saved = io.read(log.path) catch io.Error { reason: :missing, .. } { [] }
+    if saved != rows.bytes { fail log.damage("doesn't agree with history.txt") }
+  }
+}
+
+// The folder has something under one of the history's names.
+pub fn is_in(folder: Path) -> Bool {
+  io.exists(main_log(folder).path) or io.exists(lookup_path(folder))
+}

@@ -74,6 +74,10 @@ pub fn create(
     fail Refusal { message: "the folder already has an activity.json" }
   }
 
+  if history.is_in(folder) {
+    fail Refusal { message: "the folder already has a history.txt or a lookup" }
+  }
+
   io.save(variants_path(folder), variants_text)
   save_evenly(slots.path_in(folder), width, crc.crc32(0, variants_text), lines)
 

@@ -9,6 +9,7 @@ import ./changing { Effect }
 import ./contents
 import ./entry { Entry }
 import ./filing { Filing }
+import ./history
 import ./index { Index }
 import ./insertion { Outcome }
 import ./names { Variants }
@@ -241,6 +242,7 @@ fn find(folder: Path, options: Find) {
 fn check(folder: Path) {
   opened = Index.open(folder)
   (count, slot_count) = opened.reading(file => {
+    history.check(folder)
     (audit.count_entries(file, opened.filing), file.header.slot_count)
   })
 

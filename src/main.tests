@@ -831,3 +831,36 @@ test "a long list lets another run in before it ends" with scenarios {
     expect list.wait_for_exit(60s) == 0 and output("history i") == input
   })
 }
+
+test "a check notices if the history or its lookup is lost or edited" with scenarios {
+  with_sample(() => {
+    _ = output(withdraw_mary)
+    lookup =
+      all_files().keys().first_where(path => path.contains("lookup/")) else panic("it's there")
+    path = each(lookup, "i/history.txt")
+    match each<Text?>(none, "", "withdraw\t{ann}", "withdraw\t{mary}".repeat(2), "junk\n") {
+      some(text) => write_file(path, text)
+      none => scenarios.remove_file(path)
+    }
+
+    expect run_command("check i").exit_code == 3
+  })
+}
+
+test "a history that isn't rows of changes is damage" with scenarios {
+  with_sample(() => {
+    write_file("i/history.txt", "The parish was founded in 1831.")
+    expect run_command("history i")
+      == failure(3, "the index is damaged: history.txt line 1 isn't a change")
+    expect run_command(withdraw_mary)
+      == failure(3, "the index is damaged: history.txt ends in mid-line")
+    expect output("find i") == "{mary}{sean}{john}{ann}"
+  })
+}
+
+test "a new index never takes over a history" with scenarios {
+  with_machine(() => {
+    write_file("i/{each("history.txt", "lookup/000.txt")}", "withdraw\t{ann}")
+    expect_no_change("create i", failure(2, "the folder already has a history.txt or a lookup"))
+  })
+}
