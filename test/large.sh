@@ -40,6 +40,19 @@ expect_small_read find copy name78
 rm copy/activity.json
 "$PROGRAM" add copy 1901 Name78 Recounted 'Parish 5'
 expect_small_read add copy 1901 Name78 Third 'Parish 5'
+
+# A proofreader's list, which can be repeated.
+head -n 1500 rows | awk -F '\t' '{
+  print NR % 3 ? "correct\t" $0 "\t" $1 "\tName77\t" $3 "\tParish 5\t" : "withdraw\t" $0
+}' > list
+[ "$("$PROGRAM" change-rows copy list | grep -cx 'corrected\|withdrawn')" = 1500 ]
+[ "$("$PROGRAM" change-rows copy list | grep -c '^already')" = 1500 ]
+"$PROGRAM" history copy | cmp - list
+rm copy/activity.json
+expect_small_read correct copy 1901 Name78 First 'Parish 5' --to-surname Name4000
+expect_small_read withdraw copy 1901 Name78 Third 'Parish 5'
+expect_small_read withdraw copy 1901 Name78 Third 'Parish 5'
+[ "$("$PROGRAM" check copy)" = "sound: 999,502 entries in 2000000 slots, 49% full" ]
 rm -r copy
 
 cp index/index.txt before.txt
@@ -64,13 +77,15 @@ sort rows day > expected
 awk -F '\t' '$2 == "Name77" && $4 == "Parish 5"' expected > expected_in_parish
 "$PROGRAM" find index name77 --parish 'parish 5' | cmp - expected_in_parish
 
-# Takes out blank lines until the file is exactly at its limit, so that one more entry grows it.
+# Takes out blank lines until the file is exactly at its limit, so that one more entry grows it,
+# and a correction doesn't.
 awk -v slots=1431429 -v blanks=429429 '
   NR == 1 { printf "%-79s\n", "# baptisms 1 width 80 slots " slots " variants " $9; next }
   /^ / { if (int(++seen * blanks / 998000) == kept) next; kept++ }
   { print }
 ' index/index.txt > before.txt
 mv before.txt index/index.txt
+expect_small_read correct index 1900 Name10 New 'Parish 9' --to-surname Name4000
 "$PROGRAM" add index 1901 Name77 Last 'Parish 5' | grep -q 'growing the file to 2004002 slots'
 [ "$("$PROGRAM" check index)" = "sound: 1,002,001 entries in 2004002 slots, 50% full" ]
 

@@ -50,6 +50,10 @@ for command in 'add-rows index' 'create piped --from'; do
   expect_exit_with_pipe rows 0 "$PROGRAM" $command
 done
 
+printf 'withdraw\t1843\tMurphey\tMary\tDoon' > cut_list
+expect_exit_with_pipe cut_list 2 "$PROGRAM" change-rows index
+expect_text err 'row 1: it has no line break'
+
 expect_exit 0 "$PROGRAM" find piped
 diff rows out
 expect_exit 0 "$PROGRAM" find index
