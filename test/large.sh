@@ -49,7 +49,7 @@ head -n 1500 rows | awk -F '\t' '{
 [ "$("$PROGRAM" change-rows copy list | grep -c '^already')" = 1500 ]
 "$PROGRAM" history copy | cmp - list
 rm copy/activity.json
-expect_small_read correct copy 1901 Name78 First 'Parish 5' --to-surname Name4000
+expect_small_read correct copy 1901 Name78 First 'Parish 5' --to-surname Name4001
 expect_small_read withdraw copy 1901 Name78 Third 'Parish 5'
 expect_small_read withdraw copy 1901 Name78 Third 'Parish 5'
 [ "$("$PROGRAM" check copy)" = "sound: 999,502 entries in 2000000 slots, 49% full" ]
@@ -85,7 +85,7 @@ awk -v slots=1431429 -v blanks=429429 '
   { print }
 ' index/index.txt > before.txt
 mv before.txt index/index.txt
-expect_small_read correct index 1900 Name10 New 'Parish 9' --to-surname Name4000
+expect_small_read correct index 1900 Name10 New 'Parish 9' --to-surname Name4001
 "$PROGRAM" add index 1901 Name77 Last 'Parish 5' | grep -q 'growing the file to 2004002 slots'
 [ "$("$PROGRAM" check index)" = "sound: 1,002,001 entries in 2004002 slots, 50% full" ]
 
