@@ -76,6 +76,8 @@ fn correct(
   correction: Correction,
   max_moves: MaxMoves,
 ) -> Effect? {
+  proved require correction.gap.end <= file.header.slot_count
+
   Correction { old_line, old_slot, new_line, gap } = correction
   if old_slot + 1 == gap.start or old_slot == gap.end {
     overwrite(folder, edit file, change, old_slot, new_line)

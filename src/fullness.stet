@@ -25,19 +25,23 @@ pub fn Candidate.not_counting(self, slot: Size) -> Candidate {
   Candidate { stretch: @stretch, capacity: min(@capacity + 1, @stretch.size()) }
 }
 
+// Each is inside the file and around the point, none is the whole file, and each is wider than the
+// last.
+pub spec fn are_nested(candidates: [Candidate], at: Int, slot_count: Int) -> Bool {
+  (every one in candidates {
+    one.stretch.start <= at <= one.stretch.end <= slot_count
+      and 8 * one.stretch.size() < 7 * slot_count + 8
+  })
+    and every j in 0..candidates.size {
+      every i in 0..j { candidates[i].stretch.size() < candidates[j].stretch.size() }
+    }
+}
+
 // Returns the stretches around the point just before slot `at`, from the smallest to the widest.
 pub fn candidates(at: Size, slot_count: Size) -> List<Candidate> {
   require at <= slot_count, slot_count >= layout.min_slot_count
 
-  // Each is inside the file and around the point, and none is the whole file.
-  claim every one in result {
-    one.stretch.start <= at <= one.stretch.end <= slot_count
-      and 8 * one.stretch.size() < 7 * slot_count + 8
-  }
-
-  claim every j in 0..result.size {
-    every i in 0..j { result[i].stretch.size() < result[j].stretch.size() }
-  }
+  claim are_nested(result, at, slot_count)
 
   // They start at 16 slots and skip no size, and any that would be at most 80% full has room.
   claim result.size > 0 and result[0].stretch.size() == 16 and result[0].capacity == 16

@@ -44,8 +44,12 @@ claim before slots.Slots.read_bytes(_, _, _) inside Index.reading, Index.writing
     and after io.lock returned _ { undo.is_pending returned false or undo.recover returned _ }
 }
 
-// What's done in a turn, such as opening the history, also comes after the lock is taken.
-claim before io.open(_) inside Index.reading, Index.writing { io.lock returned _ }
+// The same goes for finding where the history ends, so no row is read that may yet be taken back.
+claim before history.Log.size(_) inside Index.reading, Index.writing {
+  io.lock returned _
+    and after io.lock returned _ { undo.is_pending returned false or undo.recover returned _ }
+}
+
 claim before io.open_to_write(_, _, _) inside Index.writing { io.lock(shared: false) returned _ }
 
 // Each acknowledgment reports the latest addition, which has succeeded, and so is on the disk.

@@ -192,6 +192,7 @@ pub fn find_for_correction(
 
 fn find_nearby(file: Slots, gap: Stretch, candidates: [Candidate], recent: Set<Text>) -> Room? {
   proved require gap.end <= file.header.slot_count
+  proved require fullness.are_nested(candidates, gap.start, file.header.slot_count)
   claim every found: List<Text> {
     if succeeds and file.began_as(found) and result is some(room) {
       room.suits(file.lines(found), gap, candidates)

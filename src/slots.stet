@@ -332,6 +332,19 @@ pub fn Slots.boundary(self, target: Str) -> Size {
 pub type Place = filed(slot: Size) | absent(gap: Stretch)
 
 pub fn Slots.locate(self, line: Str) -> Place {
+  claim if succeeds and result is :absent(gap) { gap.end <= @header.slot_count }
+  claim every found: List<Text> {
+    lines = @lines(found)
+    if succeeds and @began_as(found) and is_sorted(lines) {
+      match result {
+        :filed(slot) => line != "" and lines.get(slot) == line
+        :absent(gap) => is_blank_in(lines, gap.start, gap.end)
+          and divides(lines, gap.start, line)
+          and (line == "" or not lines.has(line))
+      }
+    }
+  }
+
   at = @boundary(line)
   next = @first_entry(Stretch { start: at, end: @all().end })
   if next is some(same) and same.line == line { return :filed(same.slot) }
