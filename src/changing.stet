@@ -2,6 +2,7 @@
 //
 // A change is one shuffle of at most two slots. If a correction needs room, that's made first, with
 // the old reading still filed, so a crash meanwhile leaves just the entries that there were.
+import io
 import ./activity { Activity }
 import ./change { Change }
 import ./filing { Filing }
@@ -24,6 +25,12 @@ fn no_such_entry() -> Refusal { Refusal { message: "no such entry" } }
 
 // This only reads, and only looks at the history if the entry is absent.
 pub fn judge(folder: Path, file: Slots, filing: Filing, change: Change) -> Verdict {
+  claim never uses files except [files.read]
+  claim if succeeds and result is not :repeat { history.latest never called }
+  claim if succeeds and result is :repeat {
+    any history.latest(_, sought) returned latest { sought == change.entry and latest == change }
+  }
+
   // An entry that couldn't be filed never was.
   old_line = filing.line(change.entry) catch _ { fail no_such_entry() }
   :filed(slot) = file.locate(old_line) else {
@@ -50,6 +57,19 @@ pub fn make(
   change: Change,
   max_moves: MaxMoves,
 ) -> Effect? {
+  // A change that's made has its row added to the history, once. Nothing else adds one.
+  claim undo.shuffle_with_row.calls.size <= 1
+  claim before undo.shuffle_with_row(_, _, _, changes, row) { row == change and changes.size <= 2 }
+  claim if succeeds { (result == :made) == (undo.shuffle_with_row returned _) }
+
+  // A refusal or a repeat writes nothing.
+  claim never uses files except [files.read, withdraw, correct]
+  claim if fails Refusal or (succeeds and result == :already_made) {
+    withdraw never called and correct never called
+  }
+
+  claim if succeeds { undo.is_settled() }
+
   match judge(folder, file, filing, change) {
     :repeat => :already_made
     :withdraw(slot) => {

@@ -63,12 +63,22 @@ fn Log.prepare(self) -> Size {
 }
 
 fn Log.append(self, size: Size, change: Change) {
+  claim before io.File.write_at(_, at, bytes) { at == size and bytes == line_of(change).bytes }
+  claim if succeeds {
+    io.File.write_at returned _ and after io.File.write_at returned _ { io.File.sync returned _ }
+  }
+
   file = io.open_to_write(@path, create: false)
   file.write_at(size, line_of(change))
   file.sync()
 }
 
 fn Log.rewind(self, size: Size) {
+  claim before io.File.resize(_, cut_to) { cut_to == size }
+  claim if succeeds {
+    io.File.resize returned _ and after io.File.resize returned _ { io.File.sync returned _ }
+  }
+
   file = io.open_to_write(@path, create: false) catch io.Error { reason: :missing, .. } {
     fail @damage("is missing")
   }

@@ -171,6 +171,17 @@ pub fn Index.change(
   change: Change,
   max_moves: MaxMoves = respreading.moves_per_shuffle,
 ) -> Effect {
+  claim before changing.make(_, _, filing, made, _) {
+    made == change and identical(filing, @filing) and undo.recover returned _
+  }
+
+  claim if succeeds {
+    last changing.make returned some(effect) and effect == result
+  }
+
+  // Nothing that it did, or that an earlier run left behind, can still be taken back.
+  claim if succeeds { io.sync(@folder) returned _ and undo.is_settled() }
+
   // It only takes another turn if the file had to grow first.
   loop {
     made = @writing((edit file) => changing.make(@folder, edit file, @filing, change, max_moves))

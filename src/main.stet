@@ -22,6 +22,8 @@ import ./undo
 
 // Nothing is written in place except under an undo record, and nothing else replaces the file.
 claim never uses io.File.write_at except [undo.shuffle, undo.shuffle_with_row, undo.recover]
+claim never uses history.append except [undo.shuffle_with_row]
+claim never uses history.rewind except [undo.recover]
 claim never uses slots.save except [index.create, insertion.insert, changing.make]
 
 claim never uses files except [
@@ -55,6 +57,11 @@ claim before io.open_to_write(_, _, _) inside Index.writing { io.lock(shared: fa
 // Each acknowledgment reports the latest addition, which has succeeded, and so is on the disk.
 claim before acknowledge(outcome) {
   last Index.add returned added and added == outcome and Index.add never failed
+}
+
+// The same goes for a change.
+claim before acknowledge_change(change, effect) {
+  last Index.change(_, change, _) returned made and made == effect and Index.change never failed
 }
 
 // Keeps a surname index of baptisms, as a sorted text file in the folder INDEX.
@@ -193,6 +200,8 @@ fn acknowledge(outcome: Outcome) {
 }
 
 fn change_one(folder: Path, change: Change) {
+  claim never uses Stdout except [acknowledge_change]
+
   acknowledge_change(change, Index.open(folder).change(change))
 }
 
@@ -203,6 +212,11 @@ const pause = 2ms
 
 // As with additions, each row has a turn of its own.
 fn change_rows(folder: Path, list: Path?) {
+  claim never uses Stdout except [acknowledge_change]
+
+  // Nothing is changed until the whole list has been accepted.
+  claim before changing.make(_, _, _, _, _) { proofreading.read_list returned _ }
+
   opened = Index.open(folder)
   listed = proofreading.read_list(opened, list)
   var paused_at = Clock.monotonic()

@@ -118,7 +118,42 @@ pub fn shuffle_with_row(
 ) {
   proved require every change in changes { stretch.has(change.slot) }
 
+  claim if succeeds { is_settled() }
+  claim file.header == old file.header
+  claim every found: List<Text> {
+    if succeeds and file.began_as(found) {
+      is_applied(file.lines(found), (old file).lines(found), changes)
+    }
+  }
+
+  // The record holds what its slots held, and where the history ended.
+  claim before save_record(_, record) {
+    record.header == old file.header
+      and record.old_slots.size == changes.size
+      and (last history.prepare returned mark and record.history_end == mark)
+      and every found: List<Text> {
+        if (old file).began_as(found) { holds_all((old file).lines(found), record.old_slots) }
+      }
+  }
+
+  // Neither a slot nor the row is written until a record that covers it has been saved.
+  claim before Slots.write(_, slot, _) {
+    any save_record(_, record) returned _ {
+      record.old_slots.any(old_slot => old_slot.slot == slot)
+    }
+  }
+
+  claim before history.append(_, mark, appended) {
+    appended == row and any save_record(_, record) returned _ { record.history_end == mark }
+  }
+
+  // The row is added once, and is on the disk before the record is removed.
+  claim history.append.calls.size <= 1
+  claim before io.remove(_, _) { history.append returned _ }
+  claim if succeeds { history.append returned _ }
+
   old_slots = changes.map(change => Placed { slot: change.slot, line: file.read(change.slot) })
+  prove every i, change in changes { old_slots[i].slot == change.slot }
   history_end = history.prepare(folder, row)
   save_record(folder, Record { header: file.header, stretch, old_slots, history_end })
   history.append(folder, history_end, row)
@@ -142,6 +177,18 @@ pub fn recover(folder: Path, edit file: Slots) {
   claim before Slots.write(_, slot, _) {
     io.sync(folder) returned _ and any load_record(_) returned some(record) {
       record.old_slots.any(old_slot => old_slot.slot == slot)
+    }
+  }
+
+  // The history is cut back to where the record says that it ended, before the record is removed.
+  claim before history.rewind(_, mark) {
+    io.sync(folder) returned _
+      and any load_record(_) returned some(record) { record.history_end == mark }
+  }
+
+  claim before io.remove(_, _) {
+    every load_record(_) returned record {
+      record?.history_end is none or history.rewind returned _
     }
   }
 
