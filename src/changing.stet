@@ -5,7 +5,9 @@
 import io
 import ./activity { Activity }
 import ./change { Change }
+import ./contents { belongs_at, is_blank_in, is_changed, is_sorted }
 import ./filing { Filing }
+import ./fullness
 import ./history
 import ./insertion
 import ./layout { Stretch }
@@ -21,6 +23,13 @@ pub type Verdict = repeat | withdraw(slot: Size) | correct(Correction)
 // `old_line` is at `old_slot`, and `new_line` belongs in `gap`.
 pub data Correction { old_line: Text, old_slot: Size, new_line: Text, gap: Stretch }
 
+spec fn Correction.suits(self, lines: [Text]) -> Bool {
+  @old_line != ""
+    and lines.get(@old_slot) == @old_line
+    and belongs_at(lines, @gap.start, @new_line)
+    and is_blank_in(lines, @gap.start, @gap.end)
+}
+
 fn no_such_entry() -> Refusal { Refusal { message: "no such entry" } }
 
 // This only reads, and only looks at the history if the entry is absent.
@@ -29,6 +38,28 @@ pub fn judge(folder: Path, file: Slots, filing: Filing, change: Change) -> Verdi
   claim if succeeds and result is not :repeat { history.latest never called }
   claim if succeeds and result is :repeat {
     any history.latest(_, sought) returned latest { sought == change.entry and latest == change }
+  }
+
+  claim if succeeds {
+    match result {
+      :repeat => true
+      :withdraw(_) => change.corrected is none
+      :correct(correction) => correction.gap.end <= file.header.slot_count
+        and correction.old_line == filing.line(change.entry)
+        and change.corrected is some(corrected)
+        and correction.new_line == filing.line(corrected)
+    }
+  }
+
+  claim every found: List<Text> {
+    lines = file.lines(found)
+    if succeeds and file.began_as(found) and is_sorted(lines) {
+      match result {
+        :repeat => not lines.has(filing.line(change.entry))
+        :withdraw(slot) => lines.get(slot) == filing.line(change.entry)
+        :correct(correction) => correction.suits(lines)
+      }
+    }
   }
 
   // An entry that couldn't be filed never was.
@@ -57,6 +88,32 @@ pub fn make(
   change: Change,
   max_moves: MaxMoves,
 ) -> Effect? {
+  // A sorted file stays sorted. It loses the old entry, gains any new reading that it didn't have,
+  // and keeps every other entry exactly once. A repeat is only reported if the old entry isn't
+  // there.
+  claim every found: List<Text> {
+    before = (old file).lines(found)
+    if succeeds and result is some(effect) and file.began_as(found) and is_sorted(before) {
+      removed = filing.line(change.entry)
+      before.has(removed) == (effect is :made)
+        and if effect is :made {
+          match change.corrected {
+            none => is_changed(file.lines(found), before, removed, "")
+            some(corrected) => not before.has(filing.line(corrected))
+              and is_changed(file.lines(found), before, removed, filing.line(corrected))
+          }
+        }
+    }
+  }
+
+  // If the file had to grow first, the new one has just the entries that the old one had.
+  claim every found: List<Text> {
+    before = (old file).lines(found)
+    if succeeds and result is none and file.began_as(found) and is_sorted(before) {
+      any slots.save(_, _, _, _) returned saved { contents.has_just(saved, before) }
+    }
+  }
+
   // A change that's made has its row added to the history, once. Nothing else adds one.
   claim undo.shuffle_with_row.calls.size <= 1
   claim before undo.shuffle_with_row(_, _, _, changes, row) { row == change and changes.size <= 2 }
@@ -81,6 +138,15 @@ pub fn make(
 }
 
 fn withdraw(folder: Path, edit file: Slots, change: Change, slot: Size) {
+  // It writes one blank, and moves nothing.
+  claim before Slots.write(_, written, _) { written == slot }
+  claim every found: List<Text> {
+    before = (old file).lines(found)
+    if succeeds and file.began_as(found) and slot < found.size {
+      file.lines(found) == before.with_item_at(slot, "")
+    }
+  }
+
   var activity = Activity.load(folder)
   overwrite(folder, edit file, change, slot, "")
 
@@ -97,6 +163,49 @@ fn correct(
   max_moves: MaxMoves,
 ) -> Effect? {
   proved require correction.gap.end <= file.header.slot_count
+  claim if succeeds { result != :already_made }
+  claim every found: List<Text> {
+    before = (old file).lines(found)
+    if succeeds and result == :made and file.began_as(found) and correction.suits(before) {
+      is_changed(file.lines(found), before, correction.old_line, correction.new_line)
+    }
+  }
+
+  claim every found: List<Text> {
+    before = (old file).lines(found)
+    if succeeds and result is none and file.began_as(found) and correction.suits(before) {
+      any slots.save(_, _, _, _) returned saved { contents.has_just(saved, before) }
+    }
+  }
+
+  // It only respreads if there's no blank in the new reading's place, and then the smallest stretch
+  // with room.
+  claim before respread(_, _, survey, _, _) {
+    every found: List<Text> {
+      if (old file).began_as(found) {
+        correction.gap.size() == 0
+          and room.is_smallest_with_room(
+            (old file).lines(found),
+            fullness.candidates_without(
+              correction.old_slot,
+              correction.gap.start,
+              old file.header.slot_count,
+            ),
+            survey.stretch,
+          )
+      }
+    }
+  }
+
+  // The file is only rewritten if it's already over 70% full, by a true count.
+  claim never uses slots.save except [insertion.grow]
+  claim before insertion.grow(_, _, survey, _) {
+    10 * survey.places.size > 7 * old file.header.slot_count and every found: List<Text> {
+      if (old file).began_as(found) {
+        survey.places.size == contents.entry_count((old file).lines(found), (old file).all())
+      }
+    }
+  }
 
   Correction { old_line, old_slot, new_line, gap } = correction
   if old_slot + 1 == gap.start or old_slot == gap.end {
@@ -127,12 +236,31 @@ fn correct(
 }
 
 fn refile(folder: Path, edit file: Slots, change: Change, old_slot: Size, new: Placed) {
+  claim file.header == old file.header
+  claim every found: List<Text> {
+    before = (old file).lines(found)
+    if succeeds
+        and file.began_as(found)
+        and belongs_at(before, new.slot, new.line)
+        and before.get(new.slot) == ""
+        and before.get(old_slot) is some(removed)
+        and removed != "" {
+      is_changed(file.lines(found), before, removed, new.line)
+    }
+  }
+
   stretch = Stretch { start: min(old_slot, new.slot), end: max(old_slot, new.slot) + 1 }
   changes = [Placed { slot: old_slot, line: "" }, new]
   undo.shuffle_with_row(folder, edit file, stretch, changes, change)
 }
 
 fn overwrite(folder: Path, edit file: Slots, change: Change, slot: Size, line: Str) {
+  claim every found: List<Text> {
+    if succeeds and file.began_as(found) and slot < found.size {
+      file.lines(found) == (old file).lines(found).with_item_at(slot, line)
+    }
+  }
+
   stretch = Stretch { start: slot, end: slot + 1 }
   undo.shuffle_with_row(folder, edit file, stretch, [Placed { slot, line }], change)
 }

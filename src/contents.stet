@@ -57,6 +57,19 @@ pub spec fn is_filed(after: [Text], before: [Text], line: Text, slot: Int) -> Bo
   has_just(after, before + [line]) and after.get(slot) == line
 }
 
+// The file is sorted and no shorter or longer. `removed` is gone, `added` is there unless it's
+// blank, and every other entry is there just if it was before.
+pub spec fn is_changed(after: [Text], before: [Text], removed: Text, added: Text) -> Bool {
+  after.size == before.size and is_sorted(after) and every line: Text {
+    line == "" or after.has(line) == (line == added or (before.has(line) and line != removed))
+  }
+}
+
+// `slot` is a blank that's ready for `line`, in a file that still has just the entries of `before`.
+pub spec fn has_room_for(after: [Text], before: [Text], line: Text, slot: Int) -> Bool {
+  has_just(after, before) and belongs_at(after, slot, line) and after.get(slot) == ""
+}
+
 // The file is sorted, and `line` is a new entry that belongs just before slot `at`.
 pub spec fn belongs_at(lines: [Text], at: Int, line: Str) -> Bool {
   is_sorted(lines) and line != "" and not lines.has(line) and divides(lines, at, line)

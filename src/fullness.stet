@@ -18,13 +18,6 @@ pub fn is_over_limit(entry_count: Size, slot_count: Size) -> Bool {
 // A stretch that could be respread, if it would then have no more than `capacity` entries.
 pub data Candidate { stretch: Stretch, capacity: Size } where capacity <= stretch.size()
 
-// An entry that's being corrected doesn't count toward the capacity. But it keeps its slot until
-// the new reading has one, so a stretch can't take more than its size.
-pub fn Candidate.not_counting(self, slot: Size) -> Candidate {
-  if not @stretch.has(slot) { return self }
-  Candidate { stretch: @stretch, capacity: min(@capacity + 1, @stretch.size()) }
-}
-
 // Each is inside the file and around the point, none is the whole file, and each is wider than the
 // last.
 pub spec fn are_nested(candidates: [Candidate], at: Int, slot_count: Int) -> Bool {
@@ -73,6 +66,24 @@ pub fn candidates(at: Size, slot_count: Size) -> List<Candidate> {
 
   found.push(Candidate { stretch: around(at, widest, slot_count), capacity: widest - widest / 5 })
   found
+}
+
+// The same, for a correction. The entry at `old_slot` doesn't count toward a stretch's fullness,
+// but it keeps that slot until the new reading has one.
+pub fn candidates_without(old_slot: Size, at: Size, slot_count: Size) -> List<Candidate> {
+  require at <= slot_count, slot_count >= layout.min_slot_count
+  claim are_nested(result, at, slot_count)
+
+  // They're the stretches that an addition tries, and each has room whenever it would for that.
+  claim result.size == candidates(at, slot_count).size
+    and every i, one in candidates(at, slot_count) {
+      result[i].stretch == one.stretch and one.capacity <= result[i].capacity <= one.capacity + 1
+    }
+
+  candidates(at, slot_count).map(one => {
+    if not one.stretch.has(old_slot) { return one }
+    Candidate { stretch: one.stretch, capacity: min(one.capacity + 1, one.stretch.size()) }
+  })
 }
 
 fn sizes_below(widest: Size) -> List<Size> {

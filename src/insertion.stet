@@ -125,7 +125,7 @@ pub fn grow(folder: Path, file: Slots, survey: Survey, line: Str) -> Outcome {
     before = file.lines(found)
     if succeeds
         and file.began_as(found)
-        and survey.is_for(before, line)
+        and survey.takes(before, line)
         and survey.stretch == file.all() {
       any slots.save(_, _, _, _) returned saved { is_filed(saved, before, line, result.slot) }
     }
@@ -149,7 +149,7 @@ pub fn grow(folder: Path, file: Slots, survey: Survey, line: Str) -> Outcome {
 
   prove every found: List<Text> {
     before = file.lines(found)
-    if file.began_as(found) and survey.is_for(before, line) {
+    if file.began_as(found) and survey.takes(before, line) {
       every slots.ask_for(rank, _) returned given {
         rank < places.size and given == survey.entries(before, line)[rank]
       }
@@ -158,7 +158,7 @@ pub fn grow(folder: Path, file: Slots, survey: Survey, line: Str) -> Outcome {
 
   prove every found: List<Text> {
     before = file.lines(found)
-    if file.began_as(found) and survey.is_for(before, line) and survey.stretch == file.all() {
+    if file.began_as(found) and survey.takes(before, line) and survey.stretch == file.all() {
       is_filed(_saved, before, line, places[survey.new_rank])
     }
   } by {

@@ -41,12 +41,22 @@ pub fn respread(
     }
   }
 
+  // Given a blank line, it ends with the same entries, and a blank where the surveyed line belongs.
+  claim every found: List<Text> {
+    before = (old file).lines(found)
+    every coming: Text {
+      if succeeds and line == "" and file.began_as(found) and survey.is_for(before, coming) {
+        contents.has_room_for(file.lines(found), before, coming, result)
+      }
+    }
+  }
+
   // As each shuffle starts, the file is sorted and has the entries that it began with. That's the
   // file that recovery puts back if the shuffle is interrupted.
   claim before shuffle(_, now, _, _) {
     every found: List<Text> {
       before = (old file).lines(found)
-      if now.began_as(found) and survey.is_for(before, line) { has_just(now.lines(found), before) }
+      if now.began_as(found) and survey.describes(before) { has_just(now.lines(found), before) }
     }
   }
 
@@ -66,7 +76,7 @@ pub fn respread(
     invariant every found: List<Text> {
       before = original.lines(found)
       pending = with_changes(file.lines(found), changes)
-      if file.began_as(found) and survey.is_for(before, line) {
+      if file.began_as(found) and survey.describes(before) {
         has_just(file.lines(found), before)
           and is_moved(pending, before, stretch, survey.places, moves.places)
       }
@@ -97,6 +107,26 @@ pub fn respread(
     )
     contents.filling_a_blank(moved, before, new_slot, line)
     prove with_changes(file.lines(found), changes) == moved.with_item_at(new_slot, line)
+  }
+
+  prove every found: List<Text> {
+    every coming: Text {
+      if line == "" and file.began_as(found) and survey.is_for(original.lines(found), coming) {
+        contents.has_room_for(
+          with_changes(file.lines(found), changes),
+          original.lines(found),
+          coming,
+          new_slot,
+        )
+      }
+    }
+  } by {
+    before = original.lines(found)
+    moved = with_changes(file.lines(found), moves_only)
+    contents.moving_keeps_place(
+      moved, before, stretch, survey.places, planned, survey.at, new_slot, coming,
+    )
+    prove with_changes(file.lines(found), changes) == moved
   }
 
   shuffle(folder, edit file, stretch, changes)

@@ -21,9 +21,19 @@ pub type Survey {
 
 pub fn Survey.count(self) -> Size { @places.size + 1 }
 
+// These lines are sorted, and it's true of them.
+pub spec fn Survey.describes(self, lines: [Text]) -> Bool {
+  contents.is_sorted(lines) and has_entries_at(lines, @stretch, @places)
+}
+
 // It's true of these lines, and was made for this new one.
 pub spec fn Survey.is_for(self, lines: [Text], line: Str) -> Bool {
   has_entries_at(lines, @stretch, @places) and belongs_at(lines, @at, line)
+}
+
+// The same, or else the line is a blank, which may go anywhere.
+pub spec fn Survey.takes(self, lines: [Text], line: Str) -> Bool {
+  @is_for(lines, line) or (line == "" and @describes(lines))
 }
 
 // The stretch's entries in order, with the new line among them.
@@ -46,7 +56,7 @@ pub spec fn Survey.entries(self, lines: [Text], line: Text) -> [Text] {
 }
 
 pub proof fn survey_lists_entries(survey: Survey, lines: [Text], line: Text) {
-  require survey.is_for(lines, line), survey.stretch.start == 0, survey.stretch.end == lines.size
+  require survey.takes(lines, line), survey.stretch.start == 0, survey.stretch.end == lines.size
   claim contents.has_just(survey.entries(lines, line), lines + [line])
 }
 
@@ -177,9 +187,22 @@ pub fn find_for_correction(
   edit activity: Activity,
 ) -> Room {
   proved require gap.end <= file.header.slot_count
+  claim every found: List<Text> {
+    if succeeds and file.began_as(found) {
+      result.suits(
+        file.lines(found),
+        gap,
+        fullness.candidates_without(old_slot, gap.start, file.header.slot_count),
+      )
+    }
+  }
+
+  claim if succeeds and result is :grow(whole) {
+    whole.stretch == file.all() and 10 * whole.places.size > 7 * file.header.slot_count
+  }
 
   slot_count = file.header.slot_count
-  candidates = fullness.candidates(gap.start, slot_count).map(one => one.not_counting(old_slot))
+  candidates = fullness.candidates_without(old_slot, gap.start, slot_count)
   recent = Set.of(activity.recent)
   if find_nearby(file, gap, candidates, recent) is some(nearby) { return nearby }
 
