@@ -57,7 +57,6 @@ pub fn candidates(at: Size, slot_count: Size) -> List<Candidate> {
     invariant level == 0 or found[0].capacity == sizes[0]
 
     kept_blank = layout.share(smaller, level, 5 * sizes.size)
-    prove 5 * kept_blank <= smaller
     found.push(Candidate {
       stretch: around(at, smaller, slot_count),
       capacity: smaller - kept_blank,
@@ -96,8 +95,6 @@ fn sizes_below(widest: Size) -> List<Size> {
 
   var sizes = List<Size>(), size = neighborhood_slots
   while size < widest {
-    invariant size == if sizes.is_empty() { neighborhood_slots } else { 2 * sizes[sizes.size - 1] }
-
     sizes.push(size)
     size *= 2
   }

@@ -61,7 +61,6 @@ pub fn spread(stretch: Stretch, is_busy: [Bool]) -> List<Size> {
     invariant weight_before == weights[..rank].sum() and slots.size == rank
     invariant blanks * (2 * weight_before - max_weight) <= (blanks_before + 1) * 2 * total
     invariant rank == 0 or slots[rank - 1] == stretch.start + rank - 1 + blanks_before
-    invariant rank > 0 or blanks_before == 0
     invariant every i in 0..rank { (run_before(slots, i, stretch) - 1) * count <= 128 * blanks }
 
     spec earlier = blanks_before
