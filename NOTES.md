@@ -76,7 +76,7 @@
 - A search or `history` needs permission to write only if there's an interrupted shuffle to undo.
 - `check` also reads the history, and calls it damage if lookup/ doesn't have the same rows.
 - Entries carry no checksums, so `check` can't notice a valid edit or a blanked line.
-- A reported line number is where the entry was then. Later additions may move it.
+- A reported line number is where the entry was then. Later additions and corrections may move it.
 - If activity.json is stale, as after a power cut, the file may grow late, by as many entries as its
   count is short. If it can't be read or saved, an addition or a correction fails before it changes
   anything. A withdrawal saves it last, and so may be made and still fail.

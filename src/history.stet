@@ -108,7 +108,7 @@ pub fn append(folder: Path, mark: Mark, change: Change) {
   bucket_log(folder, mark.bucket).append(mark.bucket_size, change)
 }
 
-// Durably takes back whatever was written after the mark. This needs no free space.
+// Durably takes back whatever was written after the mark. This makes no file longer.
 pub fn rewind(folder: Path, mark: Mark) {
   main_log(folder).rewind(mark.history_size)
   bucket_log(folder, mark.bucket).rewind(mark.bucket_size)

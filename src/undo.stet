@@ -155,6 +155,8 @@ pub fn shuffle_with_row(
   old_slots = changes.map(change => Placed { slot: change.slot, line: file.read(change.slot) })
   prove every i, change in changes { old_slots[i].slot == change.slot }
   history_end = history.prepare(folder, row)
+
+  // allow(slow-guard): as in `shuffle`.
   save_record(folder, Record { header: file.header, stretch, old_slots, history_end })
   history.append(folder, history_end, row)
   finish(folder, edit file, stretch, changes)
