@@ -2,11 +2,14 @@
 
 ## Open questions
 
-- **May a correction finish a growth that's overdue?** It does, in one case: a stale activity.json has
-  let the file pass 70%, and no stretch has room for the new reading. The alternative is to fail
-  until an addition has grown the file.
-- **What should a list that another run spoils exit with?** It's 2, with the row's number, although
-  the rows before it stay made. Any other exit of 2 has changed nothing.
+- **What should `--any-note` do if several entries have the four fields?** It refuses, and asks for
+  `--note`, even if the command is a repeat. They may be different children, and a guess would break
+  rule 1.
+- **Should `--any-note` recognize a change that was made with the note typed out, or by a list?** It
+  doesn't, so that's `no such entry`, or `already in the index` if only the note was changed. Finding
+  one in an existing index would take all the history, against rule 16.
+- **What if an entry with the same four fields is filed between a command and its repeat?** With
+  `--any-note` the repeat changes that entry, since it can't be told from a new command.
 
 ## Rules that must always hold
 
@@ -33,6 +36,8 @@
 15. A withdrawal only blanks its line. Apart from the old entry's line, a correction disturbs no more
     than an addition may.
 16. Making a change goes through neither all the entries nor all the history.
+17. A change that's made with `--any-note` leaves the same entries and the same history as it would
+    with the note typed out.
 
 ## Other rules
 
@@ -61,11 +66,18 @@
   never have been filed, or if the result would be refused too.
 - Two changes are the same if their old entries are, and their results are. A repeat succeeds whatever
   has become of its result since. If the old entry has been added again, it's no repeat.
+- With `--any-note`, a command is only a repeat if it finds no entry, or one that it would leave as it
+  is. It must have taken effect before, and the change that it last made must be the latest that took
+  out that entry, with that note. So a note that has been changed again since is corrected again.
+- `--note ''` counts as giving `--note`, so it's refused beside `--any-note`.
 - A list is refused by its first bad row, and empty rows count in the numbering. A row that repeats a
   change isn't bad, but its entries count as having appeared. If another run makes a row's change
-  meanwhile, that row is a repeat, and the list goes on.
+  meanwhile, that row is a repeat, and the list goes on. A list that another run spoils exits 2,
+  although the rows before stay made. Any other exit of 2 has changed nothing.
 - A corrected entry keeps its line if it still sorts there. Otherwise room is made while the old
   reading is still filed, so a stretch with no blank at all has no room, even if it holds that reading.
+- A correction may finish a growth that's overdue, if a stale activity.json has let the file pass 70%
+  and no stretch has room for the new reading.
 - `history` prints the changes that had been made when it began.
 - An addition or a change that was interrupted before its acknowledgment may or may not have been made.
 - `find` matches whole names, and prints by surname group, parish and date. No match is a success.
@@ -74,7 +86,8 @@
 - Runs wait for each other with no time limit, and needn't be served in order, so a long `add-rows`
   may keep others waiting. `change-rows` pauses for 2 ms after every 25 ms, to let them in.
 - A search or `history` needs permission to write only if there's an interrupted shuffle to undo.
-- `check` also reads the history, and calls it damage if lookup/ doesn't have the same rows.
+- `check` also reads the history, and calls it damage if lookup/ doesn't have the same rows. Of
+  the extra rows that are kept for `--any-note`, it notices a wrong one, but not a lost one.
 - Entries carry no checksums, so `check` can't notice a valid edit or a blanked line.
 - A reported line number is where the entry was then. Later additions and corrections may move it.
 - If activity.json is stale, as after a power cut, the file may grow late, by as many entries as its
