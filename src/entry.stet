@@ -7,6 +7,8 @@ import ./problems { Refusal }
 // Each field is kept exactly as it was given.
 pub data Entry { date: Text, surname: Text, forename: Text, parish: Text, note: Text = "" }
 
+pub fn Entry.without_note(self) -> Entry { Entry { ..self, note: "" } }
+
 pub fn Entry.row(self) -> Text { "{@date}\t{@surname}\t{@forename}\t{@parish}\t{@note}" }
 
 pub fn Entry.from_row(row: Str) -> Entry? {

@@ -1,8 +1,10 @@
 // The changes that have been made, as rows in history.txt, oldest first.
 //
 // Each row is also in one of the files in lookup/, which is chosen by the entry that it took out.
-// So a repeat can be recognized without going through the history. Rows are only ever added to the
-// ends of these files, under an undo record that says where they ended before.
+// So a repeat can be recognized without going through the history. A repeat with --any-note doesn't
+// know that entry's note, so a change that's made that way is in a second file there too, which is
+// chosen by the other four fields. Rows are only ever added to the ends of these files, under an
+// undo record that says where they ended before.
 import crc
 import io
 import streams
@@ -16,6 +18,11 @@ pub type Bucket = Int where 0 <= it < 4096
 
 fn bucket_of(entry: Entry) -> Bucket { crc.crc32(0, entry.row()) % 4096 }
 
+fn any_note_bucket_of(entry: Entry) -> Bucket { bucket_of(entry.without_note()) }
+
+// How a command named the entry that it changes.
+pub type Naming = exact | any_note
+
 // One of the files, by its name inside the index's folder.
 type Log { name: Text, path: Path }
 
@@ -23,9 +30,14 @@ fn main_log(folder: Path) -> Log { Log { name: "history.txt", path: "{folder}/hi
 
 fn lookup_path(folder: Path) -> Path { "{folder}/lookup" }
 
-fn bucket_log(folder: Path, bucket: Bucket) -> Log {
-  name = "{bucket.hex(3)}.txt"
+fn lookup_log(folder: Path, name: Str) -> Log {
   Log { name: "lookup/{name}", path: "{lookup_path(folder)}/{name}" }
+}
+
+fn bucket_log(folder: Path, bucket: Bucket) -> Log { lookup_log(folder, "{bucket.hex(3)}.txt") }
+
+fn any_note_log(folder: Path, bucket: Bucket) -> Log {
+  lookup_log(folder, "any-note-{bucket.hex(3)}.txt")
 }
 
 fn Log.damage(self, what: Str) -> Damage { Damage { message: "{@name} {what}" } }
@@ -88,30 +100,42 @@ fn Log.rewind(self, size: Size) {
   file.sync()
 }
 
-// Where the two files that get a change's row end without it.
-pub data Mark { history_size: Size, bucket: Bucket, bucket_size: Size }
+// Where the files that get a change's row end without it.
+pub data Mark { history_size: Size, bucket: Bucket, bucket_size: Size, any_note: BucketEnd? = none }
 
-// Returns where this change's row will go. Both files durably exist afterward.
-pub fn prepare(folder: Path, change: Change) -> Mark {
+pub data BucketEnd { bucket: Bucket, size: Size }
+
+// Returns where this change's row will go. Those files durably exist afterward.
+pub fn prepare(folder: Path, change: Change, naming: Naming = :exact) -> Mark {
   io.make_folders(lookup_path(folder))
   bucket = bucket_of(change.entry)
   Mark {
     history_size: main_log(folder).prepare(),
     bucket,
     bucket_size: bucket_log(folder, bucket).prepare(),
+    any_note: match naming {
+      :exact => none
+      :any_note => prepare_any_note(folder, any_note_bucket_of(change.entry))
+    },
   }
+}
+
+fn prepare_any_note(folder: Path, bucket: Bucket) -> BucketEnd {
+  BucketEnd { bucket, size: any_note_log(folder, bucket).prepare() }
 }
 
 // The row is durable when this returns.
 pub fn append(folder: Path, mark: Mark, change: Change) {
   main_log(folder).append(mark.history_size, change)
   bucket_log(folder, mark.bucket).append(mark.bucket_size, change)
+  if mark.any_note is some(end) { any_note_log(folder, end.bucket).append(end.size, change) }
 }
 
 // Durably takes back whatever was written after the mark. This makes no file longer.
 pub fn rewind(folder: Path, mark: Mark) {
   main_log(folder).rewind(mark.history_size)
   bucket_log(folder, mark.bucket).rewind(mark.bucket_size)
+  if mark.any_note is some(end) { any_note_log(folder, end.bucket).rewind(end.size) }
 }
 
 // The history's size in bytes. Once that's been read under the lock, those bytes never change.
@@ -133,19 +157,42 @@ pub fn latest(folder: Path, entry: Entry) -> Change? {
   last
 }
 
-// Reads all of the history, and fails unless the lookup has the same rows in the same order.
-pub fn check(folder: Path) {
-  var expected = Map<Bucket, Text>()
-  each_change(folder, size(folder), change => {
-    expected.get_or_insert(bucket_of(change.entry), "").add(line_of(change))
+// Returns the changes that were made with --any-note to entries with this one's other four fields,
+// oldest first.
+pub fn made_with_any_note(folder: Path, entry: Entry) -> List<Change> {
+  log = any_note_log(folder, any_note_bucket_of(entry))
+  var changes = List<Change>()
+  log.each_change(log.size(), change => {
+    if change.entry.without_note() == entry.without_note() { changes.push(change) }
   })
 
+  changes
+}
+
+// Reads all of the history, and fails unless the lookup has the same rows in the same order. The
+// history doesn't say which were made with --any-note, so those files may have any of their rows.
+pub fn check(folder: Path) {
+  var expected = Map<Bucket, Text>(), unmatched = Map<Bucket, Deque<Change>>()
   names = io.list_names(lookup_path(folder)) catch io.Error { reason: :missing, .. } { [] }
   for name in names {
-    if name.strip_suffix(".txt")?.parse_digits(16) is some(number)
-        and Bucket.of(number) is some(bucket) {
-      _ = expected.get_or_insert(bucket, "")
+    if bucket_in(name, "any-note-") is some(bucket) {
+      log = any_note_log(folder, bucket)
+      edit changes = unmatched.get_or_insert(bucket, Deque())
+      log.each_change(log.size(), change => changes.push_back(change))
     }
+  }
+
+  each_change(folder, size(folder), change => {
+    expected.get_or_insert(bucket_of(change.entry), "").add(line_of(change))
+    if not unmatched.is_empty()
+        and edit unmatched.get(any_note_bucket_of(change.entry)) is some(changes)
+        and changes.first() == change {
+      _ = changes.pop_front()
+    }
+  })
+
+  for name in names {
+    if bucket_in(name, "") is some(bucket) { _ = expected.get_or_insert(bucket, "") }
   }
 
   for bucket, rows in expected {
@@ -153,6 +200,18 @@ pub fn check(folder: Path) {
     saved = io.read(log.path) catch io.Error { reason: :missing, .. } { [] }
     if saved != rows.bytes { fail log.damage("doesn't agree with history.txt") }
   }
+
+  for bucket, changes in unmatched {
+    if changes.size > 0 {
+      fail any_note_log(folder, bucket).damage("doesn't agree with history.txt")
+    }
+  }
+}
+
+// Which bucket a file in the lookup is for, if its name begins with this prefix.
+fn bucket_in(name: Str, prefix: Str) -> Bucket? {
+  digits = try (try name.strip_prefix(prefix)).strip_suffix(".txt")
+  Bucket.of(try digits.parse_digits(16))
 }
 
 // The folder has something under one of the history's names.

@@ -6,7 +6,9 @@ fn numbered(n: Int) -> Entry {
   Entry { date: "1850", surname: "Kane", forename: "Áine {n}", parish: "Doon" }
 }
 
-fn add(change: Change) { append("i", prepare("i", change), change) }
+fn add(change: Change, naming: Naming = :exact) {
+  append("i", prepare("i", change, naming), change)
+}
 
 fn all_changes() -> List<Change> {
   var changes = List<Change>()
@@ -60,4 +62,49 @@ test "a history that's cut in mid-line is neither read nor added to" {
   expect all_changes() fails Damage { .. }
   expect prepare("i", change) fails Damage { .. }
   expect rewind("i", mark) fails Damage { .. }
+}
+
+fn withdrawal(n: Int, note: Str) -> Change { Change { entry: Entry { ..numbered(n), note } } }
+
+test "a change that's made with --any-note is also found by its entry's other four fields" {
+  other = List
+      .filled_by(20_000, n => n + 2)
+      .first_where(n => any_note_bucket_of(numbered(n)) == any_note_bucket_of(numbered(1)))
+    else panic("one does")
+  add(withdrawal(1, "p. 7"), :any_note)
+  add(withdrawal(1, "p. 8"))
+  add(withdrawal(other, "p. 7"), :any_note)
+  add(withdrawal(1, ""), :any_note)
+  expect made_with_any_note("i", numbered(1)) == [withdrawal(1, "p. 7"), withdrawal(1, "")]
+  expect made_with_any_note("i", numbered(0)).is_empty()
+  expect io.read_text("i/lookup/any-note-93f.txt").count("\n") == 3
+  expect all_changes().size == 4
+  expect latest("i", withdrawal(1, "p. 7").entry) == withdrawal(1, "p. 7")
+  check("i")
+}
+
+test "rewinding takes back the extra row for --any-note too" {
+  (first, second) = (withdrawal(1, "p. 7"), withdrawal(1, "p. 8"))
+  add(first, :any_note)
+  mark = prepare("i", second, :any_note)
+  append("i", mark, second)
+  rewind("i", mark)
+  expect made_with_any_note("i", numbered(1)) == [first]
+}
+
+test "a check notices a row for --any-note that's made up, misplaced, repeated or cut" {
+  (first, second, other) = (withdrawal(1, "p. 7"), withdrawal(1, "p. 8"), withdrawal(2, ""))
+  for change in [first, second, other] { add(change, :any_note) }
+  check("i")
+  io.save(
+    "i/lookup/any-note-93f.txt",
+    each(
+      line_of(withdrawal(1, "p. 9")),
+      line_of(other),
+      line_of(second) + line_of(first),
+      line_of(first).repeat(2),
+      first.row(),
+    ),
+  )
+  expect check("i") fails Damage { .. }
 }
