@@ -30,7 +30,7 @@ spec fn Correction.suits(self, lines: [Text]) -> Bool {
     and is_blank_in(lines, @gap.start, @gap.end)
 }
 
-fn no_such_entry() -> Refusal { Refusal { message: "no such entry" } }
+pub fn no_such_entry() -> Refusal { Refusal { message: "no such entry" } }
 
 // This only reads, and only looks at the history if the entry is absent.
 pub fn judge(folder: Path, file: Slots, filing: Filing, change: Change) -> Verdict {

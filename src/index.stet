@@ -2,6 +2,7 @@
 import crc
 import io
 import ./activity { Activity }
+import ./any_note
 import ./change { Change }
 import ./changing { Effect }
 import ./contents
@@ -11,6 +12,7 @@ import ./insertion { Outcome }
 import ./layout { Stretch }
 import ./names { Variants }
 import ./problems { Damage, Refusal }
+import ./request { Request }
 import ./respreading { MaxMoves }
 import ./slots { Header, Slots }
 import ./undo
@@ -185,6 +187,23 @@ pub fn Index.change(
   // It only takes another turn if the file had to grow first.
   loop {
     made = @writing((edit file) => changing.make(@folder, edit file, @filing, change, max_moves))
+    if made is some(effect) { return effect }
+  }
+}
+
+// The same, for the entry that has the request's four fields. It's found in the turn that changes
+// it, so no other run can change its note or add a namesake in between.
+pub fn Index.change_any_note(
+  self,
+  request: Request,
+  max_moves: MaxMoves = respreading.moves_per_shuffle,
+) -> Effect {
+  loop {
+    made = @writing((edit file) => {
+      change = any_note.resolve(file, @filing, request)
+      changing.make(@folder, edit file, @filing, change, max_moves)
+    })
+
     if made is some(effect) { return effect }
   }
 }

@@ -15,6 +15,7 @@ import ./insertion { Outcome }
 import ./names { Variants }
 import ./problems { Damage, Refusal }
 import ./proofreading { Listed }
+import ./request { NewFields, Request }
 import ./rows { refusal_at }
 import ./search
 import ./slots { line_number }
@@ -70,8 +71,8 @@ type Command =
   | add(index: cli.File, Baptism)    // file one baptism
   // file each row of a file, or of - for standard input
   | add_rows(index: cli.File, rows: cli.FileOrDash)
-  | withdraw(index: cli.File, Baptism)  // take out one baptism, spelled exactly as it's filed
-  | correct(index: cli.File, Correct)   // replace some of one baptism's fields
+  | withdraw(index: cli.File, Withdraw)  // take out one baptism, spelled exactly as it's filed
+  | correct(index: cli.File, Correct)    // replace some of one baptism's fields
   // make each change in a list, from a file or from - for standard input
   | change_rows(index: cli.File, rows: cli.FileOrDash)
   | history(index: cli.File)     // print every change that has been made, oldest first
@@ -92,19 +93,30 @@ data Baptism {
   note: Text = "",  // such as the parents, or the register's page
 }
 
+data Withdraw {
+  date: Text,  // as it's filed, like the other three
+  surname: Text,
+  forename: Text,
+  parish: Text,
+  note: Text?,     // as it's filed
+  any_note: Bool,  // whatever its note is, if only one entry has the other four fields
+} where note is none or not any_note, "give --note or --any-note, but not both"
+
 data Correct {
   date: Text,  // as it's filed, like the other three
   surname: Text,
   forename: Text,
   parish: Text,
-  note: Text = "",  // as it's filed
+  note: Text?,     // as it's filed
+  any_note: Bool,  // whatever its note is, if only one entry has the other four fields
   to_date: Text?,
   to_surname: Text?,
   to_forename: Text?,
   to_parish: Text?,
   to_note: Text?,
 }
-  where (to_date else to_surname else to_forename else to_parish else to_note) is not none,
+  where note is none or not any_note, "give --note or --any-note, but not both",
+    (to_date else to_surname else to_forename else to_parish else to_note) is not none,
     "give at least one of --to-date, --to-surname, --to-forename, --to-parish and --to-note"
 
 data Find {
@@ -120,6 +132,10 @@ Baptism is cli.Cli {
   date as "DATE", surname as "SURNAME", forename as "FORENAME", parish as "PARISH"
 }
 
+Withdraw is cli.Cli {
+  date as "DATE", surname as "SURNAME", forename as "FORENAME", parish as "PARISH"
+}
+
 Correct is cli.Cli {
   date as "DATE", surname as "SURNAME", forename as "FORENAME", parish as "PARISH"
 }
@@ -131,18 +147,22 @@ fn Baptism.entry(self) -> Entry {
   Entry { date, surname, forename, parish, note }
 }
 
-fn Correct.change(self) -> Change {
-  Correct { date, surname, forename, parish, note, .. } = self
-  Change {
-    entry: Entry { date, surname, forename, parish, note },
-    corrected: Entry {
-      date: @to_date else date,
-      surname: @to_surname else surname,
-      forename: @to_forename else forename,
-      parish: @to_parish else parish,
-      note: @to_note else note,
-    },
+fn Withdraw.request(self) -> Request {
+  Withdraw { date, surname, forename, parish, .. } = self
+  Request { date, surname, forename, parish }
+}
+
+fn Correct.request(self) -> Request {
+  Correct { date, surname, forename, parish, .. } = self
+  new_fields = NewFields {
+    date: @to_date,
+    surname: @to_surname,
+    forename: @to_forename,
+    parish: @to_parish,
+    note: @to_note,
   }
+
+  Request { date, surname, forename, parish, new_fields }
 }
 
 fn create(folder: Path, options: Create) {
@@ -199,10 +219,16 @@ fn acknowledge(outcome: Outcome) {
   })
 }
 
-fn change_one(folder: Path, change: Change) {
-  claim never uses Stdout except [acknowledge_change]
+fn change_one(folder: Path, request: Request, note: Text?, is_any_note: Bool) {
+  claim never uses Stdout except [acknowledge_change, acknowledge_request]
 
-  acknowledge_change(change, Index.open(folder).change(change))
+  opened = Index.open(folder)
+  if is_any_note {
+    acknowledge_request(request, opened.change_any_note(request))
+  } else {
+    change = request.change(note else "")
+    acknowledge_change(change, opened.change(change))
+  }
 }
 
 // A run that's waiting for the lock tries it about once a millisecond, and would seldom hit the
@@ -238,11 +264,19 @@ fn change_rows(folder: Path, list: Path?) {
 }
 
 fn acknowledge_change(change: Change, effect: Effect) {
-  done = if change.corrected is none { "withdrawn" } else { "corrected" }
-  io.write_stdout(match effect {
+  io.write_stdout(change_report(effect, is_withdrawal: change.corrected is none))
+}
+
+fn acknowledge_request(request: Request, effect: Effect) {
+  io.write_stdout(change_report(effect, is_withdrawal: request.new_fields is none))
+}
+
+fn change_report(effect: Effect, is_withdrawal: Bool) -> Text {
+  done = if is_withdrawal { "withdrawn" } else { "corrected" }
+  match effect {
     :made => "{done}\n"
     :already_made => "already {done}\n"
-  })
+  }
 }
 
 fn print_history(folder: Path) {
@@ -273,8 +307,12 @@ fn run(command: Command) {
     :create(folder, options) => create(folder.path(), options)
     :add(folder, options) => add(folder.path(), options)
     :add_rows(folder, rows) => add_rows(folder.path(), rows.path())
-    :withdraw(folder, options) => change_one(folder.path(), Change { entry: options.entry() })
-    :correct(folder, options) => change_one(folder.path(), options.change())
+    :withdraw(folder, options) => {
+      change_one(folder.path(), options.request(), options.note, options.any_note)
+    }
+    :correct(folder, options) => {
+      change_one(folder.path(), options.request(), options.note, options.any_note)
+    }
     :change_rows(folder, rows) => change_rows(folder.path(), rows.path())
     :history(folder) => print_history(folder.path())
     :find(folder, options) => find(folder.path(), options)

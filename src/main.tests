@@ -864,3 +864,106 @@ test "a new index never takes over a history" with scenarios {
     expect_no_change("create i", failure(2, "the folder already has a history.txt or a lookup"))
   })
 }
+
+const any_mary = "1840-01-09 Murphey Mary Doon --any-note"
+
+test "a change with --any-note leaves the files that it would with the note typed out"
+    with scenarios {
+  (command, options) = each(
+    ("withdraw", ""),
+    ("correct", "--to-date 1841"),
+    ("correct", "--to-surname Keane --to-forename '' --to-parish Cree"),
+    ("correct", "--to-note ''"),
+    ("correct", "--to-note p5 --to-surname Murphy"),
+  )
+  with_sample(() => {
+    _ = output("create j --variants variants --from rows")
+    expect output("{command} i {any_mary} {options}")
+      == output("{command} j 1840-01-09 Murphey Mary Doon --note 'page 4' {options}")
+    for name in ["index.txt", "history.txt"] {
+      expect read_file("i/{name}") == read_file("j/{name}")
+    }
+  })
+}
+
+test "--any-note finds an empty note, one with stray spaces and one that fills its line"
+    with scenarios {
+  note = each<Text>("", " ", " of Nóra  ", "x".repeat(47))
+  with_machine(() => {
+    _ = output("create i --from - --width 64", "1850\tA\t\tC\t{note}\n")
+    expect output("correct i 1850 A '' C --any-note --to-date 1851") == "corrected\n"
+    expect output("find i") == "1851\tA\t\tC\t{note}\n"
+  })
+}
+
+test "--any-note needs the other four fields whole, and as they're spelled" with scenarios {
+  with_sample(() => {
+    named = each(
+      "1840-01-09 Murphy Mary Doon",
+      "1840-01-09 Murphey MARY Doon",
+      "1840-01-09 Murphey Mar Doon",
+      "1840-01-09 Murphey '' Doon",
+      "1840-01-09 Murphey Mary Doo",
+      "1840-01-09 Murphey Mary 'Doon\tpage 4'",
+      "1840-01 Murphey Mary Doon",
+      "1843-05-02 'Ó Murchú' Seán 'St Marys'",
+      "1840-13 Murphey Mary Doon",
+      "1840-01-09 Murphey Mary '?'",
+      "1840-01-09 Zouch Mary Doon",
+      "1840-01-09 Murphey {"x".repeat(200)} Doon",
+    )
+    expect_no_change("withdraw i {named} --any-note", failure(2, "no such entry"))
+    expect_no_change("correct i {named} --any-note --to-date never", failure(2, "no such entry"))
+  })
+}
+
+test "--any-note never chooses between entries that differ only in their notes" with scenarios {
+  several = "more than one entry has that date, surname, forename and parish, so give --note"
+  note = each("", "page 4 ", "twin")
+  with_sample(() => {
+    _ = output("add i 1840-01-09 Murphey Mary Doon --note '{note}'")
+    expect_no_change("withdraw i {any_mary}", failure(2, several))
+    expect_no_change("correct i {any_mary} --to-date 1841", failure(2, several))
+    expect_no_change("correct i {any_mary} --to-note 'page 4'", failure(2, several))
+
+    // A parish that only begins the same way is another one.
+    _ = output("correct i 1840-01-09 Murphey Mary Doon --note '{note}' --to-parish Doon.")
+    expect output("withdraw i {any_mary}") == "withdrawn\n"
+    expect output("find i --parish doon") == "1840-01-09\tMurphey\tMary\tDoon.\t{note}\n"
+  })
+}
+
+test "with --any-note, a result is refused for the usual reasons" with scenarios {
+  is_there = "the corrected entry is already in the index"
+  (options, why) = each<(Text, Text)>(
+    ("--to-forename Mary", is_there),
+    ("--to-note 'page 4'", is_there),
+    ("--to-date 1841", is_there),
+    ("--to-parish '?'", "the parish has no letters"),
+    (
+      "--to-forename {"x".repeat(88)}",
+      "the entry needs a width of 133 bytes, and the index has 128",
+    ),
+  )
+  with_sample(() => {
+    _ = output("add i 1841 Murphey Mary Doon --note 'page 4'")
+    expect_no_change("correct i {any_mary} {options}", failure(2, why))
+  })
+}
+
+test "--any-note is refused beside --note, with nothing to correct, and by add" with scenarios {
+  (command, why) = each<(Text, Text)>(
+    ("withdraw i {any_mary} --note 'page 4'", "not both"),
+    ("withdraw i 1851 Brien Ann Ennis --note '' --any-note", "not both"),
+    ("correct i {any_mary} --note 'page 4' --to-date 1841", "not both"),
+    ("correct i 1851 Brien Ann Ennis --note '' --any-note --to-date 1841", "not both"),
+    ("correct i {any_mary}", "give at least one of --to-date"),
+    ("add i {any_mary}", "unknown option"),
+  )
+  with_sample(() => {
+    before = all_files()
+    ran = run_command(command)
+    expect ran.exit_code == 2 and ran.stdout == "" and ran.stderr.contains(why)
+    expect all_files() == before
+  })
+}
