@@ -4,13 +4,32 @@ import ./change { Change }
 import ./changing { no_such_entry }
 import ./entry { Entry }
 import ./filing { Filing }
+import ./history
 import ./layout { Stretch }
 import ./problems { Refusal }
 import ./request { Request }
 import ./slots { Scan, Slots }
 
-pub fn resolve(file: Slots, filing: Filing, request: Request) -> Change {
-  request.change(filed_note(file, filing, request) else fail no_such_entry())
+// This only reads, and only looks at the history if there's nothing left to change.
+pub fn resolve(folder: Path, file: Slots, filing: Filing, request: Request) -> Change {
+  note = filed_note(file, filing, request) else {
+    return repeated_change(folder, request) else fail no_such_entry()
+  }
+
+  // A correction of just the note leaves an entry that its repeat finds again.
+  change = request.change(note)
+  if change.corrected == change.entry {
+    repeated_change(folder, request) else change
+  } else {
+    change
+  }
+}
+
+// Returns the change that this request last made, unless another has taken its old entry out since.
+fn repeated_change(folder: Path, request: Request) -> Change? {
+  earlier = history.made_with_any_note(folder, request.entry(note: ""))
+  made = try earlier.last_where(change => change == request.change(change.entry.note))
+  if history.latest(folder, made.entry) == made { made } else { none }
 }
 
 // Returns the note of the entry that has the request's four fields, if there is one. If there are

@@ -8,7 +8,7 @@ import ./change { Change }
 import ./contents { belongs_at, is_blank_in, is_changed, is_sorted }
 import ./filing { Filing }
 import ./fullness
-import ./history
+import ./history { Naming }
 import ./insertion
 import ./layout { Stretch }
 import ./problems { Refusal }
@@ -86,6 +86,7 @@ pub fn make(
   edit file: Slots,
   filing: Filing,
   change: Change,
+  naming: Naming,
   max_moves: MaxMoves,
 ) -> Effect? {
   // A sorted file stays sorted. It loses the old entry, gains any new reading that it didn't have,
@@ -116,7 +117,10 @@ pub fn make(
 
   // A change that's made has its row added to the history, once. Nothing else adds one.
   claim undo.shuffle_with_row.calls.size <= 1
-  claim before undo.shuffle_with_row(_, _, _, changes, row) { row == change and changes.size <= 2 }
+  claim before undo.shuffle_with_row(_, _, _, changes, row, _) {
+    row == change and changes.size <= 2
+  }
+
   claim if succeeds { (result == :made) == (undo.shuffle_with_row returned _) }
 
   // A refusal or a repeat writes nothing.
@@ -130,14 +134,14 @@ pub fn make(
   match judge(folder, file, filing, change) {
     :repeat => :already_made
     :withdraw(slot) => {
-      withdraw(folder, edit file, change, slot)
+      withdraw(folder, edit file, change, naming, slot)
       :made
     }
-    :correct(correction) => correct(folder, edit file, change, correction, max_moves)
+    :correct(correction) => correct(folder, edit file, change, naming, correction, max_moves)
   }
 }
 
-fn withdraw(folder: Path, edit file: Slots, change: Change, slot: Size) {
+fn withdraw(folder: Path, edit file: Slots, change: Change, naming: Naming, slot: Size) {
   // It writes one blank, and moves nothing.
   claim before Slots.write(_, written, _) { written == slot }
   claim every found: List<Text> {
@@ -148,7 +152,7 @@ fn withdraw(folder: Path, edit file: Slots, change: Change, slot: Size) {
   }
 
   var activity = Activity.load(folder)
-  overwrite(folder, edit file, change, slot, "")
+  overwrite(folder, edit file, change, naming, slot, "")
 
   // This comes last, since a count that's too low would let the file pass its limit.
   activity.note_withdrawal()
@@ -159,6 +163,7 @@ fn correct(
   folder: Path,
   edit file: Slots,
   change: Change,
+  naming: Naming,
   correction: Correction,
   max_moves: MaxMoves,
 ) -> Effect? {
@@ -209,7 +214,7 @@ fn correct(
 
   Correction { old_line, old_slot, new_line, gap } = correction
   if old_slot + 1 == gap.start or old_slot == gap.end {
-    overwrite(folder, edit file, change, old_slot, new_line)
+    overwrite(folder, edit file, change, naming, old_slot, new_line)
     return :made
   }
 
@@ -219,12 +224,13 @@ fn correct(
   activity.save(folder)
 
   match way {
-    :blank(slot) => refile(folder, edit file, change, old_slot, Placed { slot, line: new_line })
+    :blank(slot) =>
+      refile(folder, edit file, change, naming, old_slot, Placed { slot, line: new_line })
     :respread(survey) => {
       slot = respread(folder, edit file, survey, "", max_moves)
       :filed(moved_to) =
         file.locate(old_line) else fail slots.damage_at(old_slot, "is out of order")
-      refile(folder, edit file, change, moved_to, Placed { slot, line: new_line })
+      refile(folder, edit file, change, naming, moved_to, Placed { slot, line: new_line })
     }
     :grow(survey) => {
       _ = insertion.grow(folder, file, survey, "")
@@ -235,7 +241,14 @@ fn correct(
   :made
 }
 
-fn refile(folder: Path, edit file: Slots, change: Change, old_slot: Size, new: Placed) {
+fn refile(
+  folder: Path,
+  edit file: Slots,
+  change: Change,
+  naming: Naming,
+  old_slot: Size,
+  new: Placed,
+) {
   claim file.header == old file.header
   claim every found: List<Text> {
     before = (old file).lines(found)
@@ -251,10 +264,17 @@ fn refile(folder: Path, edit file: Slots, change: Change, old_slot: Size, new: P
 
   stretch = Stretch { start: min(old_slot, new.slot), end: max(old_slot, new.slot) + 1 }
   changes = [Placed { slot: old_slot, line: "" }, new]
-  undo.shuffle_with_row(folder, edit file, stretch, changes, change)
+  undo.shuffle_with_row(folder, edit file, stretch, changes, change, naming)
 }
 
-fn overwrite(folder: Path, edit file: Slots, change: Change, slot: Size, line: Str) {
+fn overwrite(
+  folder: Path,
+  edit file: Slots,
+  change: Change,
+  naming: Naming,
+  slot: Size,
+  line: Str,
+) {
   claim every found: List<Text> {
     if succeeds and file.began_as(found) and slot < found.size {
       file.lines(found) == (old file).lines(found).with_item_at(slot, line)
@@ -262,5 +282,5 @@ fn overwrite(folder: Path, edit file: Slots, change: Change, slot: Size, line: S
   }
 
   stretch = Stretch { start: slot, end: slot + 1 }
-  undo.shuffle_with_row(folder, edit file, stretch, [Placed { slot, line }], change)
+  undo.shuffle_with_row(folder, edit file, stretch, [Placed { slot, line }], change, naming)
 }

@@ -173,7 +173,7 @@ pub fn Index.change(
   change: Change,
   max_moves: MaxMoves = respreading.moves_per_shuffle,
 ) -> Effect {
-  claim before changing.make(_, _, filing, made, _) {
+  claim before changing.make(_, _, filing, made, _, _) {
     made == change and identical(filing, @filing) and undo.recover returned _
   }
 
@@ -186,7 +186,8 @@ pub fn Index.change(
 
   // It only takes another turn if the file had to grow first.
   loop {
-    made = @writing((edit file) => changing.make(@folder, edit file, @filing, change, max_moves))
+    made =
+      @writing((edit file) => changing.make(@folder, edit file, @filing, change, :exact, max_moves))
     if made is some(effect) { return effect }
   }
 }
@@ -200,8 +201,8 @@ pub fn Index.change_any_note(
 ) -> Effect {
   loop {
     made = @writing((edit file) => {
-      change = any_note.resolve(file, @filing, request)
-      changing.make(@folder, edit file, @filing, change, max_moves)
+      change = any_note.resolve(@folder, file, @filing, request)
+      changing.make(@folder, edit file, @filing, change, :any_note, max_moves)
     })
 
     if made is some(effect) { return effect }

@@ -241,7 +241,7 @@ fn change_rows(folder: Path, list: Path?) {
   claim never uses Stdout except [acknowledge_change]
 
   // Nothing is changed until the whole list has been accepted.
-  claim before changing.make(_, _, _, _, _) { proofreading.read_list returned _ }
+  claim before changing.make(_, _, _, _, _, _) { proofreading.read_list returned _ }
 
   opened = Index.open(folder)
   listed = proofreading.read_list(opened, list)

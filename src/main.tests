@@ -967,3 +967,85 @@ test "--any-note is refused beside --note, with nothing to correct, and by add" 
     expect all_files() == before
   })
 }
+
+test "a change with --any-note can be repeated, whatever is done to other entries" with scenarios {
+  (command, done) = each<(Text, Text)>(
+    ("withdraw i {any_mary}", "withdrawn\n"),
+    ("correct i {any_mary} --to-forename May", "corrected\n"),
+    ("correct i {any_mary} --to-note p5", "corrected\n"),
+    ("correct i {any_mary} --to-note '' --to-forename Mary", "corrected\n"),
+    ("correct i {any_mary} --to-note p5 --to-date 1841", "corrected\n"),
+  )
+  with_sample(() => {
+    expect output(command) == done
+    expect_no_change(command, CommandResult { stdout: "already {done}" })
+
+    _ = output("withdraw i 1851 Brien Ann Ennis --any-note")
+    _ = output("correct i 1860-11 Murphy John 'St Marys' --to-note p5")
+    expect output("add-rows i -", rows(0, 45)).contains("growing")
+    expect_no_change(command, CommandResult { stdout: "already {done}" })
+    expect_no_change(command.replace("--any-note", "--note 'page 4'"), CommandResult {
+      stdout: "already {done}",
+    })
+
+    expect output("check i").starts_with("sound")
+  })
+}
+
+test "with --any-note, only the same change is a repeat" with scenarios {
+  with_sample(() => {
+    first = "correct i {any_mary} --to-date 1841"
+    _ = output(first)
+    for other in ["--to-date 1842", "--to-date 1841 --to-note p5", "--to-forename Mary"] {
+      expect_no_change("correct i {any_mary} {other}", failure(2, "no such entry"))
+    }
+
+    expect_no_change("withdraw i {any_mary}", failure(2, "no such entry"))
+
+    // What has become of the result doesn't matter, but a later change of the old entry does.
+    _ = output("withdraw i 1841 Murphey Mary Doon --any-note")
+    expect output(first) == "already corrected\n"
+    _ = output("add-rows i -", mary)
+    _ = output(withdraw_mary)
+    expect_no_change(first, failure(2, "no such entry"))
+  })
+}
+
+test "a note that has been changed again can be changed back" with scenarios {
+  with_sample(() => {
+    for note in ["p5", "p6", "p5"] {
+      expect output("correct i {any_mary} --to-note {note}") == "corrected\n"
+    }
+
+    expect output("find i --parish doon") == mary.replace("page 4", "p5")
+    expect output("withdraw i {any_mary}") == "withdrawn\n"
+    expect output("correct i {any_mary} --to-note p5") == "already corrected\n"
+    expect output("history i").count("\n") == 4
+  })
+}
+
+test "a register is mended without typing its notes" with scenarios {
+  with_machine(() => {
+    note = "of Pat and Nóra; sp. Tom Kane; p. 7"
+    write_file("v.txt", "Murphy, Murphey\nKane, Keane\n")
+    write_file(
+      "register",
+      "1843-05-02\tMurphy\tJohn\tKilkee\t{note}\n1843-05-02\tMurphy\tJohnny\tKilkee\tp. 8\n"
+        + "1843-05-02\tMurphey\tJohn\tKilkee\tp. 9\n1850\tKane\tTom\tDoon\tof James; p. 12\n"
+        + "1851\tKane\tAnn\tDoon\t\n",
+    )
+    expect output("create clare --variants v.txt --from register")
+      == "created an index of 5 entries\n"
+    to_joan = "correct clare 1843-05-02 Murphy John Kilkee --any-note --to-forename Joan"
+    to_page = "correct clare 1850 Kane Tom Doon --any-note --to-note 'of James; p. 21'"
+    expect output(to_joan) == "corrected\n" and output(to_page) == "corrected\n"
+    expect_no_change("withdraw clare 1851 Keane Ann Doon --any-note", failure(2, "no such entry"))
+    expect output("withdraw clare 1851 Kane Ann Doon --any-note") == "withdrawn\n"
+    for command in [to_joan, to_page] { expect output(command) == "already corrected\n" }
+    expect output("history clare").lines() == [
+      "correct\t1843-05-02\tMurphy\tJohn\tKilkee\t{note}\t1843-05-02\tMurphy\tJoan\tKilkee\t{note}",
+      "correct\t1850\tKane\tTom\tDoon\tof James; p. 12\t1850\tKane\tTom\tDoon\tof James; p. 21",
+      "withdraw\t1851\tKane\tAnn\tDoon\t",
+    ]
+  })
+}

@@ -7,7 +7,7 @@
 import io
 import json { Json }
 import ./change { Change }
-import ./history { Mark }
+import ./history { Mark, Naming }
 import ./layout { Stretch }
 import ./problems { Damage }
 import ./slots { Header, Placed, Slots }
@@ -115,6 +115,7 @@ pub fn shuffle_with_row(
   stretch: Stretch,
   changes: [Placed],
   row: Change,
+  naming: Naming = :exact,
 ) {
   proved require every change in changes { stretch.has(change.slot) }
 
@@ -154,7 +155,7 @@ pub fn shuffle_with_row(
 
   old_slots = changes.map(change => Placed { slot: change.slot, line: file.read(change.slot) })
   prove every i, change in changes { old_slots[i].slot == change.slot }
-  history_end = history.prepare(folder, row)
+  history_end = history.prepare(folder, row, naming)
 
   // allow(slow-guard): as in `shuffle`.
   save_record(folder, Record { header: file.header, stretch, old_slots, history_end })
