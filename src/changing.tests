@@ -5,6 +5,7 @@ import system { FakeDisk }
 import ./entry { Entry }
 import ./index { Index }
 import ./names { Variants }
+import ./request { NewFields, Request }
 
 with Fs, Disk, FileInfo, FileControl = FakeDisk.new()
 
@@ -193,6 +194,10 @@ test "a change that fills the disk is undone by a search, with the disk still fu
 fn bytes_read_by(opened: Index, change: Change) -> Int {
   earlier = Disk.read_at.calls.size
   _ = opened.change(change) catch Refusal(_) {}
+  bytes_read_since(earlier)
+}
+
+fn bytes_read_since(earlier: Size) -> Int {
   Disk.read_at.calls[earlier..].sum(call => if call.result is some(:ok(size)) { size } else { 0 })
 }
 
@@ -214,4 +219,41 @@ test "a change, a repeat and a refusal read little of the entries and the histor
   ] {
     expect bytes_read_by(opened, change) < history.size("i") / 3
   }
+}
+
+fn request_of(from: Int, new_fields: NewFields?) -> Request {
+  Entry { date, surname, forename, parish, .. } = numbered(from)
+  Request { date, surname, forename, parish, new_fields }
+}
+
+test "with --any-note too, a change, a repeat and a refusal read little" {
+  set_time_limit(120s)
+  opened = lay_out(4000, slot => slot % 10 < 7)
+  for n in 0..2000 {
+    earlier = change_of(50_000 + n, 60_000 + n)
+    history.append("i", history.prepare("i", earlier, :any_note), earlier)
+  }
+
+  io.remove("i/activity.json")
+  for (request, expected) in [
+    (request_of(10, NewFields { surname: "N020015" }), ["made", "already_made"]),
+    (request_of(20, NewFields { note: "p. 7" }), ["made", "already_made"]),
+    (request_of(30, none), ["made", "already_made"]),
+    (request_of(5, none), ["no such entry", "no such entry"]),
+  ] {
+    for answer in expected {
+      earlier = Disk.read_at.calls.size
+      got = "{opened.change_any_note(request).name}" catch Refusal(refusal) { refusal.message }
+      expect got == answer and bytes_read_since(earlier) < history.size("i") / 3
+    }
+  }
+}
+
+test "a correction with --any-note can finish a growth that's overdue" {
+  opened = lay_out(64, _ => true)
+  Activity { entry_count: 1 }.save("i")
+  request = request_of(0, NewFields { surname: numbered(9999).surname })
+  expect opened.change_any_note(request) == :made and file_slots().size > 64
+  expect opened.change_any_note(request) == :already_made
+  expect history_of(opened) == [change_of(0, 9999)]
 }

@@ -1049,3 +1049,24 @@ test "a register is mended without typing its notes" with scenarios {
     ]
   })
 }
+
+test "whatever fails, a change with --any-note happens whole or not at all" with scenarios {
+  set_time_limit(120s)
+  with_sample(() => {
+    command = "correct i {any_mary} --to-note p5"
+    check_all_or_nothing(command, reads: ["history i", "find i", "check i"], ignored_files: hints)
+  })
+}
+
+test "a change with --any-note and another command act as if one ran after the other"
+    with scenarios {
+  set_time_limit(120s)
+  command = "correct i {any_mary} --to-forename May"
+  other = each<Text>(
+    command,
+    "withdraw i {any_mary}",
+    "{correct_mary} --to-note p5",
+    "add i 1840-01-09 Murphey Mary Doon --note twin",
+  )
+  with_sample(() => check_concurrent(command, other, reads: ["find i", "history i"]))
+}

@@ -52,6 +52,16 @@ rm copy/activity.json
 expect_small_read correct copy 1901 Name78 First 'Parish 5' --to-surname Name4001
 expect_small_read withdraw copy 1901 Name78 Third 'Parish 5'
 expect_small_read withdraw copy 1901 Name78 Third 'Parish 5'
+
+# A change with --any-note reads as little, and so does its repeat.
+for _ in change repeat; do
+  expect_small_read correct copy 1901 Name78 Recounted 'Parish 5' --any-note --to-note 'p. 7'
+done
+for _ in change repeat; do
+  expect_small_read correct copy 1901 Name78 Recounted 'Parish 5' --any-note --to-surname Name4001
+done
+[ "$("$PROGRAM" history copy | wc -l)" = 1504 ]
+"$PROGRAM" find copy name4001 --forename recounted | grep -q 'p\. 7$'
 [ "$("$PROGRAM" check copy)" = "sound: 999,502 entries in 2000000 slots, 49% full" ]
 rm -r copy
 

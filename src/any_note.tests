@@ -1,0 +1,155 @@
+// These tests compare two indexes: one is given --any-note, and a plain model types the notes into
+// the other.
+import io
+import system { FakeDisk }
+import ./index { Index }
+import ./request { NewFields }
+
+with Fs, Disk, FileInfo, FileControl = FakeDisk.new()
+
+// Each is the start of the next, so that a name which isn't matched whole shows up.
+table Forename | text: Str {
+  nameless     | ""
+  jo           | "Jo"
+  joan         | "Joan"
+}
+
+table Note | text: Str {
+  empty    | ""
+  page     | "p. 7"
+  spaced   | "p. 7 "
+}
+
+type Action = withdraw | correct(Forename?, Note?)
+type Step = add(Forename, Note) | typed(Forename, Note, Action) | any(Forename, Action) | again
+type Steps = List<Step> where it.size <= 40
+
+fn entry_of(forename: Str, note: Str) -> Entry {
+  Entry { date: "1850", surname: "Kane", forename, parish: "Doon", note }
+}
+
+fn typed_out(entry: Entry, action: Action) -> Change {
+  :correct(forename, note) = action else return Change { entry }
+  Change {
+    entry,
+    corrected: entry_of(forename?.text else entry.forename, note?.text else entry.note),
+  }
+}
+
+fn request_of(forename: Str, action: Action) -> Request {
+  named = Request { date: "1850", surname: "Kane", forename, parish: "Doon" }
+  :correct(new_forename, note) = action else return named
+  new_fields = NewFields {
+    forename: new_forename.map(one => copy one.text),
+    note: note.map(one => copy one.text),
+  }
+
+  Request { ..named, new_fields }
+}
+
+fn new_index(folder: Path) -> Index {
+  _ = index.create(folder, 64, "", [])
+  Index.open(folder)
+}
+
+fn history_of(opened: Index) -> List<Change> {
+  var changes = List<Change>()
+  opened.each_change(change => changes.push(change))
+  changes
+}
+
+fn entries_in(folder: Path) -> List<Entry> {
+  io.read_text("{folder}/index.txt")
+    .lines()
+    .filter_map(line => Entry.from_line(line.trim_chars(" ")))
+}
+
+fn typed_answer(opened: Index, change: Change) -> Text {
+  "{opened.change(change).name}" catch Refusal(refusal) { refusal.message }
+}
+
+fn any_note_answer(opened: Index, request: Request) -> Text {
+  "{opened.change_any_note(request).name}" catch Refusal(refusal) { refusal.message }
+}
+
+// `made` has each change that a command with --any-note has stood for.
+type Model { typed: Index, made: List<Change> = [] }
+
+fn Model.answer(edit self, forename: Str, action: Action) -> Text {
+  named = entries_in("typed").filter(entry => entry.forename == forename)
+  if named.size > 1 {
+    return "more than one entry has that date, surname, forename and parish, so give --note"
+  }
+
+  var answer = "no such entry"
+  if named is [entry] {
+    change = typed_out(entry, action)
+    answer = typed_answer(@typed, change)
+    if answer == "made" { @made.push(change) }
+    if change.corrected != entry { return answer }
+  }
+
+  earlier = @made.last_where(change => {
+    change.entry.forename == forename and change == typed_out(change.entry, action)
+  }) else return answer
+
+  latest = history_of(@typed).last_where(change => change.entry == earlier.entry)
+  if latest == earlier { "already_made" } else { answer }
+}
+
+test "any commands leave the entries and the history that typing the notes would" (steps: Steps) {
+  opened = new_index("i")
+  var model = Model { typed: new_index("typed") }
+  var last: (Forename, Action) = (:jo, :withdraw)
+  for step in steps {
+    if step is :any(forename, action) { last = (forename, action) }
+    match step {
+      :add(forename, note) => {
+        line = opened.filing.line(entry_of(forename.text, note.text))
+        expect opened.add(line) == model.typed.add(line)
+      }
+      :typed(forename, note, action) => {
+        change = typed_out(entry_of(forename.text, note.text), action)
+        expect typed_answer(opened, change) == typed_answer(model.typed, change)
+      }
+      :any(_, _) | :again => {
+        request = request_of(last.0.text, last.1)
+        answer = any_note_answer(opened, request)
+        expect answer == model.answer(last.0.text, last.1)
+
+        // Whatever came before, a command that succeeds can be repeated.
+        if answer == "made" { expect any_note_answer(opened, request) == "already_made" }
+      }
+    }
+
+    expect io.read("i/index.txt") == io.read("typed/index.txt")
+    expect history_of(opened) == history_of(model.typed)
+  }
+
+  history.check("i")
+}
+
+test "after a power cut at any point, repeating the command leaves the change made once" {
+  set_time_limit(120s)
+  action = each<Action>(:withdraw, :correct(none, :spaced), :correct(:joan, none))
+  opened = new_index("i")
+  for forename in ["Jo", "Joa"] {
+    _ = opened.add(opened.filing.line(entry_of(forename, "p. 7")))
+  }
+
+  (request, change) = (request_of("Jo", action), typed_out(entry_of("Jo", "p. 7"), action))
+
+  changes_before_cut = each(0..=50)
+  Disk.power_loss_after = changes_before_cut
+  var is_acknowledged = true
+  _ = opened.change_any_note(request) catch _ { is_acknowledged = false }
+  if changes_before_cut == 50 { expect is_acknowledged }  // So no point was left out.
+
+  Disk.restart(each(0..4))
+  is_made = history_of(opened) == [change]
+  expect is_made or not is_acknowledged
+  history.check("i")
+  expect opened.change_any_note(request) == if is_made { :already_made } else { :made }
+  expect history_of(opened) == [change]
+  expect Set.of(entries_in("i")) == Set.of(change.entries()[1..] + [entry_of("Joa", "p. 7")])
+}
