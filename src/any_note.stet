@@ -2,6 +2,7 @@
 // the note had been typed.
 import ./change { Change }
 import ./changing { no_such_entry }
+import ./contents { is_sorted }
 import ./entry { Entry }
 import ./filing { Filing }
 import ./history
@@ -12,7 +13,40 @@ import ./slots { Scan, Slots }
 
 // This only reads, and only looks at the history if there's nothing left to change.
 pub fn resolve(folder: Path, file: Slots, filing: Filing, request: Request) -> Change {
-  note = filed_note(file, filing, request) else {
+  claim never uses files except [files.read]
+
+  // It's the change that the command asks for with some note typed out.
+  claim if succeeds { result == request.change(result.entry.note) }
+
+  // It never chooses between entries: no two in the file have the request's four fields.
+  claim every found: List<Text> {
+    lines = file.lines(found)
+    if succeeds and file.began_as(found) and is_sorted(lines) {
+      every one: Text {
+        every other: Text {
+          if line_with(one, filing, request) is some(first)
+              and line_with(other, filing, request) is some(second)
+              and lines.has(first)
+              and lines.has(second) {
+            first == second
+          }
+        }
+      }
+    }
+  }
+
+  // An entry that couldn't be filed even with no note never was.
+  line = line_with("", filing, request) else fail no_such_entry()
+  prefix = line.trim_suffix("\t")
+  prove every any_note: Text {
+    if line_with(any_note, filing, request) is some(named) {
+      named != "" and named.starts_with(prefix)
+    }
+  } by {
+    note_comes_last(filing, request, any_note)
+  }
+
+  note = filed_note(file, prefix) else {
     return repeated_change(folder, request) else fail no_such_entry()
   }
 
@@ -32,12 +66,46 @@ fn repeated_change(folder: Path, request: Request) -> Change? {
   if history.latest(folder, made.entry) == made { made } else { none }
 }
 
-// Returns the note of the entry that has the request's four fields, if there is one. If there are
-// several, they may be different children, so it refuses to choose.
-fn filed_note(file: Slots, filing: Filing, request: Request) -> Text? {
-  // An entry that couldn't be filed even with no note never was.
-  line = filing.line(request.entry(note: "")) catch _ { return none }
-  prefix = line.trim_suffix("\t")
+// The line that the request's entry would have with this note, if it could be filed.
+fn line_with(note: Str, filing: Filing, request: Request) -> Text? {
+  filing.line(request.entry(note)) catch _ { none }
+}
+
+// Whatever its note is, an entry's line begins as it would with none, up to the last tab.
+proof fn note_comes_last(filing: Filing, request: Request, note: Text) {
+  claim if line_with(note, filing, request) is some(line) {
+    line != ""
+      and line_with("", filing, request) is some(bare)
+      and line.starts_with(bare.trim_suffix("\t"))
+  }
+}
+
+// Returns the note of the entry whose line has this prefix, if there is one. If there are several,
+// they may be different children, so it refuses to choose.
+fn filed_note(file: Slots, prefix: Str) -> Text? {
+  claim every found: List<Text> {
+    lines = file.lines(found)
+    if succeeds and file.began_as(found) and is_sorted(lines) {
+      every j, line in lines {
+        if line != "" and line.starts_with(prefix) {
+          result is not none
+            and every i in 0..j { lines[i] == "" or not lines[i].starts_with(prefix) }
+        }
+      }
+    }
+  }
+
+  prove every line: Text {
+    if line.starts_with(prefix) { prefix <= line }
+  }
+
+  prove every earlier: Text {
+    every later: Text {
+      if prefix <= earlier <= later and later.starts_with(prefix) { earlier.starts_with(prefix) }
+    }
+  } by {
+    contents.prefix_is_contiguous(prefix.bytes, prefix.bytes, earlier.bytes, later.bytes)
+  }
 
   var scan = Scan.new(Stretch { start: file.boundary(prefix), end: file.all().end })
   first = try file.next_entry(edit scan)

@@ -195,3 +195,10 @@ pub proof fn counting_each_once(merged: [Text], given: [Text]) {
   pigeonhole(merged, line => line, without_repeats(given))
   pigeonhole(without_repeats(given), line => line, merged)
 }
+
+// Lines with the same prefix are next to each other, so the first without it ends a search.
+pub proof fn prefix_is_contiguous(prefix: [u8], first: [u8], middle: [u8], last: [u8]) {
+  claim if first.starts_with(prefix) and last.starts_with(prefix) and first <= middle <= last {
+    middle.starts_with(prefix)
+  }
+}

@@ -199,6 +199,25 @@ pub fn Index.change_any_note(
   request: Request,
   max_moves: MaxMoves = respreading.moves_per_shuffle,
 ) -> Effect {
+  claim before any_note.resolve(_, _, filing, asked) {
+    asked == request and identical(filing, @filing) and undo.recover returned _
+  }
+
+  claim before changing.make(_, _, filing, made, _, _) {
+    identical(filing, @filing) and last any_note.resolve returned change and made == change
+  }
+
+  // It's been resolved since the latest turn began.
+  claim before changing.make(_, _, _, _, _, _) {
+    after io.lock returned _ { any_note.resolve returned _ }
+  }
+
+  claim if succeeds {
+    last changing.make returned some(effect) and effect == result
+  }
+
+  claim if succeeds { io.sync(@folder) returned _ and undo.is_settled() }
+
   loop {
     made = @writing((edit file) => {
       change = any_note.resolve(@folder, file, @filing, request)

@@ -65,6 +65,12 @@ claim before acknowledge_change(change, effect) {
   last Index.change(_, change, _) returned made and made == effect and Index.change never failed
 }
 
+claim before acknowledge_request(request, effect) {
+  last Index.change_any_note(_, request, _) returned made
+    and made == effect
+    and Index.change_any_note never failed
+}
+
 // Keeps a surname index of baptisms, as a sorted text file in the folder INDEX.
 type Command =
   | create(index: cli.File, Create)  // make an index

@@ -26,6 +26,10 @@ pub fn Request.entry(self, note: Str) -> Entry {
 
 // The change that's asked for, if the old entry has this note.
 pub fn Request.change(self, note: Str) -> Change {
+  // A correction keeps the note, unless it's given a new one.
+  claim result.entry == @entry(note)
+  claim if result.corrected is some(corrected) { corrected.note == (@new_fields?.note else note) }
+
   new = @new_fields else return Change { entry: @entry(note) }
   Change {
     entry: @entry(note),

@@ -59,13 +59,6 @@ spec fn is_run(page: [Placed], lines: [Text], after: Str) -> Bool {
   }
 }
 
-// Lines with the same prefix are next to each other, so the first without it ends the search.
-proof fn prefix_is_contiguous(prefix: [u8], first: [u8], middle: [u8], last: [u8]) {
-  claim if first.starts_with(prefix) and last.starts_with(prefix) and first <= middle <= last {
-    middle.starts_with(prefix)
-  }
-}
-
 fn read_page(file: Slots, prefix: Str, after: Str, page_size: Size) -> List<Placed> {
   require after.starts_with(prefix), page_size > 0
   claim if succeeds {
@@ -107,7 +100,7 @@ fn read_page(file: Slots, prefix: Str, after: Str, page_size: Size) -> List<Plac
       prove every later: Text {
         if after <= line <= later { not later.starts_with(prefix) }
       } by {
-        prefix_is_contiguous(prefix.bytes, after.bytes, line.bytes, later.bytes)
+        contents.prefix_is_contiguous(prefix.bytes, after.bytes, line.bytes, later.bytes)
       }
 
       break
