@@ -38,12 +38,12 @@ pub fn resolve(folder: Path, file: Slots, filing: Filing, request: Request) -> C
   // An entry that couldn't be filed even with no note never was.
   line = line_with("", filing, request) else fail no_such_entry()
   prefix = line.trim_suffix("\t")
-  prove every any_note: Text {
-    if line_with(any_note, filing, request) is some(named) {
+  prove every typed: Text {
+    if line_with(typed, filing, request) is some(named) {
       named != "" and named.starts_with(prefix)
     }
   } by {
-    note_comes_last(filing, request, any_note)
+    note_comes_last(filing, request, typed)
   }
 
   note = filed_note(file, prefix) else {
@@ -95,10 +95,8 @@ fn filed_note(file: Slots, prefix: Str) -> Text? {
     }
   }
 
-  prove every line: Text {
-    if line.starts_with(prefix) { prefix <= line }
-  }
-
+  // Lines with the prefix come first among those that don't sort before it, so two reads are
+  // enough.
   prove every earlier: Text {
     every later: Text {
       if prefix <= earlier <= later and later.starts_with(prefix) { earlier.starts_with(prefix) }
