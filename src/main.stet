@@ -100,11 +100,11 @@ data Baptism {
 }
 
 data Withdraw {
-  date: Text,  // as it's filed, like the other three
+  date: Text,  // YYYY, YYYY-MM or YYYY-MM-DD
   surname: Text,
   forename: Text,
   parish: Text,
-  note: Text?,     // as it's filed
+  note: Text?,     // such as the parents, or the register's page
   any_note: Bool,  // whatever its note is, if only one entry has the other four fields
 } where note is none or not any_note, "give --note or --any-note, but not both"
 
