@@ -35,9 +35,9 @@ Worst first. README.md or NOTES.md names each of these, at least in part, except
    between. The history keeps what was lost. The ticket promises `already corrected` "whatever has
    been done to unrelated entries since". Is Tom's son unrelated? If so, should this be refused?
 2. **Copying an index while someone corrects it can lose an entry, with no warning.** With 20,000
-   Murphys, start `find clare > rows`, and meanwhile correct the last one's surname to Ahern. `find`
-   exits 0 with 19,999 rows, and neither reading. That's README.md's way to make a wider index, where
-   it only says to stop *adding*. Should it say to stop all changes, or should `find` warn?
+   Murphys, start `find clare` into a slow reader, and meanwhile correct the last one's surname to
+   Ahern. `find` exits 0 with 19,999 rows, and neither reading. README.md makes a wider index from
+   those rows, and only says to stop *adding*. Should it say to stop all changes, or `find` warn?
 3. **Withdrawing many neighbors turns seconds into minutes.** In a million entries, 50,000 of them
    Murphys, a list withdrew the first 40,000 Murphys in 210 s. Repeating it, as one does after a
    failure, hadn't finished after 580 s. For 40,000 scattered entries, those took 59 s and 4 s.
