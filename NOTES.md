@@ -69,6 +69,8 @@
 - With `--any-note`, a command is only a repeat if it finds no entry, or one that it would leave as it
   is. It must have taken effect before, and the change that it last made must be the latest that took
   out that entry, with that note. So a note that has been changed again since is corrected again.
+- An option that takes a value is refused if it's given twice, even with the same value. `--any-note`
+  takes none, and may be repeated.
 - `--note ''` counts as giving `--note`, so it's refused beside `--any-note`.
 - A list is refused by its first bad row, and empty rows count in the numbering. A row that repeats a
   change isn't bad, but its entries count as having appeared. If another run makes a row's change

@@ -331,7 +331,7 @@ fn report(exit_code: u8, message: Str) -> u8 {
 }
 
 fn main() -> u8 {
-  command = cli.read<Command>("baptisms") catch e { return cli.report(e) }
+  command = cli.read<Command>("baptisms", reject_repeats: true) catch e { return cli.report(e) }
   run(command) catch failure {
     return match failure {
       io.Error(error) => report(1, error.unquoted())
