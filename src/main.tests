@@ -1104,3 +1104,33 @@ test "--any-note has no value to lose, so it may be given twice" with scenarios 
     expect output("withdraw i {any_mary} --any-note") == "withdrawn\n"
   })
 }
+
+const john_to_joan = "correct clare 1850 Kane John Doon --any-note --to-forename Joan"
+
+const other_note =
+  "that change was made before, to an entry with a different note, so give --note to make it again"
+
+// The index "clare" has Pat's John and Tom's Jon.
+fn with_cousins(scene: fn()) {
+  with_machine(() => {
+    write_file("a", "1850\tKane\tJohn\tDoon\tof Pat\n1850\tKane\tJon\tDoon\tof Tom\n")
+    expect output("create clare --from a") == "created an index of 2 entries\n"
+    scene()
+  })
+}
+
+test "a repeat with --any-note leaves a namesake alone, whom --note can still change"
+    with scenarios {
+  (command, done, left) = each<(Text, Text, Text)>(
+    (john_to_joan, "corrected\n", "1850\tKane\tJoan\tDoon\tof Pat\n"),
+    ("withdraw clare 1850 Kane John Doon --any-note", "withdrawn\n", ""),
+  )
+  with_cousins(() => {
+    expect output(command) == done
+    expect output("correct clare 1850 Kane Jon Doon --any-note --to-forename John") == "corrected\n"
+    expect_no_change(command, failure(2, other_note))
+    expect output("find clare") == "{left}1850\tKane\tJohn\tDoon\tof Tom\n"
+    expect output(command.replace("--any-note", "--note 'of Tom'")) == done
+    expect output(command) == "already {done}"
+  })
+}
