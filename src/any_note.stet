@@ -18,6 +18,17 @@ pub fn resolve(folder: Path, file: Slots, filing: Filing, request: Request) -> C
   // It's the change that the command asks for with some note typed out.
   claim if succeeds { result == request.change(result.entry.note) }
 
+  // If the same change has been made with --any-note before, it's for the entry that it last took
+  // out, and never for a namesake.
+  claim if succeeds {
+    any history.made_with_any_note(_, named) returned earlier {
+      named == request.entry(note: "")
+        and if earlier.last_where(one => one == request.change(one.entry.note)) is some(last) {
+          result.entry == last.entry
+        }
+    }
+  }
+
   // It never chooses between entries: no two in the file have the request's four fields.
   claim every found: List<Text> {
     lines = file.lines(found)

@@ -153,3 +153,32 @@ test "after a power cut at any point, repeating the command leaves the change ma
   expect history_of(opened) == [change]
   expect Set.of(entries_in("i")) == Set.of(change.entries()[1..] + [entry_of("Joa", "p. 7")])
 }
+
+fn Step.run(self, opened: Index) {
+  match self {
+    :add(forename, note) => _ = opened.add(opened.filing.line(entry_of(forename.text, note.text)))
+    :typed(forename, note, action) => {
+      _ = typed_answer(opened, typed_out(entry_of(forename.text, note.text), action))
+    }
+    :any(forename, action) => _ = any_note_answer(opened, request_of(forename.text, action))
+    :again => {}
+  }
+}
+
+test "whatever comes between, a repeat does nothing that hasn't been done before" (
+  note: Note,
+  action: Action,
+  between: Steps,
+) {
+  opened = new_index("i")
+  Step.add(:jo, note).run(opened)
+  request = request_of("Jo", action)
+  if any_note_answer(opened, request) != "made" { return }
+
+  for step in between {
+    step.run(opened)
+    earlier = history_of(opened)
+    _ = any_note_answer(opened, request)
+    expect history_of(opened).all(change => earlier.has(change))
+  }
+}
