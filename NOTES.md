@@ -2,14 +2,10 @@
 
 ## Open questions
 
-- **What should `--any-note` do if several entries have the four fields?** It refuses, and asks for
-  `--note`, even if the command is a repeat. They may be different children, and a guess would break
-  rule 1.
-- **Should `--any-note` recognize a change that was made with the note typed out, or by a list?** It
-  doesn't, so that's `no such entry`, or `already in the index` if only the note was changed. Finding
-  one in an existing index would take all the history, against rule 16.
-- **What if an entry with the same four fields is filed between a command and its repeat?** With
-  `--any-note` the repeat changes that entry, since it can't be told from a new command.
+- **Are two commands with `--any-note` the same change if they're worded differently?** They are if
+  they'd do the same to the old entry, since the history doesn't keep the wording. So once
+  `--to-forename Joan --to-note 'of Tom'` has changed Tom's John, a plain `--to-forename Joan` counts
+  as having last taken him out, even if it was first used on Pat's.
 
 ## Rules that must always hold
 
@@ -38,6 +34,7 @@
 16. Making a change goes through neither all the entries nor all the history.
 17. A change that's made with `--any-note` leaves the same entries and the same history as it would
     with the note typed out.
+18. Repeating a command with `--any-note` never changes a namesake with a different note.
 
 ## Other rules
 
@@ -68,7 +65,9 @@
   has become of its result since. If the old entry has been added again, it's no repeat.
 - With `--any-note`, a command is only a repeat if it finds no entry, or one that it would leave as it
   is. It must have taken effect before, and the change that it last made must be the latest that took
-  out that entry, with that note. So a note that has been changed again since is corrected again.
+  out that entry, with that note.
+- `--any-note` only asks for `--note` over a namesake if the change could otherwise be made. If several
+  entries have the four fields, it asks even for a repeat.
 - An option that takes a value is refused if it's given twice, even with the same value. `--any-note`
   takes none, and may be repeated.
 - `--note ''` counts as giving `--note`, so it's refused beside `--any-note`.

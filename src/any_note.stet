@@ -11,7 +11,7 @@ import ./problems { Refusal }
 import ./request { Request }
 import ./slots { Scan, Slots }
 
-// This only reads, and only looks at the history if there's nothing left to change.
+// This only reads.
 pub fn resolve(folder: Path, file: Slots, filing: Filing, request: Request) -> Change {
   claim never uses files except [files.read]
 
@@ -57,24 +57,29 @@ pub fn resolve(folder: Path, file: Slots, filing: Filing, request: Request) -> C
     note_comes_last(filing, request, typed)
   }
 
-  note = filed_note(file, prefix) else {
-    return repeated_change(folder, request) else fail no_such_entry()
-  }
+  asked = filed_note(file, prefix).map(note => request.change(note))
+  made = last_made(folder, request) else { return asked else fail no_such_entry() }
 
   // A correction of just the note leaves an entry that its repeat finds again.
-  change = request.change(note)
-  if change.corrected == change.entry {
-    repeated_change(folder, request) else change
-  } else {
-    change
+  is_done = asked is none or asked?.corrected == asked?.entry
+  if is_done and history.latest(folder, made.entry) == made { return made }
+
+  change = asked else fail no_such_entry()
+  if change.entry == made.entry { return change }
+
+  // This could be a repeat that has found a namesake. If typing the note wouldn't help, the refusal
+  // should say why.
+  _ = changing.judge(folder, file, filing, change)
+  fail Refusal {
+    message: "that change was made before, to an entry with a different note, "
+      + "so give --note to make it again",
   }
 }
 
-// Returns the change that this request last made, unless another has taken its old entry out since.
-fn repeated_change(folder: Path, request: Request) -> Change? {
+// Returns the change that this request last made with --any-note, if it has made one.
+fn last_made(folder: Path, request: Request) -> Change? {
   earlier = history.made_with_any_note(folder, request.entry(note: ""))
-  made = try earlier.last_where(change => change == request.change(change.entry.note))
-  if history.latest(folder, made.entry) == made { made } else { none }
+  earlier.last_where(change => change == request.change(change.entry.note))
 }
 
 // The line that the request's entry would have with this note, if it could be filed.

@@ -81,18 +81,25 @@ fn Model.answer(edit self, forename: Str, action: Action) -> Text {
     return "more than one entry has that date, surname, forename and parish, so give --note"
   }
 
+  last_made = @made.last_where(change => {
+    change.entry.forename == forename and change == typed_out(change.entry, action)
+  })
+
   var answer = "no such entry"
   if named is [entry] {
     change = typed_out(entry, action)
+    would_change = change.corrected is not some(corrected) or not entries_in("typed").has(corrected)
+    if would_change and last_made is some(made) and made.entry.note != entry.note {
+      return "that change was made before, to an entry with a different note, "
+        + "so give --note to make it again"
+    }
+
     answer = typed_answer(@typed, change)
     if answer == "made" { @made.push(change) }
     if change.corrected != entry { return answer }
   }
 
-  earlier = @made.last_where(change => {
-    change.entry.forename == forename and change == typed_out(change.entry, action)
-  }) else return answer
-
+  earlier = last_made else return answer
   latest = history_of(@typed).last_where(change => change.entry == earlier.entry)
   if latest == earlier { "already_made" } else { answer }
 }

@@ -1011,12 +1011,14 @@ test "with --any-note, only the same change is a repeat" with scenarios {
   })
 }
 
-test "a note that has been changed again can be changed back" with scenarios {
+test "a note that has been changed again is only changed back with --note" with scenarios {
   with_sample(() => {
-    for note in ["p5", "p6", "p5"] {
+    for note in ["p5", "p6"] {
       expect output("correct i {any_mary} --to-note {note}") == "corrected\n"
     }
 
+    expect_no_change("correct i {any_mary} --to-note p5", failure(2, other_note))
+    expect output("correct i 1840-01-09 Murphey Mary Doon --note p6 --to-note p5") == "corrected\n"
     expect output("find i --parish doon") == mary.replace("page 4", "p5")
     expect output("withdraw i {any_mary}") == "withdrawn\n"
     expect output("correct i {any_mary} --to-note p5") == "already corrected\n"
@@ -1132,5 +1134,26 @@ test "a repeat with --any-note leaves a namesake alone, whom --note can still ch
     expect output("find clare") == "{left}1850\tKane\tJohn\tDoon\tof Tom\n"
     expect output(command.replace("--any-note", "--note 'of Tom'")) == done
     expect output(command) == "already {done}"
+  })
+}
+
+test "with --any-note, a change is made again to an entry with the same note" with scenarios {
+  with_cousins(() => {
+    _ = output(john_to_joan)
+    _ = output("add clare 1850 Kane John Doon --note 'of Pat'")
+    expect_no_change(john_to_joan, failure(2, "the corrected entry is already in the index"))
+    _ = output("withdraw clare 1850 Kane Joan Doon --any-note")
+    expect output(john_to_joan) == "corrected\n"
+  })
+}
+
+test "a namesake is only protected from the same change, and other refusals come first"
+    with scenarios {
+  with_cousins(() => {
+    _ = output(john_to_joan)
+    _ = output("add-rows clare -", "1850\tKane\tJohn\tDoon\tp5\n1850\tKane\tJoan\tDoon\tp5\n")
+    expect_no_change(john_to_joan, failure(2, "the corrected entry is already in the index"))
+    expect output("correct clare 1850 Kane John Doon --any-note --to-forename Seán")
+      == "corrected\n"
   })
 }
