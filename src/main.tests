@@ -1157,3 +1157,23 @@ test "a namesake is only protected from the same change, and other refusals come
       == "corrected\n"
   })
 }
+
+test "a history that's deleted or cut at a line's end prints what's left, and is damage"
+    with scenarios {
+  first = "correct\t1850\tKane\tJohn\tDoon\tof Pat\t1850\tKane\tJoan\tDoon\tof Pat\n"
+  with_cousins(() => {
+    _ = output(john_to_joan)
+    _ = output("correct clare 1850 Kane Jon Doon --any-note --to-forename John")
+    var left = each<Text>(first, "")
+    write_file("clare/history.txt", left)
+    if left == "" and each(false, true) { scenarios.remove_file("clare/history.txt") }
+    if each(false, true) {
+      _ = output("withdraw clare 1850 Kane John Doon --note 'of Tom'")
+      left.add("withdraw\t1850\tKane\tJohn\tDoon\tof Tom\n")
+    }
+
+    ran = run_command("history clare")
+    expect ran.exit_code == 3 and ran.stdout == left
+    expect ran.stderr.starts_with("baptisms: the index is damaged: history.txt ")
+  })
+}
