@@ -257,3 +257,22 @@ test "a correction with --any-note can finish a growth that's overdue" {
   expect opened.change_any_note(request) == :already_made
   expect history_of(opened) == [change_of(0, 9999)]
 }
+
+test "a change that's made or interrupted while the history is printed is no damage" {
+  opened = lay_out(64, slot => slot < 10)
+  _ = opened.change(change_of(20, none))
+  _ = opened.add(line_of(20))
+  later = change_of(each(20, 30), none)
+  is_interrupted = each(false, true)
+  var printed = List<Change>()
+  opened.each_change(change => {
+    printed.push(change)
+    if is_interrupted {
+      history.append("i", history.prepare("i", later, :any_note), later)
+    } else {
+      _ = opened.change(later)
+    }
+  })
+
+  expect printed == [change_of(20, none)]
+}
