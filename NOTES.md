@@ -35,6 +35,7 @@
 17. A change that's made with `--any-note` leaves the same entries and the same history as it would
     with the note typed out.
 18. Repeating a command with `--any-note` never changes a namesake with a different note.
+19. `history` never passes off part of the history as all of it, wherever `check` can tell.
 
 ## Other rules
 
@@ -79,7 +80,9 @@
   reading is still filed, so a stretch with no blank at all has no room, even if it holds that reading.
 - A correction may finish a growth that's overdue, if a stale activity.json has let the file pass 70%
   and no stretch has room for the new reading.
-- `history` prints the changes that had been made when it began.
+- `history` prints the changes that had been made when it began. It goes on past a line that isn't a
+  change, and reports that at the end. It leaves other damage to `check`, such as rows that only
+  lookup/ has lost.
 - An addition or a change that was interrupted before its acknowledgment may or may not have been made.
 - `find` matches whole names, and prints by surname group, parish and date. No match is a success.
   A `--forename` with no letters matches the entries whose forename has none.

@@ -48,14 +48,26 @@ fn Log.size(self) -> Size {
   file.size()
 }
 
-// Passes on the changes in the file's first `size` bytes.
-fn Log.each_change<E>(self, size: Size, found: fn(Change) fails E | io.Error | Damage) {
+// Passes on the lines in the file's first `size` bytes, with their numbers and line breaks.
+fn Log.each_line<E>(self, size: Size, found: fn(Size, [u8]) fails E | io.Error) {
   if size == 0 { return }
   var input = io.open(@path).into_reader(max_bytes: size)
   var rows = streams.LineReader.new(system.no_limit)
   while rows.next(() => input.next()) catch streams.LineTooLong(_) { panic("there's no limit") } {
-    found(parse(rows.line_with_ending()) else fail @damage("line {rows.number} isn't a change"))
+    found(rows.number, rows.line_with_ending())
   }
+}
+
+// Passes on the changes in the file's first `size` bytes. If a line isn't one, it fails at the end,
+// so that those after it aren't held back.
+fn Log.each_change<E>(self, size: Size, found: fn(Change) fails E | io.Error | Damage) {
+  var first_bad: Size? = none
+  @each_line(size, (number, line) => match parse(line) {
+    some(change) => found(change)
+    none => first_bad = first_bad else number
+  })
+
+  if first_bad is some(number) { fail @damage("line {number} isn't a change") }
 }
 
 // Unlike a proofreader's row, this has to be whole.
@@ -138,12 +150,46 @@ pub fn rewind(folder: Path, mark: Mark) {
   if mark.any_note is some(end) { any_note_log(folder, end.bucket).rewind(end.size) }
 }
 
-// The history's size in bytes. Once that's been read under the lock, those bytes never change.
+// The history's size in bytes.
 pub fn size(folder: Path) -> Size { main_log(folder).size() }
 
-// Passes on the changes that had been made when the history had this size, oldest first.
-pub fn each_change<E>(folder: Path, end: Size, found: fn(Change) fails E | io.Error | Damage) {
-  main_log(folder).each_change(end, found)
+// The size of history.txt, and of each of the lookup's files by its name. Once they've been read
+// under the lock, those bytes never change.
+pub type Ends { history_size: Size, lookup_sizes: Map<Text, Size> }
+
+pub fn ends(folder: Path) -> Ends {
+  names = lookup_names(folder).filter(name => {
+    (bucket_in(name, "") else bucket_in(name, "any-note-")) is not none
+  })
+
+  Ends {
+    history_size: size(folder),
+    lookup_sizes: Map.of(names, name => (name, lookup_log(folder, name).size())),
+  }
+}
+
+fn lookup_names(folder: Path) -> List<Text> {
+  io.list_names(lookup_path(folder)) catch io.Error { reason: :missing, .. } { [] }
+}
+
+// Passes on the changes that had been made when the files had these ends, oldest first. If the
+// lookup shows that some are missing, it passes on those that are left and then fails.
+pub fn each_change<E>(folder: Path, ends: Ends, found: fn(Change) fails E | io.Error | Damage) {
+  var left = Map<List<u8>, Int>()
+  main_log(folder).each_change(ends.history_size, change => {
+    left.increment(line_of(change).bytes)
+    found(change)
+  })
+
+  // The same change can be made again, so it's not enough for the history to have it once.
+  for name, lookup_size in ends.lookup_sizes {
+    log = lookup_log(folder, name)
+    var copies = Map<List<u8>, Int>()
+    log.each_line(lookup_size, (_, line) => copies.increment(line))
+    if copies.any((line, count) => count > (left.get(line) else 0) and parse(line) is not none) {
+      fail main_log(folder).damage("is missing a row that {log.name} has")
+    }
+  }
 }
 
 // Returns the latest change that took this entry out, if any has.
@@ -173,7 +219,7 @@ pub fn made_with_any_note(folder: Path, entry: Entry) -> List<Change> {
 // history doesn't say which were made with --any-note, so those files may have any of their rows.
 pub fn check(folder: Path) {
   var expected = Map<Bucket, Text>(), unmatched = Map<Bucket, Deque<Change>>()
-  names = io.list_names(lookup_path(folder)) catch io.Error { reason: :missing, .. } { [] }
+  names = lookup_names(folder)
   for name in names {
     if bucket_in(name, "any-note-") is some(bucket) {
       log = any_note_log(folder, bucket)
@@ -182,7 +228,7 @@ pub fn check(folder: Path) {
     }
   }
 
-  each_change(folder, size(folder), change => {
+  main_log(folder).each_change(size(folder), change => {
     expected.get_or_insert(bucket_of(change.entry), "").add(line_of(change))
     if not unmatched.is_empty()
         and edit unmatched.get(any_note_bucket_of(change.entry)) is some(changes)

@@ -12,7 +12,7 @@ fn add(change: Change, naming: Naming = :exact) {
 
 fn all_changes() -> List<Change> {
   var changes = List<Change>()
-  each_change("i", size("i"), change => changes.push(change))
+  each_change("i", ends("i"), change => changes.push(change))
   changes
 }
 

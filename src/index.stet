@@ -236,5 +236,11 @@ pub fn Index.vet(self, change: Change) {
 // Passes on the changes that have been made so far, oldest first. Later ones only add to the
 // history, so the lock isn't held while it's read, and a slow reader doesn't keep others waiting.
 pub fn Index.each_change<E>(self, found: fn(Change) fails E | io.Error | Damage) {
-  history.each_change(@folder, @reading(_ => history.size(@folder)), found)
+  ends = @reading(_ => history.ends(@folder)) catch Damage(damage) {
+    // No run can add to a history that recovery can't get past, so what's left needs no lock.
+    if undo.is_history_short(@folder) { history.each_change(@folder, history.ends(@folder), found) }
+    fail damage
+  }
+
+  history.each_change(@folder, ends, found)
 }

@@ -206,6 +206,11 @@ pub fn recover(folder: Path, edit file: Slots) {
   }
 }
 
+// The history is shorter than it was when the interrupted shuffle began, so recovery can't succeed.
+pub fn is_history_short(folder: Path) -> Bool {
+  load_record(folder)?.history_end is some(mark) and history.size(folder) < mark.history_size
+}
+
 fn save_record(folder: Path, record: Record) {
   claim if succeeds {
     any io.save(path, saved, durable) returned _ {
