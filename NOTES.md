@@ -36,6 +36,8 @@
     with the note typed out.
 18. Repeating a command with `--any-note` never changes a namesake with a different note.
 19. `history` never passes off part of the history as all of it, wherever `check` can tell.
+20. A backup that's made and restored as README.md says has every entry and change that was
+    acknowledged before it began.
 
 ## Other rules
 

@@ -9,9 +9,11 @@ mkdir bin
 ln -s "$PROGRAM" bin/baptisms
 PATH=$PWD/bin:$PATH
 
-echo 'mkdir -p "$2" && flock -s "$1" cp -r "$1" "$2"' > back-up.sh
-echo 'mkdir -p "$2" && cp -r "$1/$2"/* "$2/"' > restore.sh
-latest=backups/clare
+for script in back-up.sh restore.sh; do
+  sed -n "/^    # $script /,/^\$/p" "$(dirname "$0")/../README.md" > $script
+  [ -s $script ] || fail "README.md has no $script"
+done
+latest=backups/latest
 
 back_up() { sh back-up.sh clare backups > /dev/null; }
 restore() { sh restore.sh backups clare > /dev/null; }
