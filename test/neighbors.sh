@@ -1,0 +1,47 @@
+#!/bin/sh
+# Makes sure that a list of neighbors is no more work than a scattered one. The work is measured in
+# bytes read, since times vary from run to run.
+set -eu
+export LC_ALL=C
+
+# Linux adds what a command has read to its shell's count, once it has ended.
+bytes_read() { awk '$1 == "rchar:" { print $2 }' /proc/$$/io; }
+
+# Runs the list in the file $1, whose every row has to get the answer $2, and sets `size`.
+run_list() {
+  start=$(bytes_read)
+  "$PROGRAM" change-rows index "$1" > answers
+  size=$(($(bytes_read) - start))
+  [ "$(grep -cx "$2" answers)" = "$(wc -l < "$1")" ] || { echo "$1 wasn't all $2"; exit 1; }
+}
+
+# The list and its repeat may each read twice what the scattered one did.
+expect_quick() {
+  for answer in "$2" "already $2"; do
+    run_list "$1" "$answer"
+    [ $size -le $((2 * scattered)) ] ||
+      { echo "$1 ($answer) read $size bytes, and a scattered list $scattered"; exit 1; }
+  done
+}
+
+fresh_index() {
+  rm -rf index
+  "$PROGRAM" create index --from rows --width 64 > /dev/null
+}
+
+renamed_to() { awk -F '\t' -v OFS='\t' -v to="$1" '{ old = $0; $2 = to; print "correct", old, $0 }'; }
+
+seq -w 40000 | awk '{
+  print "1850\t" ($1 % 20 ? ($1 % 2 ? "Ryan" : "Walsh") : "Sullivan") "\tJohn\tDoon\t" $1
+}' > rows
+grep Sullivan rows > sullivans
+sort rows | awk 'NR % 20 == 0' > others
+
+fresh_index
+renamed_to OSullivan < others > scattered
+run_list scattered corrected
+scattered=$size
+
+fresh_index
+renamed_to OSullivan < sullivans > given_o
+expect_quick given_o corrected
