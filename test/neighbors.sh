@@ -45,3 +45,26 @@ scattered=$size
 fresh_index
 renamed_to OSullivan < sullivans > given_o
 expect_quick given_o corrected
+
+# These all belong among the blanks that the last list left, as does a repeat of it.
+awk -F '\t' -v OFS='\t' '{ $2 = "OSullivan"; print }' sullivans | renamed_to Sullivan > taken_back
+expect_quick taken_back corrected
+
+fresh_index
+sed 's/^/withdraw\t/' others > scattered
+run_list scattered withdrawn
+scattered=$size
+
+# The blanks may grow from either end, or in many places at once.
+sed 's/^/withdraw\t/' sullivans > forward
+sort -r forward > backward
+awk '{ print NR * 769 % 2003, $0 }' forward | sort -n | cut -d ' ' -f 2- > shuffled
+awk '{ print NR % 100, $0 }' forward | sort -s -n -k 1,1 | cut -d ' ' -f 2- > by_turns
+for list in forward backward shuffled by_turns; do
+  fresh_index
+  expect_quick $list withdrawn
+done
+
+# The next surname's list has to get past those blanks too.
+grep Walsh rows | head -n 2000 | sed 's/^/withdraw\t/' > next_surname
+expect_quick next_surname withdrawn
