@@ -12,7 +12,7 @@ import ./request { Request }
 import ./slots { Scan, Slots }
 
 // This only reads.
-pub fn resolve(folder: Path, file: Slots, filing: Filing, request: Request) -> Change {
+pub fn resolve(folder: Path, edit file: Slots, filing: Filing, request: Request) -> Change {
   claim never uses files except [files.read]
 
   // It's the change that the command asks for with some note typed out.
@@ -57,7 +57,7 @@ pub fn resolve(folder: Path, file: Slots, filing: Filing, request: Request) -> C
     note_comes_last(filing, request, typed)
   }
 
-  asked = filed_note(file, prefix).map(note => request.change(note))
+  asked = filed_note(edit file, prefix).map(note => request.change(note))
   made = last_made(folder, request) else { return asked else fail no_such_entry() }
 
   // A correction of just the note leaves an entry that its repeat finds again.
@@ -69,7 +69,7 @@ pub fn resolve(folder: Path, file: Slots, filing: Filing, request: Request) -> C
 
   // This could be a repeat that has found a namesake. If typing the note wouldn't help, the refusal
   // should say why.
-  _ = changing.judge(folder, file, filing, change)
+  _ = changing.judge(folder, edit file, filing, change)
   fail Refusal {
     message: "that change was made before, to an entry with a different note, "
       + "so give --note to make it again",
@@ -98,7 +98,7 @@ proof fn note_comes_last(filing: Filing, request: Request, note: Text) {
 
 // Returns the note of the entry whose line has this prefix, if there is one. If there are several,
 // they may be different children, so it refuses to choose.
-fn filed_note(file: Slots, prefix: Str) -> Text? {
+fn filed_note(edit file: Slots, prefix: Str) -> Text? {
   claim every found: List<Text> {
     lines = file.lines(found)
     if succeeds and file.began_as(found) and is_sorted(lines) {

@@ -33,7 +33,7 @@ spec fn Correction.suits(self, lines: [Text]) -> Bool {
 pub fn no_such_entry() -> Refusal { Refusal { message: "no such entry" } }
 
 // This only reads, and only looks at the history if the entry is absent.
-pub fn judge(folder: Path, file: Slots, filing: Filing, change: Change) -> Verdict {
+pub fn judge(folder: Path, edit file: Slots, filing: Filing, change: Change) -> Verdict {
   claim never uses files except [files.read]
   claim if succeeds and result is not :repeat { history.latest never called }
   claim if succeeds and result is :repeat {
@@ -131,7 +131,7 @@ pub fn make(
 
   claim if succeeds { undo.is_settled() }
 
-  match judge(folder, file, filing, change) {
+  match judge(folder, edit file, filing, change) {
     :repeat => :already_made
     :withdraw(slot) => {
       withdraw(folder, edit file, change, naming, slot)

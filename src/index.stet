@@ -147,13 +147,20 @@ fn Index.writing<T: Owned, E>(self, change: fn(edit Slots) -> T fails E | io.Err
 
 // Lets `read` look at the file while it's whole and nobody is changing it. This only needs
 // permission to write if there's something to repair.
-pub fn Index.reading<T: Owned, E>(self, read: fn(Slots) -> T fails E | io.Error | Damage) -> T {
+pub fn Index.reading<T: Owned, E>(
+  self,
+  read: fn(edit Slots) -> T fails E | io.Error | Damage,
+) -> T {
   claim before io.open(_) { io.lock(lock_path(@folder)) returned _ } except [read]
 
   lock = io.lock(lock_path(@folder), shared: true)
-  if not undo.is_pending(@folder) { return read(@slots_of(io.open(slots.path_in(@folder)))) }
+  if not undo.is_pending(@folder) {
+    var file = @slots_of(io.open(slots.path_in(@folder)))
+    return read(edit file)
+  }
+
   _ = take lock
-  @writing((edit file) => read(file))
+  @writing((edit file) => read(edit file))
 }
 
 // Files a line that `filing` made, unless it's there already. Either way it's durable on return.
@@ -220,7 +227,7 @@ pub fn Index.change_any_note(
 
   loop {
     made = @writing((edit file) => {
-      change = any_note.resolve(@folder, file, @filing, request)
+      change = any_note.resolve(@folder, edit file, @filing, request)
       changing.make(@folder, edit file, @filing, change, :any_note, max_moves)
     })
 
@@ -230,7 +237,7 @@ pub fn Index.change_any_note(
 
 // Refuses a change that would be refused now, and otherwise does nothing.
 pub fn Index.vet(self, change: Change) {
-  _ = @reading(file => changing.judge(@folder, file, @filing, change))
+  _ = @reading((edit file) => changing.judge(@folder, edit file, @filing, change))
 }
 
 // Passes on the changes that have been made so far, oldest first. Later ones only add to the

@@ -175,7 +175,7 @@ test "a search with nothing to repair needs no permission to write" {
   _ = index.add(index.filing.line(numbered(1)))
   file_details.chmod("i/index.txt", 0x124)
   expect index.add(index.filing.line(numbered(2))) fails io.Error { reason: :denied, .. }
-  expect index.reading(file => file.first_entry(file.all())) is not none
+  expect index.reading((edit file) => file.first_entry(file.all())) is not none
 }
 
 // Each spelling is listed with its group, so that the model below needs none of the real code.

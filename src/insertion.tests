@@ -123,7 +123,7 @@ test "the smallest stretch with room is respread, wherever the crowd is" (
 test "a file that grows leaves more room at a busy spot than elsewhere" {
   lay_out(1000, slot => slot % 10 < 7)
   slot = add(line_before(500)).slot
-  file = Slots.of(io.open("i/index.txt"))
+  var file = Slots.of(io.open("i/index.txt"))
   expect file.header.slot_count == 1402
   expect file.first_entry(Stretch { start: slot + 1, end: slot + 11 }) is none
   expect file.first_entry(Stretch { start: slot - 10, end: slot }) is none

@@ -36,7 +36,7 @@ pub fn find<E>(
   parish = query.parish.map(name => names.fold_required(name, "the parish"))
   var after = copy prefix
   loop {
-    page = index.reading(file => read_page(file, prefix, after, page_size))
+    page = index.reading((edit file) => read_page(edit file, prefix, after, page_size))
     for Placed { slot, line } in page {
       candidate = Entry.from_line(line) else fail slots.damage_at(slot, "isn't an entry")
       if is_match(forename, candidate.forename) and is_match(parish, candidate.parish) {
@@ -59,7 +59,7 @@ spec fn is_run(page: [Placed], lines: [Text], after: Str) -> Bool {
   }
 }
 
-fn read_page(file: Slots, prefix: Str, after: Str, page_size: Size) -> List<Placed> {
+fn read_page(edit file: Slots, prefix: Str, after: Str, page_size: Size) -> List<Placed> {
   require after.starts_with(prefix), page_size > 0
   claim if succeeds {
     every one in result { one.line.starts_with(prefix) }

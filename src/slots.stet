@@ -2,6 +2,7 @@
 // an entry's line or nothing, and is padded with spaces. Outside this module a slot has no padding,
 // so a blank one is "".
 import io
+import ./blanks { Blanks }
 import ./contents { divides, is_blank_in, is_sorted }
 import ./layout { Stretch }
 import ./problems { Damage }
@@ -142,10 +143,12 @@ pub spec fn is_saved_so_far(lines: [Text], places: [Size]) -> Bool {
     }
 }
 
-// The index file while it's open. `writes` has what's been written since, for proofs.
+// The index file while it's open. `blanks` has those that searches have already read through.
+// `writes` has what's been written since it was opened, for proofs.
 pub type Slots {
   file: io.File,
   pub readonly header: Header,
+  pub readonly blanks: Blanks = Blanks.new(),
   writes: ProofOnly<List<Placed>> = proof_only([]),
 }
   claim @header.slot_count >= layout.min_slot_count
@@ -231,6 +234,7 @@ pub fn Slots.write(edit self, slot: Size, line: Str) {
     }
   }
 
+  @blanks.remove(slot)
   @file.write_at(@offset(slot), padded(line, @header.width))
   @writes = proof_only(@writes + [Placed { slot, line }])
 }
@@ -290,14 +294,26 @@ pub fn Slots.next_entry(self, edit scan: Scan) -> Placed? {
   none
 }
 
-pub fn Slots.first_entry(self, stretch: Stretch) -> Placed? {
-  var scan = Scan.new(stretch)
-  @next_entry(edit scan)
+// This skips the blanks that it knows of, and remembers those that it reads.
+pub fn Slots.first_entry(edit self, stretch: Stretch) -> Placed? {
+  var first: Placed? = none, start = stretch.start
+  while first is none and start < stretch.end {
+    known = @blanks.run_from(start) else Stretch { start: stretch.end, end: stretch.end }
+    if start < known.start {
+      var scan = Scan.new(Stretch { start, end: min(known.start, stretch.end) })
+      first = @next_entry(edit scan)
+    }
+
+    start = known.end
+  }
+
+  @blanks.add(Stretch { start: stretch.start, end: first?.slot else stretch.end })
+  first
 }
 
 // Returns the slot just after the last entry that sorts before `target`, or 0 if none does. This is
 // a binary search in which a probe that lands on a blank moves on to the next entry.
-pub fn Slots.boundary(self, target: Str) -> Size {
+pub fn Slots.boundary(edit self, target: Str) -> Size {
   claim if succeeds { result <= @header.slot_count }
   claim every found: List<Text> {
     if succeeds and @began_as(found) and is_sorted(@lines(found)) {
@@ -331,7 +347,7 @@ pub fn Slots.boundary(self, target: Str) -> Size {
 // none.
 pub type Place = filed(slot: Size) | absent(gap: Stretch)
 
-pub fn Slots.locate(self, line: Str) -> Place {
+pub fn Slots.locate(edit self, line: Str) -> Place {
   claim if succeeds and result is :absent(gap) { gap.end <= @header.slot_count }
   claim every found: List<Text> {
     lines = @lines(found)

@@ -25,7 +25,7 @@ test "a scan and a search agree with a list, wherever the blanks are" (
   from: Slot,
 ) {
   places = used.keys().sorted().map(slot => Size(slot))
-  slots = saved(places)
+  var slots = saved(places)
   var seen = List<Size>()
   var scan = Scan.new(Stretch { start: from, end: 100 })
   while slots.next_entry(edit scan) is some(Placed { slot, line }) {
@@ -43,4 +43,31 @@ test "a file that's cut short is refused" {
   _ = saved([1])
   io.save("index", io.read("index")[..each(0, 30, 64, 6400, 6463)])
   expect Slots.of(io.open("index")) fails Damage { .. }
+}
+
+type Step = fill(Slot) | clear(Slot) | seek(Slot)
+
+test "searches agree with a list, though slots are written among the blanks that they've read" (
+  steps: List<Step>,
+) {
+  _ = saved([])
+  var slots = Slots.of(io.open_to_write("index")), used = Set<Int>()
+  for step in steps {
+    match step {
+      :fill(slot) => {
+        slots.write(slot, slot.zero_pad(3))
+        _ = used.add(slot)
+      }
+      :clear(slot) => {
+        slots.write(slot, "")
+        _ = used.swap_remove(slot)
+      }
+      :seek(slot) => {
+        start = (used.keys().filter(other => other < slot).max() else -1) + 1
+        end = used.keys().filter(other => other > slot).min() else 100
+        expect slots.locate(slot.zero_pad(3))
+          == if used.has(slot) { :filed(slot) } else { :absent(Stretch { start, end }) }
+      }
+    }
+  }
 }
