@@ -10,6 +10,7 @@ import ./filing { Filing }
 import ./history
 import ./insertion { Outcome }
 import ./layout { Stretch }
+import ./memory { Memory }
 import ./names { Variants }
 import ./problems { Damage, Refusal }
 import ./request { Request }
@@ -180,6 +181,17 @@ pub fn Index.change(
   change: Change,
   max_moves: MaxMoves = respreading.moves_per_shuffle,
 ) -> Effect {
+  var memory = Memory.new()
+  @change_with(change, edit memory, max_moves)
+}
+
+// The same, for one of a series of changes that share a memory of the blanks.
+pub fn Index.change_with(
+  self,
+  change: Change,
+  edit memory: Memory,
+  max_moves: MaxMoves = respreading.moves_per_shuffle,
+) -> Effect {
   claim before changing.make(_, _, filing, made, _, _) {
     made == change and identical(filing, @filing) and undo.recover returned _
   }
@@ -193,8 +205,13 @@ pub fn Index.change(
 
   // It only takes another turn if the file had to grow first.
   loop {
-    made =
-      @writing((edit file) => changing.make(@folder, edit file, @filing, change, :exact, max_moves))
+    made = @writing((edit file) => {
+      memory.recall(@folder, edit file)
+      effect = changing.make(@folder, edit file, @filing, change, :exact, max_moves)
+      memory.keep(@folder, file)
+      effect
+    })
+
     if made is some(effect) { return effect }
   }
 }
@@ -236,8 +253,12 @@ pub fn Index.change_any_note(
 }
 
 // Refuses a change that would be refused now, and otherwise does nothing.
-pub fn Index.vet(self, change: Change) {
-  _ = @reading((edit file) => changing.judge(@folder, edit file, @filing, change))
+pub fn Index.vet(self, change: Change, edit memory: Memory) {
+  @reading((edit file) => {
+    memory.recall(@folder, edit file)
+    _ = changing.judge(@folder, edit file, @filing, change)
+    memory.keep(@folder, file)
+  })
 }
 
 // Passes on the changes that have been made so far, oldest first. Later ones only add to the

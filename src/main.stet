@@ -12,6 +12,7 @@ import ./filing { Filing }
 import ./history
 import ./index { Index }
 import ./insertion { Outcome }
+import ./memory { Memory }
 import ./names { Variants }
 import ./problems { Damage, Refusal }
 import ./proofreading { Listed }
@@ -62,7 +63,9 @@ claim before acknowledge(outcome) {
 
 // The same goes for a change.
 claim before acknowledge_change(change, effect) {
-  last Index.change(_, change, _) returned made and made == effect and Index.change never failed
+  last Index.change_with(_, change, _, _) returned made
+    and made == effect
+    and Index.change_with never failed
 }
 
 claim before acknowledge_request(request, effect) {
@@ -251,14 +254,14 @@ fn change_rows(folder: Path, list: Path?) {
 
   opened = Index.open(folder)
   listed = proofreading.read_list(opened, list)
-  var paused_at = Clock.monotonic()
+  var paused_at = Clock.monotonic(), memory = Memory.new()
   for Listed { row_number, change } in listed {
     if Clock.monotonic() - paused_at >= work_between_pauses {
       _ = tasks.sleep(pause)
       paused_at = Clock.monotonic()
     }
 
-    effect = opened.change(change) catch Refusal(refusal) {
+    effect = opened.change_with(change, edit memory) catch Refusal(refusal) {
       fail refusal_at(
         row_number,
         "{refusal.message}, after another run's work. Earlier rows are done",

@@ -1238,3 +1238,23 @@ test "a history that has all its rows is printed, whatever the lookup has lost" 
     expect output("history i") == "withdraw\t{mary}"
   })
 }
+
+test "a list sees what another run files among the blanks that it has been through" with scenarios {
+  with_machine(() => {
+    _ = output("create i --from -", rows(0, 60))
+    list = List.filled_by(50, n => withdrawal(n + 5)).join("")
+    _ = output("change-rows i -", list)
+
+    repeat = scenarios.start_command("change-rows i -")
+    repeat.type_text(list)
+    scenarios.wait(1s)
+    _ = output("add-rows i -", "1830\tKane\tAnn\tDoon\n{row(40)}")
+    repeat.type_text("withdraw\t1830\tKane\tAnn\tDoon\n")
+    repeat.close_input()
+
+    already = "already withdrawn\n"
+    expect repeat.wait_for_exit(60s) == 0
+    expect repeat.stdout() == "{already.repeat(35)}withdrawn\n{already.repeat(14)}withdrawn\n"
+    expect output("find i") == "{rows(0, 5)}{rows(55, 60)}"
+  })
+}

@@ -2,6 +2,7 @@
 import ./change { Change }
 import ./entry { Entry }
 import ./index { Index }
+import ./memory { Memory }
 import ./problems { Refusal }
 import ./rows
 
@@ -10,7 +11,7 @@ pub data Listed { row_number: Size, change: Change }
 // Reads a whole list, from standard input if there's no path, and refuses it at its first bad row.
 // No two rows share an entry, so making one can't spoil another, and the list can be repeated.
 pub fn read_list(index: Index, path: Path?) -> List<Listed> {
-  var listed = List<Listed>(), seen = Map<Entry, Size>()
+  var listed = List<Listed>(), seen = Map<Entry, Size>(), memory = Memory.new()
   rows.each_row(path, (row_number, row) => {
     change = parse_row(row)
     for entry in change.entries() {
@@ -19,7 +20,7 @@ pub fn read_list(index: Index, path: Path?) -> List<Listed> {
       }
     }
 
-    index.vet(change)
+    index.vet(change, edit memory)
     for entry in change.entries() { seen[entry] = row_number }
     listed.push(Listed { row_number, change })
   })

@@ -294,6 +294,9 @@ pub fn Slots.next_entry(self, edit scan: Scan) -> Placed? {
   none
 }
 
+// Takes these slots for blank, without reading them.
+pub fn Slots.assume(edit self, take known: Blanks) { @blanks = known }
+
 // This skips the blanks that it knows of, and remembers those that it reads.
 pub fn Slots.first_entry(edit self, stretch: Stretch) -> Placed? {
   var first: Placed? = none, start = stretch.start
