@@ -2,6 +2,7 @@
 //
 // All of it is a hint. If it's lost, stale or damaged, then blanks are placed less well or the file
 // is counted again, but no entry is harmed. So it's saved without waiting for the disk.
+// It does have to be saved before a blank is filled, since that's how memory.stet learns of it.
 import io
 import json { Json }
 import ./layout

@@ -202,6 +202,9 @@ fn correct(
     }
   }
 
+  // A list that remembers blanks relies on this to know that it has to forget them.
+  claim before Slots.write(_, slot, _) { slot == correction.old_slot or Activity.save returned _ }
+
   // The file is only rewritten if it's already over 70% full, by a true count.
   claim never uses slots.save except [insertion.grow]
   claim before insertion.grow(_, _, survey, _) {

@@ -265,10 +265,23 @@ pub fn Index.vet(self, change: Change, edit memory: Memory) {
 // history, so the lock isn't held while it's read, and a slow reader doesn't keep others waiting.
 pub fn Index.each_change<E>(self, found: fn(Change) fails E | io.Error | Damage) {
   ends = @reading(_ => history.ends(@folder)) catch Damage(damage) {
-    // No run can add to a history that recovery can't get past, so what's left needs no lock.
-    if undo.is_history_short(@folder) { history.each_change(@folder, history.ends(@folder), found) }
+    if @ends_if_short() is some(left) { history.each_change(@folder, left, found) }
     fail damage
   }
 
   history.each_change(@folder, ends, found)
+}
+
+// Recovery can't get past a history that's shorter than the undo record says, but its rows can
+// still be read. For any other history, this returns none.
+fn Index.ends_if_short(self) -> history.Ends? {
+  claim if succeeds and result is not none {
+    any undo.pending_mark(_) returned some(mark) {
+      any history.size(_) returned size { size < mark.history_size }
+    }
+  }
+
+  _lock = io.lock(lock_path(@folder), shared: true)
+  mark = try undo.pending_mark(@folder)
+  if history.size(@folder) < mark.history_size { history.ends(@folder) } else { none }
 }

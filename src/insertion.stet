@@ -61,6 +61,9 @@ pub fn insert(folder: Path, edit file: Slots, line: Str, max_moves: MaxMoves) ->
     }
   }
 
+  // A list that remembers blanks relies on this to know that it has to forget them.
+  claim before Slots.write(_, _, _) { Activity.save returned _ }
+
   claim never uses slots.save except [grow]
   claim never uses files except [files.read, Activity.save, undo.shuffle, slots.save]
 

@@ -49,10 +49,14 @@ claim before slots.Slots.read_bytes(_, _, _) inside Index.reading, Index.writing
 }
 
 // The same goes for finding where the history ends, so no row is read that may yet be taken back.
-claim before history.Log.size(_) inside Index.reading, Index.writing {
-  io.lock returned _
-    and after io.lock returned _ { undo.is_pending returned false or undo.recover returned _ }
+// Only `ends_if_short` asks for a pending mark, to see whether the history has lost rows before it.
+claim before history.Log.size(_) inside Index.reading, Index.writing, Index.ends_if_short {
+  io.lock returned _ and after io.lock returned _ {
+    undo.is_pending returned false or undo.recover returned _ or undo.pending_mark returned some(_)
+  }
 }
+
+claim never uses undo.pending_mark except [Index.ends_if_short]
 
 claim before io.open_to_write(_, _, _) inside Index.writing { io.lock(shared: false) returned _ }
 

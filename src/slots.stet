@@ -165,12 +165,23 @@ spec fn after_writes(found: [Text], writes: [Placed]) -> [Text] {
 }
 
 // A proof can't look at the disk, so this is the condition of each claim about what the file holds:
-// every read of a slot has given what was last written there, or else what `found` has there.
+// every read of a slot has given what was last written there, or else what `found` has there, and
+// every run that's been recalled in place of reading it was blank.
 pub spec fn Slots.began_as(self, found: [Text]) -> Bool {
   found.size == @header.slot_count
     and every Slots.decode(file, slot, _) returned line {
       slot < found.size and line == file.lines(found)[slot]
     }
+    and every Slots.recall(file, _) returned known {
+      if known is some(run) { is_blank_in(file.lines(found), run.start, run.end) }
+    }
+}
+
+// Every slot that's remembered as blank is blank.
+spec fn Slots.remembers_truly(self, found: [Text]) -> Bool {
+  every slot in 0..found.size {
+    if @blanks.has(slot) { @lines(found)[slot] == "" }
+  }
 }
 
 pub fn Slots.of(take file: io.File) -> Slots {
@@ -232,6 +243,10 @@ pub fn Slots.write(edit self, slot: Size, line: Str) {
     if succeeds and slot < found.size {
       @lines(found) == (old self).lines(found).with_item_at(slot, line)
     }
+  }
+
+  claim every found: List<Text> {
+    if (old self).remembers_truly(found) { @remembers_truly(found) }
   }
 
   @blanks.remove(slot)
@@ -297,11 +312,49 @@ pub fn Slots.next_entry(self, edit scan: Scan) -> Placed? {
 // Takes these slots for blank, without reading them.
 pub fn Slots.assume(edit self, take known: Blanks) { @blanks = known }
 
+// Every run that's skipped passes through here, which is how `began_as` sees it.
+fn Slots.recall(self, slot: Size) -> Stretch? {
+  claim every found: List<Text> {
+    if @remembers_truly(found) and result is some(run) {
+      is_blank_in(@lines(found), run.start, run.end)
+    }
+  }
+
+  @blanks.run_from(slot)
+}
+
 // This skips the blanks that it knows of, and remembers those that it reads.
 pub fn Slots.first_entry(edit self, stretch: Stretch) -> Placed? {
+  claim @header == old @header and @writes == old @writes
+  claim if succeeds and result is some(first) { stretch.has(first.slot) }
+
+  // It passes over blanks, and nothing else.
+  claim every found: List<Text> {
+    if succeeds and @began_as(found) and stretch.end <= found.size {
+      is_blank_in(@lines(found), stretch.start, result?.slot else stretch.end)
+        and if result is some(first) {
+          first.line != "" and @lines(found)[first.slot] == first.line
+        }
+    }
+  }
+
+  claim every found: List<Text> {
+    if @began_as(found) and stretch.end <= found.size and (old self).remembers_truly(found) {
+      @remembers_truly(found)
+    }
+  }
+
   var first: Placed? = none, start = stretch.start
   while first is none and start < stretch.end {
-    known = @blanks.run_from(start) else Stretch { start: stretch.end, end: stretch.end }
+    invariant start >= stretch.start and if first is some(one) { stretch.has(one.slot) }
+    invariant every found: List<Text> {
+      if @began_as(found) and stretch.end <= found.size {
+        is_blank_in(@lines(found), stretch.start, first?.slot else min(start, stretch.end))
+          and if first is some(one) { one.line != "" and @lines(found)[one.slot] == one.line }
+      }
+    }
+
+    known = @recall(start) else Stretch { start: stretch.end, end: stretch.end }
     if start < known.start {
       var scan = Scan.new(Stretch { start, end: min(known.start, stretch.end) })
       first = @next_entry(edit scan)

@@ -206,10 +206,8 @@ pub fn recover(folder: Path, edit file: Slots) {
   }
 }
 
-// The history is shorter than it was when the interrupted shuffle began, so recovery can't succeed.
-pub fn is_history_short(folder: Path) -> Bool {
-  load_record(folder)?.history_end is some(mark) and history.size(folder) < mark.history_size
-}
+// Where the history ended before the interrupted shuffle, if there's one that adds to it.
+pub fn pending_mark(folder: Path) -> Mark? { load_record(folder)?.history_end }
 
 fn save_record(folder: Path, record: Record) {
   claim if succeeds {
