@@ -206,7 +206,7 @@ pub fn Index.change_with(
   // It only takes another turn if the file had to grow first.
   loop {
     made = @writing((edit file) => {
-      memory.recall(@folder, edit file)
+      memory.recall(edit file)
       effect = changing.make(@folder, edit file, @filing, change, :exact, max_moves)
       memory.keep(@folder, file)
       effect
@@ -255,7 +255,7 @@ pub fn Index.change_any_note(
 // Refuses a change that would be refused now, and otherwise does nothing.
 pub fn Index.vet(self, change: Change, edit memory: Memory) {
   @reading((edit file) => {
-    memory.recall(@folder, edit file)
+    memory.recall(edit file)
     _ = changing.judge(@folder, edit file, @filing, change)
     memory.keep(@folder, file)
   })

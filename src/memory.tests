@@ -1,6 +1,7 @@
 // These tests compare two indexes. One is changed by a list that remembers its blanks, and the
 // other by commands that start afresh. Other runs work on both in between.
 import system { FakeDisk }
+import tasks
 import ./change { Change }
 import ./entry { Entry }
 import ./index { Index }
@@ -109,6 +110,7 @@ test "a list sees an entry that's been filed again among its blanks, whatever be
   var memory = Memory.new()
   expect answer(opened, change_of(238, none), edit memory) == "made"
   if each(false, true) { io.remove("i/activity.json") }
+  _ = tasks.sleep(each(0s, 1m))
   expect answer(opened, change_of(238, none), edit memory) == "already_made"
   other_run("i", :add(4), each(Hints.all))
   expect answer(opened, change_of(238, none), edit memory) == "made"

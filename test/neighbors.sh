@@ -15,12 +15,16 @@ run_list() {
   [ "$(grep -cx "$2" answers)" = "$(wc -l < "$1")" ] || { echo "$1 wasn't all $2"; exit 1; }
 }
 
+expect_little() {
+  [ $size -le $((2 * scattered)) ] ||
+    { echo "$1 read $size bytes, and a scattered list $scattered"; exit 1; }
+}
+
 # The list and its repeat may each read twice what the scattered one did.
 expect_quick() {
   for answer in "$2" "already $2"; do
     run_list "$1" "$answer"
-    [ $size -le $((2 * scattered)) ] ||
-      { echo "$1 ($answer) read $size bytes, and a scattered list $scattered"; exit 1; }
+    expect_little "$1 ($answer)"
   done
 }
 
@@ -68,3 +72,9 @@ done
 # The next surname's list has to get past those blanks too.
 grep Walsh rows | head -n 2000 | sed 's/^/withdraw\t/' > next_surname
 expect_quick next_surname withdrawn
+
+# The hints are safe to delete, and a repeat doesn't make them again.
+rm index/activity.json
+touch -d '1 minute ago' index/index.txt
+run_list forward 'already withdrawn'
+expect_little forward
