@@ -63,6 +63,9 @@ fn unpadded(slot: Size, bytes: [u8]) -> Str {
   }
 
   body = bytes.strip_suffix("\n") else fail damage_at(slot, "has the wrong width")
+
+  // Blanks can come by the thousand, and `skip` is far quicker than the loop.
+  if body.skip(0, " ") == body.size { return "" }
   var size = body.size
   while size > 0 and body[size - 1] == ' ' { size -= 1 }
   body[..size].utf8() else fail damage_at(slot, "isn't UTF-8")
