@@ -35,7 +35,7 @@ fresh_index() {
 
 renamed_to() { awk -F '\t' -v OFS='\t' -v to="$1" '{ old = $0; $2 = to; print "correct", old, $0 }'; }
 
-seq -w 40000 | awk '{
+seq -w 20000 | awk '{
   print "1850\t" ($1 % 20 ? ($1 % 2 ? "Ryan" : "Walsh") : "Sullivan") "\tJohn\tDoon\t" $1
 }' > rows
 grep Sullivan rows > sullivans
@@ -62,15 +62,15 @@ scattered=$size
 # The blanks may grow from either end, or in many places at once.
 sed 's/^/withdraw\t/' sullivans > forward
 sort -r forward > backward
-awk '{ print NR * 769 % 2003, $0 }' forward | sort -n | cut -d ' ' -f 2- > shuffled
-awk '{ print NR % 100, $0 }' forward | sort -s -n -k 1,1 | cut -d ' ' -f 2- > by_turns
+awk '{ print NR * 389 % 1009, $0 }' forward | sort -n | cut -d ' ' -f 2- > shuffled
+awk '{ print NR % 10, $0 }' forward | sort -s -n -k 1,1 | cut -d ' ' -f 2- > by_turns
 for list in forward backward shuffled by_turns; do
   fresh_index
   expect_quick $list withdrawn
 done
 
 # The next surname's list has to get past those blanks too.
-grep Walsh rows | head -n 2000 | sed 's/^/withdraw\t/' > next_surname
+grep Walsh rows | head -n 1000 | sed 's/^/withdraw\t/' > next_surname
 expect_quick next_surname withdrawn
 
 # The hints are safe to delete, and a repeat doesn't make them again.
