@@ -38,6 +38,8 @@
 19. `history` never passes off part of the history as all of it, wherever `check` can tell.
 20. A backup that's made and restored as README.md says has every entry and change that was
     acknowledged before it began.
+21. A list of neighbors, or its repeat, takes at most about twice as long as the first run of a
+    scattered list, and other runs get in meanwhile.
 
 ## Other rules
 
