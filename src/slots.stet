@@ -289,7 +289,6 @@ pub fn Slots.next_entry(self, edit scan: Scan) -> Placed? {
 
   width = @header.width
   while scan.rest.size() > 0 {
-    invariant scan.rest.end == old scan.rest.end and scan.rest.start >= old scan.rest.start
     invariant every found: List<Text> {
       if @began_as(found) and scan.rest.end <= found.size {
         is_blank_in(@lines(found), old scan.rest.start, scan.rest.start)
