@@ -6,43 +6,11 @@ import server/scenarios {
   CommandResult, check_all_or_nothing, check_concurrent, power_loss, read_file, run_command,
   write_file,
 }
-
-const variants = "Murphy, Murphey, Ó Murchú\nO'Brien, Brien, Ó Briain\n"
-
-// A power cut may empty this file. index.tests shows that no rule depends on it.
-const hints: List<Text> = ["i/activity.json"]
-
-const ann = "1851\tBrien\tAnn\tEnnis\t\n"
-const mary = "1840-01-09\tMurphey\tMary\tDoon\tpage 4\n"
-const sean = "1843-05-02\tÓ Murchú\tSeán\tSt. Mary's\t\n"
-const john = "1860-11\tMurphy\tJohn\tSt Marys\t\n"
-
-fn with_machine(scene: fn()) {
-  rows = "{john}{mary}\n{ann}{sean}{mary}"
-  scenarios.run(main, autostart: false, files: [("variants", variants), ("rows", rows)], scene)
+import ./commands/machine {
+  Situation, all_files, ann, any_mary, correct_mary, correction, cut_off, expect_no_change, failure,
+  hints, index_text, john, john_to_joan, mary, next_kane, output, row, rows, sean, variants,
+  with_cousins, with_machine, with_sample, with_situation, withdraw_mary, withdrawal,
 }
-
-// Runs a command that has to succeed, and returns what it prints.
-fn output(arguments: Str, input: Str = "") -> Text {
-  ran = run_command(arguments, input: input)
-  expect ran.stderr == "" and ran.exit_code == 0
-  ran.stdout
-}
-
-fn failure(exit_code: Int, message: Str) -> CommandResult {
-  CommandResult { exit_code, stderr: "baptisms: {message}\n" }
-}
-
-// The index "i" has Ann, Mary, Seán and John.
-fn with_sample(scene: fn()) {
-  with_machine(() => {
-    expect output("create i --variants variants --from rows")
-      == "created an index of 4 entries, merging 1 repeated row\n"
-    scene()
-  })
-}
-
-fn index_text() -> Text { read_file("i/index.txt") else panic("there's an index") }
 
 test "a search finds every variant, as it was spelled" with scenarios {
   with_sample(() => {
@@ -306,10 +274,6 @@ test "each row is acknowledged, and one bad row stops them all" with scenarios {
   })
 }
 
-fn cut_off(row_number: Int) -> CommandResult {
-  failure(2, "row {row_number}: it has no line break, so the input may have been cut off")
-}
-
 test "a last row that's cut off on standard input is refused" with scenarios {
   with_sample(() => {
     before = index_text()
@@ -426,29 +390,6 @@ test "a search needs letters to look for" with scenarios {
   })
 }
 
-fn row(n: Int) -> Text { "{1800 + n}\tKane\tTom\tDoon\t\n" }
-
-fn rows(start: Int, end: Int) -> Text { List.filled_by(end - start, i => row(start + i)).join("") }
-
-// Each way to make room, with an index in which the next Kane takes it: one that's created with
-// some rows and then has others added.
-table Situation | created: Int | added: Int | acknowledgment: Str {
-  blank         | 4            | 0          | "filed at line 62\n"
-  crowded       | 30           | 1          | "filed at line 64, respreading lines 50 to 65\n"
-  full          | 32           | 12         | "filed at line 90, growing the file to 90 slots\n"
-}
-
-const next_kane = "add i 1900 Kane Tom Doon"
-
-// The lines are wide, so that a stretch spans several of the disk's blocks.
-fn with_situation(situation: Situation, scene: fn()) {
-  with_machine(() => {
-    _ = output("create i --width 600 --from -", rows(0, situation.created))
-    _ = output("add-rows i -", rows(situation.created, situation.created + situation.added))
-    scene()
-  })
-}
-
 test "an acknowledgment says how room was made" with scenarios {
   situation = each(Situation.all)
   with_situation(situation, () => { expect output(next_kane) == situation.acknowledgment })
@@ -529,21 +470,6 @@ test "the variants still work once the file has grown" with scenarios {
   })
 }
 
-const withdraw_mary = "withdraw i 1840-01-09 Murphey Mary Doon --note 'page 4'"
-
-// Every file on the machine, to show that a command changed none.
-fn all_files() -> Map<Text, List<u8>> {
-  var files = Map<Text, List<u8>>()
-  scenarios.main_host().edit_disk(disk => { files = disk.files })
-  files
-}
-
-fn expect_no_change(command: Str, expected: CommandResult, input: Str = "") {
-  before = all_files()
-  expect run_command(command, input: input) == expected
-  expect all_files() == before
-}
-
 test "a withdrawal blanks its line, and is in the history once" with scenarios {
   with_sample(() => {
     expect_no_change("history i", CommandResult {})
@@ -598,8 +524,6 @@ test "whatever fails, a withdrawal and its history happen whole or not at all" w
     check_all_or_nothing(withdraw_mary, reads: ["history i", "find i"], ignored_files: hints)
   })
 }
-
-const correct_mary = "correct i 1840-01-09 Murphey Mary Doon --note 'page 4'"
 
 test "a correction replaces just the fields that it names" with scenarios {
   (options, corrected) = each(
@@ -732,10 +656,6 @@ test "a register is corrected by hand and by lists, and keeps its history" with 
   })
 }
 
-fn withdrawal(n: Int) -> Text { "withdraw\t{row(n)}" }
-
-fn correction(from: Int, to: Int) -> Text { "correct\t{row(from).replace("\n", "\t")}{row(to)}" }
-
 test "a list is refused whole, by its first bad row" with scenarios {
   in_row_1 = "one of its entries is also in row 1"
   (bad, why) = each<(Text, Text)>(
@@ -864,8 +784,6 @@ test "a new index never takes over a history" with scenarios {
     expect_no_change("create i", failure(2, "the folder already has a history.txt or a lookup"))
   })
 }
-
-const any_mary = "1840-01-09 Murphey Mary Doon --any-note"
 
 test "a change with --any-note leaves the files that it would with the note typed out"
     with scenarios {
@@ -1107,19 +1025,8 @@ test "--any-note has no value to lose, so it may be given twice" with scenarios 
   })
 }
 
-const john_to_joan = "correct clare 1850 Kane John Doon --any-note --to-forename Joan"
-
 const other_note =
   "that change was made before, to an entry with a different note, so give --note to make it again"
-
-// The index "clare" has Pat's John and Tom's Jon.
-fn with_cousins(scene: fn()) {
-  with_machine(() => {
-    write_file("a", "1850\tKane\tJohn\tDoon\tof Pat\n1850\tKane\tJon\tDoon\tof Tom\n")
-    expect output("create clare --from a") == "created an index of 2 entries\n"
-    scene()
-  })
-}
 
 test "a repeat with --any-note leaves a namesake alone, whom --note can still change"
     with scenarios {
