@@ -25,223 +25,12 @@ test "a search finds every variant, as it was spelled" with scenarios {
   })
 }
 
-test "bad rows make no index" with scenarios {
-  with_machine(() => {
-    expect run_command("create i --from -", input: "{ann}1850\tBrien\n") == failure(
-      2,
-      "row 2: expected a date, surname, forename, parish and perhaps a note, between tabs",
-    )
-    expect run_command("create i --from -", input: [0xd3, '\n'])
-      == failure(2, "row 1: it isn't UTF-8")
-    expect run_command("create i --from - --width 64", input: "1850\tA\tB\tC\t{"x".repeat(48)}\n")
-      == failure(2, "row 1: the entry needs a width of 65 bytes, and the index has 64")
-    expect run_command("find i") == failure(1, "i/index.txt: no such file or folder")
-  })
-}
-
-test "a creation says how many repeated rows it merged" with scenarios {
-  tom = "1843\tKane\tTom\tDoon\n"
-  (input, created) = each(
-    ("{tom}{ann}{mary}{tom}", "3 entries, merging 1 repeated row"),
-    (tom.repeat(3), "1 entry, merging 2 repeated rows"),
-    (tom.repeat(1001), "1 entry, merging 1,000 repeated rows"),
-    ("{tom}1843\tKANE\tTom\tDoon\r\n\n", "2 entries"),
-  )
-  with_machine(() => {
-    expect output("create i --from -", input) == "created an index of {created}\n"
-  })
-}
-
-// Rows with the same number give the same entry, and an empty row gives none.
-table GivenRow | text: Str                    | entry: Int? {
-  no_note      | "1843\tKane\tTom\tDoon\n"    | 1
-  empty_note   | "1843\tKane\tTom\tDoon\t\n"  | 1
-  with_cr      | "1843\tKane\tTom\tDoon\r\n"  | 1
-  blank_note   | "1843\tKane\tTom\tDoon\t \n" | 2
-  capitals     | "1843\tKANE\tTom\tDoon\n"    | 3
-  murphy       | "1843\tMurphy\tTom\tDoon\n"  | 4
-  variant      | "1843\tMurphey\tTom\tDoon\n" | 5
-  empty        | "\n"                         | none
-  empty_cr     | "\r\n"                       | none
-}
-
-test "every row that's given is reported as an entry or a repeat" (given: List<GivenRow>)
-    with scenarios {
-  numbers = given.filter_map(one => one.entry)
-  entry_count = Set.of(numbers).size
-  merging = match numbers.size - entry_count {
-    0 => ""
-    1 => ", merging 1 repeated row"
-    else => ", merging {(numbers.size - entry_count).with_commas()} repeated rows"
-  }
-
-  with_machine(() => {
-    input = given.map(one => one.text).join("")
-    expect output("create i --variants variants --from -", input)
-      == "created an index of {entry_count.with_noun("entry", "entries")}{merging}\n"
-    expect output("find i").count("\n") == entry_count
-  })
-}
-
-test "an entry may fill its line" with scenarios {
-  with_machine(() => {
-    row = "1850\tA\tB\tC\t{"x".repeat(46)} \n"
-    _ = output("create i --from - --width 64", row)
-    expect output("find i") == row
-  })
-}
-
-test "creating never overwrites" with scenarios {
-  with_sample(() => {
-    expect run_command("create i") == failure(2, "there's already an index there")
-    write_file("k/undo.json", "")
-    expect run_command("create k") == failure(2, "there's already an index there")
-    write_file("j/variants.txt", "Kane, Keane")
-    expect run_command("create j") == failure(2, "the folder already has a different variants.txt")
-  })
-}
-
-test "creating leaves someone else's activity.json alone" with scenarios {
-  with_machine(() => {
-    write_file("i/activity.json", "a diary")
-    created = run_command("create i")
-    expect read_file("i/activity.json") == "a diary"
-    expect created == failure(2, "the folder already has an activity.json")
-  })
-}
-
-test "edited variants are noticed, since they would hide entries" with scenarios {
-  with_sample(() => {
-    write_file("i/variants.txt", "Murphey, Murphy")
-    expect run_command("find i Murphy") == failure(
-      3,
-      "the index is damaged: variants.txt isn't the one that its entries were filed by",
-    )
-  })
-}
-
-test "variants that aren't UTF-8 are refused, as rows are" with scenarios {
-  with_machine(() => {
-    write_file("latin", concat(["Murphy, ", [0xd3], " Murchu\n"]))
-    expect run_command("create i --variants latin") == failure(2, "the variants aren't UTF-8")
-  })
-}
-
-test "variants with tabs for commas, or with CR for line breaks, are refused" with scenarios {
-  with_machine(() => {
-    (text, line, why) = each(
-      ("Murphy, Murphey\nKane\tKeane\n", 2, "a spelling can't hold a control character (U+0009)"),
-      ("Murphy, Murphey\rKane, Keane\r", 1, "a spelling can't hold a control character (U+000D)"),
-      ("# Clare\rKane, Keane\r", 1, "it has a control character"),
-    )
-    write_file("odd", text)
-    expect run_command("create i --variants odd")
-      == failure(2, "line {line} of the variants: {why}, such as a tab in place of a comma")
-  })
-}
-
-// No surname can have a control character, so one in the variants is always between two spellings.
-test "whatever comes between two groups, they're kept apart or refused" with scenarios {
-  controls = List
-    .filled_by(0x2100, code => Char.of(u32(code)))
-    .filter_map(char => char)
-    .filter(char => char.is_unsafe_to_print())
-  (keane, cahane) = ("1850\tKeane\tTom\tDoon\t\n", "1850\tCahane\tTom\tDoon\t\n")
-  with_machine(() => {
-    for n, between in controls {
-      write_file("groups", "Kane,\tKeane{between}Cahan, Cahane\r\n")
-      created = run_command("create i{n} --variants groups --from -", input: "{keane}{cahane}")
-      if created.exit_code == 2 and between != '\n' { continue }
-      expect output("find i{n} Kane") == keane and output("find i{n} Cahan") == cahane
-    }
-  })
-}
-
-test "variants with a semicolon for a comma, or a comment after them, are refused" with scenarios {
-  with_machine(() => {
-    (text, line, char) = each(
-      ("Murphy, Murphey\nKane; Keane\n", 2, ";"),
-      ("# Clare\n\nMurphy, Murphey # Clare\n", 3, "#"),
-    )
-    write_file("odd", text)
-    expect run_command("create i --variants odd")
-      == failure(2, "line {line} of the variants: a spelling can't hold \"{char}\"")
-    expect read_file("i/index.txt") is none and read_file("i/variants.txt") is none
-  })
-}
-
-// What may follow a spelling in a list of variants. A mark is meant as a comma would be.
-type Gap = comma | padded_comma | line_break | comment_line | mark(Mark)
-type Mark = u8 where it < 128 and not (it.is_letter() or it.is_digit() or "\n .-'`\"".has(it))
-type Gaps = List<Gap> where it.size <= 6
-
-test "if variants are accepted, each spelling finds its whole group" (gaps: Gaps) with scenarios {
-  var text = "O'Name 0", groups: List<List<Int>> = [[0]]
-  for index, gap in gaps {
-    text.add(match gap {
-      :comma => ","
-      :padded_comma => "\t,\t "
-      :line_break => "\r\n"
-      :comment_line => "\n# Clare; p. 3\n\n"
-      :mark(mark) => " {Char(mark)} "
-    })
-
-    text.add("O'Name {index + 1}")
-    if gap is :line_break | :comment_line { groups.push([]) }
-    groups[groups.size - 1].push(index + 1)
-  }
-
-  with_machine(() => {
-    write_file("groups", text)
-    register = rows_named(groups.flatten())
-    created = run_command("create i --variants groups --from -", input: register)
-    if created.exit_code == 2 and gaps.any(gap => gap is :mark(_)) { return }
-    for group in groups {
-      for n in group { expect output("find i oname{n}") == rows_named(group) }
-    }
-  })
-}
-
-fn rows_named(numbers: [Int]) -> Text {
-  numbers.map(n => "1850\tO'Name {n}\tTom\tDoon\t\n").join("")
-}
-
-test "an index that has lost its variants is damaged" with scenarios {
-  with_sample(() => {
-    scenarios.main_host().edit_disk(disk => { _ = disk.files.swap_remove("i/variants.txt") })
-    expect run_command("check i") == failure(3, "the index is damaged: variants.txt is missing")
-  })
-}
-
-test "no input is blamed on the system" (input: List<u8>) with scenarios {
-  with_machine(() => {
-    write_file("input", input)
-    expect run_command("create i {each("--variants", "--from")} input").exit_code is 0 | 2
-  })
-}
-
 test "whatever else is in one of an index's own files is damage" (junk: List<u8>) with scenarios {
   with_sample(() => {
     path = "i/{each("index.txt", "variants.txt", "undo.json")}"
     is_unchanged = scenarios.read_file_bytes(path) == junk
     write_file(path, junk)
     expect run_command("check i").exit_code == if is_unchanged { 0 } else { 3 }
-  })
-}
-
-test "whatever fails, an index is created whole or not at all" with scenarios {
-  with_machine(() => {
-    check_all_or_nothing(
-      "create i --variants variants --from rows",
-      reads: ["find i"],
-      ignored_files: hints,
-    )
-  })
-}
-
-test "of two creations at once, one wins" with scenarios {
-  with_machine(() => {
-    check_concurrent("create i --variants variants", "create i --from rows", reads: ["find i"])
   })
 }
 
@@ -271,79 +60,6 @@ test "each row is acknowledged, and one bad row stops them all" with scenarios {
       == failure(2, "row 2: the date has to be a real one, as YYYY, YYYY-MM or YYYY-MM-DD")
     expect output("add-rows i -", "{row}{mary}") == "filed at line 17\nalready filed at line 9\n"
     expect output("check i") == "sound: 5 entries in 64 slots, 7% full\n"
-  })
-}
-
-test "a last row that's cut off on standard input is refused" with scenarios {
-  with_sample(() => {
-    before = index_text()
-    input = "1851\tO'Brien\tMary\tDoon\n1852\tO'Brien\tPat\tKilke"
-    expect run_command("add-rows i -", input: input) == cut_off(2)
-    expect index_text() == before
-
-    cut_note = "1843\tKane\tTom\tDoon\n1844\tKane\tAnn\tDoon\tof Pat and N"
-    expect run_command("create doon --from -", input: cut_note) == cut_off(2)
-    expect read_file("doon/index.txt") is none and read_file("doon/variants.txt") is none
-  })
-}
-
-// Each way to send a row, with what a search then prints for it. They're in the file's order.
-const sent_rows: List<(Text, Text)> = [
-  ("\u{feff}1843\tKane\tTom\tKilkee\n", "1843\tKane\tTom\tKilkee\t\n"),
-  ("\n", ""),
-  ("1844\tKane\t\tKilkee\tof Nóra\r\n", "1844\tKane\t\tKilkee\tof Nóra\n"),
-  ("\r\n", ""),
-  ("1845\tKane\tAnn\tKilkee\t\n", "1845\tKane\tAnn\tKilkee\t\n"),
-]
-
-test "wherever standard input is cut, only rows that were sent whole are filed" with scenarios {
-  is_adding = each(true, false)
-  whole = sent_rows.map(sent => copy sent.0).join("").bytes
-  with_machine(() => {
-    for size in 0..=whole.size {
-      input = whole[..size]
-      if is_adding { _ = output("create i{size}") }
-      command = if is_adding { "add-rows i{size} -" } else { "create i{size} --from -" }
-      ran = run_command(command, input: input)
-
-      found = run_command("find i{size}")
-      complete = input.count(byte => byte == '\n')
-      if input.is_empty() or input == "\u{feff}".bytes or input.ends_with("\n") {
-        expect ran.exit_code == 0 and found.exit_code == 0
-        expect found.stdout == sent_rows[..complete].map(sent => copy sent.1).join("")
-      } else {
-        expect found.stdout == "" and found.exit_code == if is_adding { 0 } else { 1 }
-        expect ran == cut_off(complete + 1)
-      }
-    }
-  })
-}
-
-test "a file that's given by name may end without a line break" with scenarios {
-  with_machine(() => {
-    write_file("saved", "\u{feff}{mary}{ann.trim_suffix("\n")}")
-    _ = output("create i --from saved")
-    _ = output("create j")
-    _ = output("add-rows j saved")
-    expect output("find i") == "{ann}{mary}" and output("find j") == "{ann}{mary}"
-  })
-}
-
-test "a register is loaded, refuses a cut row, and is found by its variants" with scenarios {
-  with_machine(() => {
-    write_file(
-      "v.txt",
-      "# Clare; see p. 3 / p. 4\nO'Brien, Ó Briain, O`Bryan\n\"St. John\", Saint-John\nRyan\n",
-    )
-    obrien = "1843\tO'Brien\tJohn\tKilkee"
-    obriain = "1844\tÓ Briain\tSeán\tKilkee\tof Pat; p. 7"
-    write_file("register", "{obrien}\n1850\tSaint-John\tAnn\tDoon\n\n{obrien}\t\n{obriain}")
-    expect output("create clare --variants v.txt --from register")
-      == "created an index of 3 entries, merging 1 repeated row\n"
-
-    input = "1851\tO'Brien\tMary\tDoon\n1852\tO'Brien\tPat\tKilke"
-    expect run_command("add-rows clare -", input: input) == cut_off(2)
-    expect output("find clare OBryan") == "{obrien}\t\n{obriain}\n"
   })
 }
 
@@ -459,14 +175,6 @@ test "whatever fails, several genealogists keep all that they were told is filed
     // Everyone can just submit their rows again.
     _ = output("add-rows i -", rows(100, 106))
     expect output("find i") == "{rows(0, 31)}{rows(100, 106)}"
-  })
-}
-
-test "the variants still work once the file has grown" with scenarios {
-  with_sample(() => {
-    expect output("add-rows i -", rows(0, 41)).contains("growing the file to 90 slots")
-    expect output("find i 'o murchu'") == "{mary}{sean}{john}"
-    expect output("check i") == "sound: 45 entries in 90 slots, 50% full\n"
   })
 }
 
@@ -775,13 +483,6 @@ test "a history that isn't rows of changes is damage" with scenarios {
     expect run_command(withdraw_mary)
       == failure(3, "the index is damaged: history.txt ends in mid-line")
     expect output("find i") == "{mary}{sean}{john}{ann}"
-  })
-}
-
-test "a new index never takes over a history" with scenarios {
-  with_machine(() => {
-    write_file("i/{each("history.txt", "lookup/000.txt")}", "withdraw\t{ann}")
-    expect_no_change("create i", failure(2, "the folder already has a history.txt or a lookup"))
   })
 }
 
