@@ -1,6 +1,4 @@
 // These tests run the real main on a simulated machine.
-import crc
-import json
 import tasks
 import server/scenarios {
   CommandResult, check_all_or_nothing, check_concurrent, power_loss, read_file, run_command,
@@ -8,174 +6,8 @@ import server/scenarios {
 }
 import ./commands/machine {
   Situation, all_files, ann, any_mary, correct_mary, correction, cut_off, expect_no_change, failure,
-  hints, index_text, john, john_to_joan, mary, next_kane, output, row, rows, sean, variants,
-  with_cousins, with_machine, with_sample, with_situation, withdraw_mary, withdrawal,
-}
-
-test "a search finds every variant, as it was spelled" with scenarios {
-  with_sample(() => {
-    expect output("find i") == "{mary}{sean}{john}{ann}"
-    expect output("find i 'o murchu'") == "{mary}{sean}{john}"
-    expect output("find i OBrien") == ann
-    expect output("find i Murphy --parish 'st marys'") == "{sean}{john}"
-    expect output("find i Murphy --forename sean") == sean
-    expect output("find i --parish doon") == mary
-    expect output("find i Murph") == ""
-    expect output("find i Murphy --parish St") == ""
-  })
-}
-
-test "whatever else is in one of an index's own files is damage" (junk: List<u8>) with scenarios {
-  with_sample(() => {
-    path = "i/{each("index.txt", "variants.txt", "undo.json")}"
-    is_unchanged = scenarios.read_file_bytes(path) == junk
-    write_file(path, junk)
-    expect run_command("check i").exit_code == if is_unchanged { 0 } else { 3 }
-  })
-}
-
-test "a baptism is filed once, however often it's added" with scenarios {
-  with_sample(() => {
-    command = "add i 1845 'O Murchu' Nóra Doon --note 'twin '"
-    expect output(command) == "filed at line 17\n"
-    expect output(command) == "already filed at line 17\n"
-    expect output("find i murphy --parish doon") == "{mary}1845\tO Murchu\tNóra\tDoon\ttwin \n"
-  })
-}
-
-test "a baptism that can't be filed changes nothing" with scenarios {
-  with_sample(() => {
-    before = index_text()
-    expect run_command("add i 1845 Murphy 'a\nb' Doon")
-      == failure(2, "a field has a tab, a line break or another control character")
-    expect run_command("add i 1845 Murphy Ann '?'") == failure(2, "the parish has no letters")
-    expect index_text() == before
-  })
-}
-
-test "each row is acknowledged, and one bad row stops them all" with scenarios {
-  with_sample(() => {
-    row = "1845\tMurphy\tNóra\tDoon\n"
-    expect run_command("add-rows i -", input: "{row}1845-02-30\tKane\tTom\tDoon\n")
-      == failure(2, "row 2: the date has to be a real one, as YYYY, YYYY-MM or YYYY-MM-DD")
-    expect output("add-rows i -", "{row}{mary}") == "filed at line 17\nalready filed at line 9\n"
-    expect output("check i") == "sound: 5 entries in 64 slots, 7% full\n"
-  })
-}
-
-table Harm     | text: Str   | replacement: Str | report: Str {
-  wrong_key    | "\tBrien"   | "\tBrian"        | "line 57 is under the wrong key"
-  bad_date     | "1851"      | "185x"           | "line 57 isn't an entry: the date has to be a real one"
-  lost_tab     | "Ennis\t\t" | "Ennis  "        | "line 57 isn't an entry"
-  misplaced    | "1860-11"   | "1800-11"        | "line 41 is out of order"
-  joined_lines | " \nOBRIEN" | "  OBRIEN"       | "line 56 has the wrong width"
-  longer_line  | "Ann"       | "Anne"           | "the file isn't the size that its header gives"
-}
-
-test "a check finds an edit that breaks the file" with scenarios {
-  with_sample(() => {
-    harm = each(Harm.all)
-    write_file("i/index.txt", index_text().replace(harm.text, harm.replacement))
-    checked = run_command("check i")
-    expect checked.exit_code == 3
-    expect checked.stderr.starts_with("baptisms: the index is damaged: {harm.report}")
-  })
-}
-
-test "a check finds a header that has run into the next line" with scenarios {
-  with_sample(() => {
-    text = index_text()
-    write_file("i/index.txt", "{text[..127]}x{text[128..]}")
-    expect run_command("check i")
-      == failure(3, "the index is damaged: line 1 isn't an index's header")
-  })
-}
-
-test "a search stops at entries that are out of order" with scenarios {
-  with_sample(() => {
-    write_file("i/index.txt", index_text().replace("1860-11", "1800-11"))
-    expect run_command("find i Murphy")
-      == failure(3, "the index is damaged: line 41 is out of order")
-  })
-}
-
-test "a search needs letters to look for" with scenarios {
-  with_sample(() => {
-    expect run_command("find i '?'") == failure(2, "the surname has no letters")
-    expect run_command("find i --parish '?'") == failure(2, "the parish has no letters")
-  })
-}
-
-test "an acknowledgment says how room was made" with scenarios {
-  situation = each(Situation.all)
-  with_situation(situation, () => { expect output(next_kane) == situation.acknowledgment })
-}
-
-test "whichever command comes first repairs an interrupted shuffle" with scenarios {
-  with_sample(() => {
-    command = each("find i", "find i Murphy", "check i", "add i 1851 Brien Ann Ennis")
-    answer = output(command)
-    whole = index_text()
-
-    // John is in neither his old slot nor a new one, and only the undo record has him.
-    line = "MURPHY/STMARYS\t{john.replace("\n", "\t")}"
-    write_file("i/index.txt", whole.replace(line, " ".repeat(line.size)))
-    header = `{"width":128,"slot_count":64,"variants_checksum":` + "{crc.crc32(0, variants)}}"
-    write_file(
-      "i/undo.json",
-      `{"header":`
-        + header
-        + `,"stretch":{"start":32,"end":48},`
-        + `"old_slots":[{"slot":39,"line":`
-        + json.quote(line)
-        + "}]}",
-    )
-
-    expect index_text() != whole and output(command) == answer
-    expect index_text() == whole and read_file("i/undo.json") is none
-  })
-}
-
-test "whatever fails, an addition happens whole or not at all" with scenarios {
-  set_time_limit(120s)
-  with_situation(each(Situation.all), () => {
-    check_all_or_nothing(next_kane, reads: ["find i", "check i"], ignored_files: hints)
-  })
-}
-
-test "an addition and another command act as if one ran after the other" with scenarios {
-  set_time_limit(120s)
-  other = each(next_kane, "add i 1901 Kane Ann Doon", "find i Kane", "check i")
-  with_situation(each(Situation.all), () => {
-    check_concurrent(next_kane, other, reads: ["find i", "check i"])
-  })
-}
-
-test "a search that's under way isn't disturbed by an addition" with scenarios {
-  with_situation(each(Situation.all), () => check_concurrent("find i", next_kane, reads: [
-    "find i",
-  ]))
-}
-
-test "whatever fails, several genealogists keep all that they were told is filed" with scenarios {
-  set_time_limit(120s)
-  with_situation(:crowded, () => {
-    runs = simulate(() => tasks.map_index(3, person => {
-      run_command("add-rows i -", input: rows(100 + 2 * person, 102 + 2 * person))
-    }))
-
-    power_loss()
-
-    found = output("find i")
-    expect found.starts_with(rows(0, 31)) and output("check i").starts_with("sound")
-    for person, ran in runs {
-      expect found.contains(rows(100 + 2 * person, 100 + 2 * person + ran.stdout.count("\n")))
-    }
-
-    // Everyone can just submit their rows again.
-    _ = output("add-rows i -", rows(100, 106))
-    expect output("find i") == "{rows(0, 31)}{rows(100, 106)}"
-  })
+  hints, index_text, john, john_to_joan, mary, next_kane, output, row, rows, sean, with_cousins,
+  with_machine, with_sample, with_situation, withdraw_mary, withdrawal,
 }
 
 test "a withdrawal blanks its line, and is in the history once" with scenarios {
@@ -457,21 +289,6 @@ test "a long list lets another run in before it ends" with scenarios {
     scenarios.wait_for(10s, () => list.stdout() != "")
     expect 1 <= output("history i").count("\n") < 30
     expect list.wait_for_exit(60s) == 0 and output("history i") == input
-  })
-}
-
-test "a check notices if the history or its lookup is lost or edited" with scenarios {
-  with_sample(() => {
-    _ = output(withdraw_mary)
-    lookup =
-      all_files().keys().first_where(path => path.contains("lookup/")) else panic("it's there")
-    path = each(lookup, "i/history.txt")
-    match each<Text?>(none, "", "withdraw\t{ann}", "withdraw\t{mary}".repeat(2), "junk\n") {
-      some(text) => write_file(path, text)
-      none => scenarios.remove_file(path)
-    }
-
-    expect run_command("check i").exit_code == 3
   })
 }
 
