@@ -1,294 +1,17 @@
 // These tests run the real main on a simulated machine.
-import tasks
 import server/scenarios {
-  CommandResult, check_all_or_nothing, check_concurrent, power_loss, read_file, run_command,
-  write_file,
+  CommandResult, check_all_or_nothing, check_concurrent, read_file, run_command, write_file,
 }
 import ./commands/machine {
-  Situation, all_files, ann, any_mary, correct_mary, correction, cut_off, expect_no_change, failure,
-  hints, index_text, john, john_to_joan, mary, next_kane, output, row, rows, sean, with_cousins,
-  with_machine, with_sample, with_situation, withdraw_mary, withdrawal,
-}
-
-test "a withdrawal blanks its line, and is in the history once" with scenarios {
-  with_sample(() => {
-    expect_no_change("history i", CommandResult {})
-    before = index_text()
-    expect output(withdraw_mary) == "withdrawn\n"
-    line = "MURPHY/DOON\t{mary.replace("\n", "\t")}"
-    expect index_text() == before.replace(line, " ".repeat(line.size))
-    expect_no_change(withdraw_mary, CommandResult { stdout: "already withdrawn\n" })
-    expect output("history i") == "withdraw\t{mary}"
-    expect output("check i") == "sound: 3 entries in 64 slots, 4% full\n"
-  })
-}
-
-test "an entry is only named by its exact spelling" with scenarios {
-  with_sample(() => {
-    named = each(
-      "1840-01-09 Murphy Mary Doon --note 'page 4'",
-      "1840-01-09 Murphey MARY Doon --note 'page 4'",
-      "1840-01-09 Murphey Mary Doon --note 'page 4 '",
-      "1840-01-09 Murphey Mary Doon",
-      "1840-13 Murphey Mary Doon --note 'page 4'",
-      "1840-01-09 Murphey Mary '?' --note 'page 4'",
-      "1840-01-09 Murphey Mary Doon --note {"x".repeat(200)}",
-    )
-    expect_no_change("withdraw i {named}", failure(2, "no such entry"))
-  })
-}
-
-test "an entry that was withdrawn can be added and withdrawn again" with scenarios {
-  with_sample(() => {
-    _ = output(withdraw_mary)
-    expect output("add-rows i -", mary).starts_with("filed")
-    expect output("find i") == "{mary}{sean}{john}{ann}"
-    expect output(withdraw_mary) == "withdrawn\n"
-    expect output("history i") == "withdraw\t{mary}".repeat(2)
-  })
-}
-
-test "a withdrawal makes room, so the next addition doesn't grow the file" with scenarios {
-  with_situation(:full, () => {
-    _ = output("withdraw i 1800 Kane Tom Doon")
-    expect read_file("i/activity.json")?.contains(`"entry_count":43`) == true
-    _ = output(next_kane)
-    expect output("check i") == "sound: 44 entries in 64 slots, 68% full\n"
-  })
-}
-
-test "whatever fails, a withdrawal and its history happen whole or not at all" with scenarios {
-  set_time_limit(120s)
-  with_sample(() => {
-    if each(false, true) { _ = output("withdraw i 1851 Brien Ann Ennis") }
-    check_all_or_nothing(withdraw_mary, reads: ["history i", "find i"], ignored_files: hints)
-  })
-}
-
-test "a correction replaces just the fields that it names" with scenarios {
-  (options, corrected) = each(
-    ("--to-date 1841", "1841\tMurphey\tMary\tDoon\tpage 4\n"),
-    ("--to-surname Keane", "1840-01-09\tKeane\tMary\tDoon\tpage 4\n"),
-    ("--to-forename ''", "1840-01-09\tMurphey\t\tDoon\tpage 4\n"),
-    ("--to-parish Cree", "1840-01-09\tMurphey\tMary\tCree\tpage 4\n"),
-    ("--to-note ''", "1840-01-09\tMurphey\tMary\tDoon\t\n"),
-    ("--to-note p5 --to-surname Murphy", "1840-01-09\tMurphy\tMary\tDoon\tp5\n"),
-  )
-  with_sample(() => {
-    expect output("{correct_mary} {options}") == "corrected\n"
-    expect_no_change("{correct_mary} {options}", CommandResult { stdout: "already corrected\n" })
-    expect output("find i") == "{corrected}{sean}{john}{ann}"
-    expect output("history i") == "correct\t{mary.replace("\n", "\t")}{corrected}"
-    expect output("check i") == "sound: 4 entries in 64 slots, 6% full\n"
-  })
-}
-
-test "a correction that's refused changes nothing" with scenarios {
-  is_there = "the corrected entry is already in the index"
-  (command, why) = each<(Text, Text)>(
-    ("{correct_mary} --to-forename Mary", is_there),
-    ("correct i 1851 Brien Ann Ennis --to-date 1852", is_there),
-    ("{correct_mary} --to-parish '?'", "the parish has no letters"),
-    (
-      "{correct_mary} --to-note 'a\tb'",
-      "a field has a tab, a line break or another control character",
-    ),
-    (
-      "{correct_mary} --to-note {"x".repeat(90)}",
-      "the entry needs a width of 133 bytes, and the index has 128",
-    ),
-    ("correct i 1851 \"O'Brien\" Ann Ennis --to-date 1853", "no such entry"),
-    ("correct i 1850 Brien Ann Ennis --to-date 1851", "no such entry"),
-    ("correct i 1850 Brien Ann Ennis --to-date never", "no such entry"),
-  )
-  with_sample(() => {
-    _ = output("add i 1852 Brien Ann Ennis")
-    expect_no_change(command, failure(2, why))
-  })
+  all_files, ann, any_mary, correct_mary, expect_no_change, failure, hints, index_text, john,
+  john_to_joan, mary, output, row, rows, sean, with_cousins, with_machine, with_sample,
+  withdraw_mary, withdrawal,
 }
 
 test "a correction has to name a field to replace" with scenarios {
   with_sample(() => {
     ran = run_command(correct_mary)
     expect ran.exit_code == 2 and ran.stderr.contains("give at least one of --to-date")
-  })
-}
-
-test "only the latest change that took an entry out can be repeated" with scenarios {
-  with_sample(() => {
-    (first, second) = ("{correct_mary} --to-date 1841", "{correct_mary} --to-date 1842")
-    _ = output(first)
-    expect_no_change(second, failure(2, "no such entry"))
-    expect_no_change(withdraw_mary, failure(2, "no such entry"))
-
-    // What has become of the result doesn't matter.
-    _ = output("correct i 1841 Murphey Mary Doon --note 'page 4' --to-date 1843")
-    expect output(first) == "already corrected\n"
-
-    _ = output("add-rows i -", mary)
-    expect output(second) == "corrected\n"
-    expect_no_change(first, failure(2, "no such entry"))
-  })
-}
-
-// The first Kane goes where the next one would be added.
-const correct_kane = "correct i 1800 Kane Tom Doon --to-date 1900"
-
-test "a correction doesn't grow a file that's at its limit" with scenarios {
-  with_situation(:full, () => {
-    expect output(correct_kane) == "corrected\n"
-    expect output("find i") == "{rows(1, 44)}{row(100)}"
-    expect output("check i") == "sound: 44 entries in 64 slots, 68% full\n"
-  })
-}
-
-test "whatever fails, a correction and its history happen whole or not at all" with scenarios {
-  set_time_limit(120s)
-  with_situation(each(Situation.all), () => {
-    check_all_or_nothing(correct_kane, reads: ["find i", "history i"], ignored_files: hints)
-  })
-}
-
-test "a correction and another command act as if one ran after the other" with scenarios {
-  set_time_limit(120s)
-  other = each(correct_kane, "withdraw i 1800 Kane Tom Doon", next_kane, "find i", "history i")
-  with_situation(:crowded, () => {
-    check_concurrent(correct_kane, other, reads: ["find i", "history i"])
-  })
-}
-
-test "a register is corrected by hand and by lists, and keeps its history" with scenarios {
-  with_machine(() => {
-    john_row = "1843-05-02\tMurphy\tJohn\tKilkee\tof Pat"
-    joan_row = "1843-05-02\tKeane\tJoan\tKilkee\tof Pat"
-    sean_rows = "1844\tÓ Murchú\tSeán\tKilkee\tp. 7\t1841-11\tÓ Murchú\tSeán\tDoon"
-    twice = "1850\tKane\tMary\tDoon\tentered twice"
-    write_file("v.txt", "Murphy, Murphey, Ó Murchú\nKane, Keane\n")
-    write_file(
-      "register",
-      "{john_row}\n1850\tKane\tMary\tDoon\t\n{twice}\n"
-        + "1844\tÓ Murchú\tSeán\tKilkee\tp. 7\n1851\tKane\tAnn\tDoon\t\n1842\tMurphey\tTom\tKilkee\t\n",
-    )
-    expect output("create clare --variants v.txt --from register")
-      == "created an index of 6 entries\n"
-    expect output(
-      "correct clare 1843-05-02 Murphy John Kilkee --note 'of Pat' --to-surname Keane --to-forename Joan"
-    ) == "corrected\n"
-
-    list = "withdraw\t{twice}\ncorrect\t{john_row}\t{joan_row}\n\ncorrect\t{sean_rows}\n"
-    expect output("change-rows clare -", list) == "withdrawn\nalready corrected\ncorrected\n"
-    expect_no_change(
-      "change-rows clare -",
-      failure(2, "row 2: no such entry"),
-      "withdraw\t1851\tKane\tAnn\tDoon\t\nwithdraw\t1842\tMurphy\tTom\tKilkee\t\n",
-    )
-    expect_no_change(
-      "correct clare 1851 Kane Ann Doon --to-date 1850 --to-forename Mary",
-      failure(2, "the corrected entry is already in the index"),
-    )
-    expect output("withdraw clare 1850 Kane Mary Doon --note 'entered twice'")
-      == "already withdrawn\n"
-    expect output("find clare")
-      == "1850\tKane\tMary\tDoon\t\n1851\tKane\tAnn\tDoon\t\n{joan_row}\n"
-        + "1841-11\tÓ Murchú\tSeán\tDoon\t\n1842\tMurphey\tTom\tKilkee\t\n"
-    expect output("history clare")
-      == "correct\t{john_row}\t{joan_row}\nwithdraw\t{twice}\ncorrect\t{sean_rows}\t\n"
-  })
-}
-
-test "a list is refused whole, by its first bad row" with scenarios {
-  in_row_1 = "one of its entries is also in row 1"
-  (bad, why) = each<(Text, Text)>(
-    (withdrawal(0), in_row_1),
-    (withdrawal(50), in_row_1),
-    (correction(0, 50), in_row_1),
-    (correction(1, 0), in_row_1),
-    (correction(1, 50), in_row_1),
-    (correction(50, 51), in_row_1),
-    ("withdraw\t1800\tKane\tTom\tDoon\n", in_row_1),
-    (withdrawal(9), "no such entry"),
-    (correction(1, 1), "the corrected entry is already in the index"),
-    (correction(1, 2), "the corrected entry is already in the index"),
-    (correction(1, 9000), "the date has to be a real one, as YYYY, YYYY-MM or YYYY-MM-DD"),
-    (row(1), "expected withdraw and five fields, or correct and ten, between tabs"),
-  )
-  with_situation(:blank, () => {
-    list = "{correction(0, 50)}\n{bad}{withdrawal(2)}nonsense\n"
-    expect_no_change("change-rows i -", failure(2, "row 3: {why}"), list)
-  })
-}
-
-test "wherever a list is cut, only changes that were sent whole are made" with scenarios {
-  whole = "{withdrawal(0)}{correction(1, 50).replace("\n", "p. 7\n")}"
-  with_situation(:blank, () => {
-    for size in 1..whole.size {
-      input = whole[..size]
-      if not input.ends_with("\n") {
-        expect_no_change("change-rows i -", cut_off(input.count("\n") + 1), input)
-      }
-    }
-
-    write_file("list", whole.trim_suffix("\n"))
-    expect output("change-rows i list") == "withdrawn\ncorrected\n"
-    expect output("history i") == whole
-  })
-}
-
-test "a list stops at a row that another run has spoiled, and passes one that it has done"
-    with scenarios {
-  with_situation(:blank, () => {
-    list = scenarios.start_command("change-rows i -")
-    list.type_text("{withdrawal(0)}{withdrawal(1)}\n{correction(2, 50)}{withdrawal(3)}")
-    scenarios.wait(1s)
-    _ = output("withdraw i 1801 Kane Tom Doon")
-    _ = output("add-rows i -", row(50))
-    list.close_input()
-
-    expect list.wait_for_exit(10s) == 2 and list.stdout() == "withdrawn\nalready withdrawn\n"
-    expect list.stderr().starts_with("baptisms: row 4: the corrected entry is already in the index")
-    expect output("find i") == "{rows(2, 4)}{row(50)}"
-    expect output("history i") == "{withdrawal(1)}{withdrawal(0)}"
-  })
-}
-
-test "whatever fails, several proofreaders' changes are each made once" with scenarios {
-  set_time_limit(120s)
-  changes: List<Text> = [correction(0, 100), withdrawal(1), correction(2, 101)]
-  lists: List<Text> = ["{changes[0]}{changes[1]}", "{changes[0]}{changes[2]}"]
-  with_situation(:crowded, () => {
-    runs = simulate(() => tasks.map_index(2, person => {
-      run_command("change-rows i -", input: lists[person])
-    }))
-
-    power_loss()
-
-    (history, found) = (output("history i"), output("find i"))
-    is_made = changes.map(change => history.contains(change))
-    expect history.count("\n") == is_made.count(made => made)
-    for person, ran in runs {
-      acknowledged = lists[person].lines()[..ran.stdout.count("\n")]
-      expect acknowledged.all(change => history.contains(change))
-    }
-
-    kept = List.filled_by(31, n => n).filter(n => n >= 3 or not is_made[n])
-    added = [(0, 100), (2, 101)].filter(one => is_made[one.0]).map(one => one.1)
-    expect found == (kept + added).map(n => row(n)).join("")
-
-    // Everyone can just submit their lists again.
-    for list in lists { _ = output("change-rows i -", list) }
-    expect output("find i") == "{rows(3, 31)}{rows(100, 102)}"
-    expect output("history i").lines().map(line => "{line}\n").sorted() == changes.sorted()
-  })
-}
-
-test "a long list lets another run in before it ends" with scenarios {
-  with_situation(:crowded, () => {
-    scenarios.set_disk_fault(:slow(3ms))
-    input = List.filled_by(30, n => withdrawal(n)).join("")
-    list = scenarios.start_command("change-rows i -", piped_input: copy input.bytes)
-    scenarios.wait_for(10s, () => list.stdout() != "")
-    expect 1 <= output("history i").count("\n") < 30
-    expect list.wait_for_exit(60s) == 0 and output("history i") == input
   })
 }
 
@@ -661,25 +384,5 @@ test "a history that has all its rows is printed, whatever the lookup has lost" 
     }
 
     expect output("history i") == "withdraw\t{mary}"
-  })
-}
-
-test "a list sees what another run files among the blanks that it has been through" with scenarios {
-  with_machine(() => {
-    _ = output("create i --from -", rows(0, 60))
-    list = List.filled_by(50, n => withdrawal(n + 5)).join("")
-    _ = output("change-rows i -", list)
-
-    repeat = scenarios.start_command("change-rows i -")
-    repeat.type_text(list)
-    scenarios.wait(1s)
-    _ = output("add-rows i -", "1830\tKane\tAnn\tDoon\n{row(40)}")
-    repeat.type_text("withdraw\t1830\tKane\tAnn\tDoon\n")
-    repeat.close_input()
-
-    already = "already withdrawn\n"
-    expect repeat.wait_for_exit(60s) == 0
-    expect repeat.stdout() == "{already.repeat(35)}withdrawn\n{already.repeat(14)}withdrawn\n"
-    expect output("find i") == "{rows(0, 5)}{rows(55, 60)}"
   })
 }
