@@ -1,7 +1,9 @@
-// Which command lines are accepted. The tests of what each command does are in commands/.
-import server/scenarios { run_command, write_file }
+// Which command lines are accepted, and how the commands fit together. Each command's own tests are
+// in commands/.
+import server/scenarios { CommandResult, run_command, write_file }
 import ./commands/machine {
-  all_files, any_mary, correct_mary, output, row, with_sample, withdraw_mary,
+  all_files, any_mary, correct_mary, expect_no_change, failure, output, row, with_machine,
+  with_sample, withdraw_mary,
 }
 
 test "a correction has to name a field to replace" with scenarios {
@@ -59,5 +61,37 @@ test "--any-note has no value to lose, so it may be given twice" with scenarios 
   with_sample(() => {
     expect output("correct i {any_mary} --any-note --to-note p5") == "corrected\n"
     expect output("withdraw i {any_mary} --any-note") == "withdrawn\n"
+  })
+}
+
+test "one index is taken through creating, adding, searching, withdrawing and checking"
+    with scenarios {
+  (of_pat, of_tom) = ("1850\tKane\tMary\tDoon\tof Pat\n", "1850\tKane\tMary\tDoon\tof Tom\n")
+  added = "1851\tÓ Catháin\tSeán\tSt. Mary's"
+  with_machine(() => {
+    write_file("v.txt", "Kane, Keane, Ó Catháin\n")
+    write_file("rows", "{of_pat}{of_tom}")
+    expect output("create clare --variants v.txt --from rows --width 64")
+      == "created an index of 2 entries\n"
+    expect output("add-rows clare -", "{added}\n{of_pat}")
+      == "filed at line 58\nalready filed at line 17\n"
+    expect_no_change(
+      "add clare 1852 Kane Ann Doon --note {"x".repeat(34)}",
+      failure(2, "the entry needs a width of 65 bytes, and the index has 64"),
+    )
+    expect output("find clare keane --forename sean --parish 'st marys'") == "{added}\t\n"
+
+    expect_no_change(
+      "withdraw clare 1850 Kane Mary Doon --any-note",
+      failure(2, "more than one entry has that date, surname, forename and parish, so give --note"),
+    )
+    expect output("withdraw clare 1850 Kane Mary Doon --note 'of Tom'") == "withdrawn\n"
+    expect output("check clare") == "sound: 2 entries in 64 slots, 3% full\n"
+
+    write_file("clare/history.txt", "not a change\nwithdraw\t{of_tom}")
+    expect run_command("history clare") == CommandResult {
+      ..failure(3, "the index is damaged: history.txt line 1 isn't a change"),
+      stdout: "withdraw\t{of_tom}",
+    }
   })
 }

@@ -2,7 +2,7 @@
 import crc
 import json
 import server/scenarios { read_file, write_file }
-import ./machine { index_text, john, output, variants, with_sample }
+import ./machine { index_text, john, output, variants, with_machine, with_sample }
 
 test "whichever command comes first repairs an interrupted shuffle" with scenarios {
   with_sample(() => {
@@ -26,5 +26,32 @@ test "whichever command comes first repairs an interrupted shuffle" with scenari
 
     expect index_text() != whole and output(command) == answer
     expect index_text() == whole and read_file("i/undo.json") is none
+  })
+}
+
+// The record and the lookup's names were taken from a real run, and indexes in use may have them.
+test "a change with --any-note that an earlier build left half made is undone" with scenarios {
+  tom = "1850\tKane\tTom\tDoon\tp. 7"
+  written: List<Text> = ["i/history.txt", "i/lookup/898.txt", "i/lookup/any-note-f27.txt"]
+  with_machine(() => {
+    _ = output("create i --from -", "{tom}\n")
+    whole = index_text()
+    line = "KANE/DOON\t{tom}\t"
+    write_file("i/index.txt", whole.replace(line, " ".repeat(line.size)))
+    for path in written { write_file(path, "withdraw\t{tom}\n") }
+    write_file(
+      "i/undo.json",
+      `{"header":{"width":128,"slot_count":64,"variants_checksum":0},`
+        + `"stretch":{"start":31,"end":32},`
+        + `"old_slots":[{"slot":31,"line":"KANE/DOON\t1850\tKane\tTom\tDoon\tp. 7\t"}],`
+        + `"history_end":{"history_size":0,"bucket":2200,"bucket_size":0,`
+        + `"any_note":{"bucket":3879,"size":0}}}`,
+    )
+
+    expect output("history i") == "" and index_text() == whole
+    for path in written { expect read_file(path) == "" }
+
+    expect output("withdraw i 1850 Kane Tom Doon --any-note") == "withdrawn\n"
+    for path in written { expect read_file(path) == "withdraw\t{tom}\n" }
   })
 }
