@@ -4,6 +4,7 @@ import io
 import system { FakeDisk }
 import ./index { Index }
 import ./request { NewFields }
+import ./samples { history_of, new_index }
 
 with Fs, Disk, FileInfo, FileControl = FakeDisk.new()
 
@@ -45,17 +46,6 @@ fn request_of(forename: Str, action: Action) -> Request {
   }
 
   Request { ..named, new_fields }
-}
-
-fn new_index(folder: Path) -> Index {
-  _ = index.create(folder, 64, "", [])
-  Index.open(folder)
-}
-
-fn history_of(opened: Index) -> List<Change> {
-  var changes = List<Change>()
-  opened.each_change(change => changes.push(change))
-  changes
 }
 
 fn entries_in(folder: Path) -> List<Entry> {

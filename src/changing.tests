@@ -4,43 +4,12 @@ import random
 import system { FakeDisk }
 import ./entry { Entry }
 import ./index { Index }
-import ./names { Variants }
 import ./request { NewFields, Request }
+import ./samples {
+  bytes_read_by, change_of, entries, file_slots, history_of, lay_out, line_of, numbered, tenfold,
+}
 
 with Fs, Disk, FileInfo, FileControl = FakeDisk.new()
-
-fn numbered(n: Int) -> Entry {
-  Entry { date: "1850", surname: "N{n.zero_pad(6)}", forename: "Áine", parish: "Doon" }
-}
-
-fn line_of(n: Int) -> Text { numbered(n).line(Variants.parse("")) }
-
-fn change_of(from: Int, to: Int?) -> Change {
-  Change { entry: numbered(from), corrected: to.map(n => numbered(n)) }
-}
-
-// Makes an index in which each slot that `is_used` has the entry whose number is ten times the
-// slot.
-fn lay_out(slot_count: Size, is_used: fn(Size) -> Bool) -> Index {
-  _ = index.create("i", 64, "", [])
-  places = List.filled_by(slot_count, slot => Size(slot)).filter(slot => is_used(slot))
-  header = slots.Header { width: 64, slot_count, variants_checksum: 0 }
-  _ = slots.save("i/index.txt", header, places, rank => line_of(10 * places[rank]))
-  Activity { entry_count: places.size }.save("i")
-  Index.open("i")
-}
-
-fn file_slots() -> List<Text> {
-  io.read_text("i/index.txt").lines()[1..].map(line => line.trim_chars(" "))
-}
-
-fn entries() -> List<Text> { file_slots().filter(line => line != "") }
-
-fn history_of(opened: Index) -> List<Change> {
-  var changes = List<Change>()
-  opened.each_change(change => changes.push(change))
-  changes
-}
 
 // The lines that adding this entry may write. The addition is then taken back.
 fn reach_of_addition(opened: Index, n: Int) -> Stretch {
@@ -90,7 +59,7 @@ fn Model.try_change(edit self, opened: Index, from: Int, to: Int?, max_moves: Ma
     expect after == before
   }
 
-  expect after.size == before.size and entries() == @numbers.sorted().map(n => line_of(n))
+  expect after.size == before.size and entries(after) == @numbers.sorted().map(n => line_of(n))
   for slot, line in before {
     expect after[slot] == line or line == line_of(from) or reach.has(slot)
   }
@@ -104,7 +73,7 @@ type Step = add(Number) | withdraw(Number) | correct(Number, Number)
 type Steps = List<Step> where it.size <= 40
 
 test "any additions and changes agree with the model" (steps: Steps) {
-  opened = lay_out(64, _ => false)
+  opened = lay_out(64, _ => false, tenfold)
   var model = Model { numbers: [] }
   for step in steps {
     match step {
@@ -121,7 +90,7 @@ test "any additions and changes agree with the model" (steps: Steps) {
 test "corrections that crowd into one spot of a file at its limit agree with the model" {
   set_time_limit(120s)
   (spot, max_moves) = each((0, 256), (455, 3), (2000, 256))
-  opened = lay_out(100, slot => slot % 10 < 7)
+  opened = lay_out(100, slot => slot % 10 < 7, tenfold)
   var model = Model { numbers: List.filled_by(100, slot => 10 * slot).filter(n => n % 100 < 70) }
   var rng = random.new(1)
   for _ in 0..150 {
@@ -133,7 +102,7 @@ test "corrections that crowd into one spot of a file at its limit agree with the
 }
 
 test "a correction that still sorts in its place changes only its own line" {
-  opened = lay_out(64, slot => slot < 40)
+  opened = lay_out(64, slot => slot < 40, tenfold)
   before = file_slots()
   to = each(191, 209)
   _ = opened.change(change_of(200, to))
@@ -141,26 +110,27 @@ test "a correction that still sorts in its place changes only its own line" {
 }
 
 test "the old entry isn't counted, when only that lets the widest stretch take the new reading" {
-  opened = lay_out(80, slot => 12 <= slot < 68)
+  opened = lay_out(80, slot => 12 <= slot < 68, tenfold)
   var model = Model { numbers: List.filled_by(56, i => 120 + 10 * i) }
   expect model.try_change(opened, 120, 395, 256) == "made"
   expect file_slots()[..5] == ["", "", "", "", ""]
 }
 
 test "a file that a stale count has let fill up grows, so that it can still be corrected" {
-  opened = lay_out(64, _ => true)
+  opened = lay_out(64, _ => true, tenfold)
   Activity { entry_count: 1 }.save("i")
-  before = entries()
+  before = entries(file_slots())
   expect opened.change(change_of(0, 9999)) == :made
-  expect entries() == before[1..] + [line_of(9999)] and history_of(opened) == [change_of(0, 9999)]
+  expect entries(file_slots()) == before[1..] + [line_of(9999)]
+    and history_of(opened) == [change_of(0, 9999)]
   expect Activity.load("i").entry_count == 64
 }
 
 test "a correction can lose power in any of the shuffles that make room, or in a growth" {
   set_time_limit(120s)
   used = each(10, 64)
-  opened = lay_out(64, slot => slot < used)
-  (before, change) = (entries(), change_of(20, 55))
+  opened = lay_out(64, slot => slot < used, tenfold)
+  (before, change) = (entries(file_slots()), change_of(20, 55))
 
   changes_before_cut = each(0..=90)
   Disk.power_loss_after = changes_before_cut
@@ -170,15 +140,16 @@ test "a correction can lose power in any of the shuffles that make room, or in a
 
   Disk.restart(each(0..4))
   is_made = history_of(opened) == [change]
-  expect is_made or (not is_acknowledged and history_of(opened).is_empty() and entries() == before)
+  expect is_made
+    or (not is_acknowledged and history_of(opened).is_empty() and entries(file_slots()) == before)
   expect opened.change(change) == if is_made { :already_made } else { :made }
-  expect entries() == before[..2] + before[3..6] + [line_of(55)] + before[6..]
+  expect entries(file_slots()) == before[..2] + before[3..6] + [line_of(55)] + before[6..]
   expect history_of(opened) == [change]
 }
 
 test "a change that fills the disk is undone by a search, with the disk still full" {
-  opened = lay_out(64, slot => slot < 10)
-  (before, change) = (entries(), change_of(20, 55))
+  opened = lay_out(64, slot => slot < 10, tenfold)
+  (before, change) = (entries(file_slots()), change_of(20, 55))
   free_bytes = 20 * each(0..=100)
   Fs.free_bytes = free_bytes
   var is_acknowledged = true
@@ -187,23 +158,12 @@ test "a change that fills the disk is undone by a search, with the disk still fu
 
   Fs.free_bytes = 0
   expect history_of(opened).size == if is_acknowledged { 1 } else { 0 }
-  expect (entries() == before) == not is_acknowledged
-}
-
-// Tries a change, and returns how many bytes that read.
-fn bytes_read_by(opened: Index, change: Change) -> Int {
-  earlier = Disk.read_at.calls.size
-  _ = opened.change(change) catch Refusal(_) {}
-  bytes_read_since(earlier)
-}
-
-fn bytes_read_since(earlier: Size) -> Int {
-  Disk.read_at.calls[earlier..].sum(call => if call.result is some(:ok(size)) { size } else { 0 })
+  expect (entries(file_slots()) == before) == not is_acknowledged
 }
 
 test "a change, a repeat and a refusal read little of the entries and the history" {
   set_time_limit(120s)
-  opened = lay_out(4000, slot => slot % 10 < 7)
+  opened = lay_out(4000, slot => slot % 10 < 7, tenfold)
   for n in 0..2000 {
     earlier = change_of(50_000 + n, 60_000 + n)
     history.append("i", history.prepare("i", earlier), earlier)
@@ -217,7 +177,11 @@ test "a change, a repeat and a refusal read little of the entries and the histor
     change_of(10, 20_015),
     change_of(5, 6),
   ] {
-    expect bytes_read_by(opened, change) < history.size("i") / 3
+    size = bytes_read_by(() => {
+      _ = opened.change(change) catch Refusal(_) {}
+    })
+
+    expect size < history.size("i") / 3
   }
 }
 
@@ -228,7 +192,7 @@ fn request_of(from: Int, new_fields: NewFields?) -> Request {
 
 test "with --any-note too, a change, a repeat and a refusal read little" {
   set_time_limit(120s)
-  opened = lay_out(4000, slot => slot % 10 < 7)
+  opened = lay_out(4000, slot => slot % 10 < 7, tenfold)
   for n in 0..2000 {
     earlier = change_of(50_000 + n, 60_000 + n)
     history.append("i", history.prepare("i", earlier, :any_note), earlier)
@@ -242,15 +206,18 @@ test "with --any-note too, a change, a repeat and a refusal read little" {
     (request_of(5, none), ["no such entry", "no such entry"]),
   ] {
     for answer in expected {
-      earlier = Disk.read_at.calls.size
-      got = "{opened.change_any_note(request).name}" catch Refusal(refusal) { refusal.message }
-      expect got == answer and bytes_read_since(earlier) < history.size("i") / 3
+      size = bytes_read_by(() => {
+        got = "{opened.change_any_note(request).name}" catch Refusal(refusal) { refusal.message }
+        expect got == answer
+      })
+
+      expect size < history.size("i") / 3
     }
   }
 }
 
 test "a correction with --any-note can finish a growth that's overdue" {
-  opened = lay_out(64, _ => true)
+  opened = lay_out(64, _ => true, tenfold)
   Activity { entry_count: 1 }.save("i")
   request = request_of(0, NewFields { surname: numbered(9999).surname })
   expect opened.change_any_note(request) == :made and file_slots().size > 64
@@ -259,7 +226,7 @@ test "a correction with --any-note can finish a growth that's overdue" {
 }
 
 test "a change that's made or interrupted while the history is printed is no damage" {
-  opened = lay_out(64, slot => slot < 10)
+  opened = lay_out(64, slot => slot < 10, tenfold)
   _ = opened.change(change_of(20, none))
   _ = opened.add(line_of(20))
   later = change_of(each(20, 30), none)

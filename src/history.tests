@@ -1,10 +1,7 @@
 import system { FakeDisk }
+import ./samples { numbered }
 
 with Fs, Disk, FileInfo, FileControl = FakeDisk.new()
-
-fn numbered(n: Int) -> Entry {
-  Entry { date: "1850", surname: "Kane", forename: "Áine {n}", parish: "Doon" }
-}
 
 fn add(change: Change, naming: Naming = :exact) {
   append("i", prepare("i", change, naming), change)
@@ -23,8 +20,8 @@ test "a folder with no history has an empty one" {
 
 test "a row is in history.txt, and in the lookup under its old entry's checksum" {
   add(Change { entry: numbered(1) })
-  row = "withdraw\t1850\tKane\tÁine 1\tDoon\t\n"
-  expect io.read_text("i/history.txt") == row and io.read_text("i/lookup/93f.txt") == row
+  row = "withdraw\t1850\tN000001\tÁine\tDoon\t\n"
+  expect io.read_text("i/history.txt") == row and io.read_text("i/lookup/d62.txt") == row
 }
 
 test "the latest change is that of the same entry, whatever shares its file" {
@@ -77,7 +74,7 @@ test "a change that's made with --any-note is also found by its entry's other fo
   add(withdrawal(1, ""), :any_note)
   expect made_with_any_note("i", numbered(1)) == [withdrawal(1, "p. 7"), withdrawal(1, "")]
   expect made_with_any_note("i", numbered(0)).is_empty()
-  expect io.read_text("i/lookup/any-note-93f.txt").count("\n") == 3
+  expect io.read_text("i/lookup/any-note-d62.txt").count("\n") == 3
   expect all_changes().size == 4
   expect latest("i", withdrawal(1, "p. 7").entry) == withdrawal(1, "p. 7")
   check("i")
@@ -97,7 +94,7 @@ test "a check notices a row for --any-note that's made up, misplaced, repeated o
   for change in [first, second, other] { add(change, :any_note) }
   check("i")
   io.save(
-    "i/lookup/any-note-93f.txt",
+    "i/lookup/any-note-d62.txt",
     each(
       line_of(withdrawal(1, "p. 9")),
       line_of(other),

@@ -3,28 +3,10 @@ import file_details
 import random
 import system { FakeDisk }
 import ./entry { Entry }
+import ./samples { entries, file_slots, line_of, new_index, numbered }
 import ./search
 
 with Fs, Disk, FileInfo, FileControl = FakeDisk.new()
-
-fn numbered(n: Int) -> Entry {
-  Entry { date: "1850", surname: "N{n.zero_pad(6)}", forename: "Áine", parish: "Doon" }
-}
-
-fn new_index() -> Index {
-  _ = create("i", 64, "", [])
-  Index.open("i")
-}
-
-fn file_slots() -> List<Text> {
-  lines = io.read_text("i/index.txt").lines().map(line => copy line)
-  expect lines.all(line => line.size == 63)
-  copy lines[1..]
-}
-
-fn entries(lines: [Text]) -> List<Text> {
-  lines.filter(line => not line.is_blank()).map(line => line.trim_chars(" "))
-}
 
 // Adds each number, and checks the rules after each. Returns the outcomes. A `hint` replaces
 // activity.json before each addition.
@@ -91,7 +73,7 @@ test "a wrong or damaged hint breaks no rule" {
 
 // Adds a run of entries at one spot in a larger index, and returns how many slots were respread.
 fn slots_respread(folder: Path, remembers: Bool) -> Int {
-  lines = List.filled_by(2000, n => numbered(500 * n).line(Variants.parse("")))
+  lines = List.filled_by(2000, n => line_of(500 * n))
   _ = create(folder, 64, "", lines)
   index = Index.open(folder)
   var total = 0
@@ -113,7 +95,7 @@ test "remembering a busy spot saves respreading" {
 
 test "a respreading of many shuffles can lose power in any of them" {
   set_time_limit(120s)
-  _ = create("i", 64, "", List.filled_by(30, n => numbered(n).line(Variants.parse(""))))
+  _ = create("i", 64, "", List.filled_by(30, n => line_of(n)))
   index = Index.open("i")
   for n in 30..33 { _ = index.add(index.filing.line(numbered(n))) }
   before = file_slots()

@@ -1,23 +1,13 @@
 // These tests lay a file out by hand, and look at what one addition does to it.
 import system { FakeDisk }
+import ./samples { bytes_read_by, lay_out }
 
 with Fs, Disk, FileInfo, FileControl = FakeDisk.new()
-
-const width = 64
 
 // An entry's line is twice its first slot, so the odd line just below belongs right before it.
 fn line_in(slot: Int) -> Text { (2 * slot + 2).zero_pad(6) }
 
 fn line_before(slot: Int) -> Text { (2 * slot + 1).zero_pad(6) }
-
-// Makes a file that has an entry in each slot that `is_used`, and a true count of them.
-fn lay_out(slot_count: Size, is_used: fn(Size) -> Bool) {
-  places = List.filled_by(slot_count, slot => Size(slot)).filter(slot => is_used(slot))
-  io.make_folders("i")
-  header = Header { width, slot_count, variants_checksum: 0 }
-  _ = slots.save("i/index.txt", header, places, rank => line_in(places[rank]))
-  Activity { entry_count: places.size }.save("i")
-}
 
 fn add(line: Str) -> Outcome {
   var file = Slots.of(io.open_to_write("i/index.txt", create: false))
@@ -25,7 +15,7 @@ fn add(line: Str) -> Outcome {
 }
 
 test "a wide respreading is made of small shuffles" {
-  lay_out(4000, slot => 1000 <= slot < 2800)
+  _ = lay_out(4000, slot => 1000 <= slot < 2800, line_in)
   expect add(line_before(1900)).work is :respread(stretch) and stretch.size() == 3500
 
   // Nearly all of the 1,800 entries move, and each record lists the slots of at most 256 moves.
@@ -37,10 +27,7 @@ test "a wide respreading is made of small shuffles" {
 
 // Adds a line, and returns how many slots' worth of bytes that read.
 fn slots_read_to_add(line: Str) -> Int {
-  earlier = Disk.read_at.calls.size
-  _ = add(line)
-  Disk.read_at.calls[earlier..].sum(call => if call.result is some(:ok(size)) { size } else { 0 })
-    / width
+  bytes_read_by(() => { _ = add(line) }) / samples.width
 }
 
 // A binary search reads about 8 slots at each of its 12 probes, and a respreading a few dozen more.
@@ -54,12 +41,12 @@ fn expect_small_reads() {
 }
 
 test "an addition reads only a little of the file" {
-  lay_out(4000, slot => slot % 2 == 0)
+  _ = lay_out(4000, slot => slot % 2 == 0, line_in)
   expect_small_reads()
 }
 
 test "a lost, damaged or high count costs one reading of the file, and no more" {
-  lay_out(4000, slot => slot % 2 == 0)
+  _ = lay_out(4000, slot => slot % 2 == 0, line_in)
   hint = each("", "\0", "\{}", `{"entry_count":2800}`)
   if hint.is_empty() { io.remove("i/activity.json") } else { io.save("i/activity.json", hint) }
   expect 4000 <= slots_read_to_add(line_before(10)) < 4000 + few_slots
@@ -68,7 +55,7 @@ test "a lost, damaged or high count costs one reading of the file, and no more" 
 }
 
 test "a file that has just grown isn't counted again" {
-  lay_out(3000, slot => slot % 10 < 7)
+  _ = lay_out(3000, slot => slot % 10 < 7, line_in)
   expect add(line_before(10)).work == :grew(4202)
   expect Activity.load("i").entry_count == 2101
   expect_small_reads()
@@ -84,7 +71,7 @@ const sizes = [(16, 16), (32, 31), (64, 60), (128, 116), (256, 222), (512, 427),
 // Returns the size of the stretch that was respread.
 fn expect_smallest_stretch(spot: Spot, above: Crowd, below: Crowd, step: Int) -> Int {
   is_used = List.filled_by(600, slot => spot - above <= slot < spot + below or slot % step == 0)
-  lay_out(600, slot => is_used[slot])
+  _ = lay_out(600, slot => is_used[slot], line_in)
   for (size, capacity) in sizes {
     start = (spot - size / 2).clamp(0, 600 - size)
     if is_used[start..start + size].count(used => used) < capacity {
@@ -121,7 +108,7 @@ test "the smallest stretch with room is respread, wherever the crowd is" (
 }
 
 test "a file that grows leaves more room at a busy spot than elsewhere" {
-  lay_out(1000, slot => slot % 10 < 7)
+  _ = lay_out(1000, slot => slot % 10 < 7, line_in)
   slot = add(line_before(500)).slot
   var file = Slots.of(io.open("i/index.txt"))
   expect file.header.slot_count == 1402
@@ -130,7 +117,7 @@ test "a file that grows leaves more room at a busy spot than elsewhere" {
 }
 
 test "the room at a busy spot isn't so large that an addition there is slow" {
-  lay_out(100_000, slot => slot % 10 < 7)
+  _ = lay_out(100_000, slot => slot % 10 < 7, line_in)
   expect add(line_before(500)).work == :grew(140_002)
   expect slots_read_to_add("{line_before(500)} 1") < 2 * few_slots
 }

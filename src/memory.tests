@@ -3,31 +3,15 @@
 import system { FakeDisk }
 import tasks
 import ./change { Change }
-import ./entry { Entry }
 import ./index { Index }
-import ./names { Variants }
 import ./problems { Refusal }
+import ./samples { change_of, lay_out, line_of }
 
 with Fs, Disk, FileInfo, FileControl = FakeDisk.new()
 
-fn numbered(n: Int) -> Entry {
-  Entry { date: "1850", surname: "N{n.zero_pad(6)}", forename: "Áine", parish: "Doon" }
-}
-
-fn line_of(n: Int) -> Text { numbered(n).line(Variants.parse("")) }
-
-fn change_of(from: Int, to: Int?) -> Change {
-  Change { entry: numbered(from), corrected: to.map(n => numbered(n)) }
-}
-
 // Makes an index of 200 slots, which begins with the entries from 100 up and is otherwise blank.
-fn lay_out(folder: Path, count: Size) -> Index {
-  _ = index.create(folder, 64, "", [])
-  header = Header { width: 64, slot_count: 200, variants_checksum: 0 }
-  places = List.filled_by(count, slot => Size(slot))
-  _ = slots.save(slots.path_in(folder), header, places, rank => line_of(100 + rank))
-  activity.Activity { entry_count: count }.save(folder)
-  Index.open(folder)
+fn top_heavy(folder: Path, count: Size) -> Index {
+  lay_out(200, slot => slot < count, slot => line_of(100 + slot), folder)
 }
 
 fn answer(opened: Index, change: Change, edit memory: Memory) -> Text {
@@ -63,7 +47,7 @@ fn Work.run(self, opened: Index) {
 }
 
 test "whatever other runs do in between, remembering the blanks changes no answer" (steps: Steps) {
-  (listed, plain) = (lay_out("listed", 138), lay_out("plain", 138))
+  (listed, plain) = (top_heavy("listed", 138), top_heavy("plain", 138))
   var memory = Memory.new()
   last = change_of(999, none)
   for opened in [listed, plain] {
@@ -105,7 +89,7 @@ fn other_run(folder: Path, work: Work, hints: Hints) {
 }
 
 test "a list sees an entry that's been filed again among its blanks, whatever became of the hints" {
-  opened = lay_out("i", 139)
+  opened = top_heavy("i", 139)
   if each(false, true) { io.remove("i/activity.json") }
   var memory = Memory.new()
   expect answer(opened, change_of(238, none), edit memory) == "made"
@@ -117,7 +101,7 @@ test "a list sees an entry that's been filed again among its blanks, whatever be
 }
 
 test "a list forgets its blanks when it grows the file" {
-  opened = lay_out("i", 160)
+  opened = top_heavy("i", 160)
   var memory = Memory.new()
   for expected in ["made", "already_made"] {
     expect answer(opened, change_of(259, none), edit memory) == expected
