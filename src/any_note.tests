@@ -1,10 +1,11 @@
-// These tests compare two indexes: one is given --any-note, and a plain model types the notes into
-// the other.
 import io
 import system { FakeDisk }
+import ./activity { Activity }
 import ./index { Index }
 import ./request { NewFields }
-import ./samples { history_of, new_index }
+import ./samples {
+  bytes_read_by, change_of, file_slots, history_of, lay_out, new_index, numbered, tenfold,
+}
 
 with Fs, Disk, FileInfo, FileControl = FakeDisk.new()
 
@@ -62,7 +63,8 @@ fn any_note_answer(opened: Index, request: Request) -> Text {
   "{opened.change_any_note(request).name}" catch Refusal(refusal) { refusal.message }
 }
 
-// `made` has each change that a command with --any-note has stood for.
+// The model types the notes into an index of its own. `made` has each change that a command with
+// --any-note has stood for.
 type Model { typed: Index, made: List<Change> = [] }
 
 fn Model.answer(edit self, forename: Str, action: Action) -> Text {
@@ -178,4 +180,44 @@ test "whatever comes between, a repeat does nothing that hasn't been done before
     _ = any_note_answer(opened, request)
     expect history_of(opened).all(change => earlier.has(change))
   }
+}
+
+fn numbered_request(from: Int, new_fields: NewFields?) -> Request {
+  Entry { date, surname, forename, parish, .. } = numbered(from)
+  Request { date, surname, forename, parish, new_fields }
+}
+
+test "with --any-note too, a change, a repeat and a refusal read little" {
+  set_time_limit(120s)
+  opened = lay_out(4000, slot => slot % 10 < 7, tenfold)
+  for n in 0..2000 {
+    earlier = change_of(50_000 + n, 60_000 + n)
+    history.append("i", history.prepare("i", earlier, :any_note), earlier)
+  }
+
+  io.remove("i/activity.json")
+  for (request, expected) in [
+    (numbered_request(10, NewFields { surname: "N020015" }), ["made", "already_made"]),
+    (numbered_request(20, NewFields { note: "p. 7" }), ["made", "already_made"]),
+    (numbered_request(30, none), ["made", "already_made"]),
+    (numbered_request(5, none), ["no such entry", "no such entry"]),
+  ] {
+    for answer in expected {
+      size = bytes_read_by(() => {
+        got = "{opened.change_any_note(request).name}" catch Refusal(refusal) { refusal.message }
+        expect got == answer
+      })
+
+      expect size < history.size("i") / 3
+    }
+  }
+}
+
+test "a correction with --any-note can finish a growth that's overdue" {
+  opened = lay_out(64, _ => true, tenfold)
+  Activity { entry_count: 1 }.save("i")
+  request = numbered_request(0, NewFields { surname: numbered(9999).surname })
+  expect opened.change_any_note(request) == :made and file_slots().size > 64
+  expect opened.change_any_note(request) == :already_made
+  expect history_of(opened) == [change_of(0, 9999)]
 }

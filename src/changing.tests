@@ -2,9 +2,7 @@
 import io
 import random
 import system { FakeDisk }
-import ./entry { Entry }
 import ./index { Index }
-import ./request { NewFields, Request }
 import ./samples {
   bytes_read_by, change_of, entries, file_slots, history_of, lay_out, line_of, numbered, tenfold,
 }
@@ -26,7 +24,8 @@ fn reach_of_addition(opened: Index, n: Int) -> Stretch {
 
 type Model { numbers: List<Int>, changes: List<Change> = [] }
 
-// The ticket's rules, in its own order.
+// The old entry is judged first. If it's absent, only its latest change can be repeated. If it's
+// there, the result must be new.
 fn Model.answer(self, from: Int, to: Int?) -> Str {
   if not @numbers.has(from) {
     latest = @changes.last_where(change => change.entry == numbered(from))
@@ -183,63 +182,4 @@ test "a change, a repeat and a refusal read little of the entries and the histor
 
     expect size < history.size("i") / 3
   }
-}
-
-fn request_of(from: Int, new_fields: NewFields?) -> Request {
-  Entry { date, surname, forename, parish, .. } = numbered(from)
-  Request { date, surname, forename, parish, new_fields }
-}
-
-test "with --any-note too, a change, a repeat and a refusal read little" {
-  set_time_limit(120s)
-  opened = lay_out(4000, slot => slot % 10 < 7, tenfold)
-  for n in 0..2000 {
-    earlier = change_of(50_000 + n, 60_000 + n)
-    history.append("i", history.prepare("i", earlier, :any_note), earlier)
-  }
-
-  io.remove("i/activity.json")
-  for (request, expected) in [
-    (request_of(10, NewFields { surname: "N020015" }), ["made", "already_made"]),
-    (request_of(20, NewFields { note: "p. 7" }), ["made", "already_made"]),
-    (request_of(30, none), ["made", "already_made"]),
-    (request_of(5, none), ["no such entry", "no such entry"]),
-  ] {
-    for answer in expected {
-      size = bytes_read_by(() => {
-        got = "{opened.change_any_note(request).name}" catch Refusal(refusal) { refusal.message }
-        expect got == answer
-      })
-
-      expect size < history.size("i") / 3
-    }
-  }
-}
-
-test "a correction with --any-note can finish a growth that's overdue" {
-  opened = lay_out(64, _ => true, tenfold)
-  Activity { entry_count: 1 }.save("i")
-  request = request_of(0, NewFields { surname: numbered(9999).surname })
-  expect opened.change_any_note(request) == :made and file_slots().size > 64
-  expect opened.change_any_note(request) == :already_made
-  expect history_of(opened) == [change_of(0, 9999)]
-}
-
-test "a change that's made or interrupted while the history is printed is no damage" {
-  opened = lay_out(64, slot => slot < 10, tenfold)
-  _ = opened.change(change_of(20, none))
-  _ = opened.add(line_of(20))
-  later = change_of(each(20, 30), none)
-  is_interrupted = each(false, true)
-  var printed = List<Change>()
-  opened.each_change(change => {
-    printed.push(change)
-    if is_interrupted {
-      history.append("i", history.prepare("i", later, :any_note), later)
-    } else {
-      _ = opened.change(later)
-    }
-  })
-
-  expect printed == [change_of(20, none)]
 }

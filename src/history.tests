@@ -1,5 +1,5 @@
 import system { FakeDisk }
-import ./samples { numbered }
+import ./samples { change_of, lay_out, numbered, tenfold }
 
 with Fs, Disk, FileInfo, FileControl = FakeDisk.new()
 
@@ -104,4 +104,19 @@ test "a check notices a row for --any-note that's made up, misplaced, repeated o
     ),
   )
   expect check("i") fails Damage { .. }
+}
+
+test "a change that's made or interrupted while the history is printed is no damage" {
+  opened = lay_out(64, slot => slot < 10, tenfold)
+  _ = opened.change(change_of(20, none))
+  _ = opened.add(samples.line_of(20))
+  later = change_of(each(20, 30), none)
+  is_interrupted = each(false, true)
+  var printed = List<Change>()
+  opened.each_change(change => {
+    printed.push(change)
+    if is_interrupted { add(later, :any_note) } else { _ = opened.change(later) }
+  })
+
+  expect printed == [change_of(20, none)]
 }

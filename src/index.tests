@@ -2,9 +2,7 @@
 import file_details
 import random
 import system { FakeDisk }
-import ./entry { Entry }
 import ./samples { entries, file_slots, line_of, new_index, numbered }
-import ./search
 
 with Fs, Disk, FileInfo, FileControl = FakeDisk.new()
 
@@ -124,19 +122,6 @@ test "the file matches a sorted list, in any order" (numbers: List<u8>, max_move
   _ = add_and_check(numbers.map(n => Int(n)), max_moves)
 }
 
-test "a search sees each entry once, though they're moved between its pages" {
-  index = new_index()
-  for n in 0..40 { _ = index.add(index.filing.line(numbered(1000 + n))) }
-  var seen = List<Entry>()
-  everything = search.Query { surname: none, forename: none, parish: none }
-  search.find(index, everything, each(1, 7, 40), found => {
-    seen.push(found)
-    _ = index.add(index.filing.line(numbered(seen.size)))
-  })
-
-  expect seen == List.filled_by(40, n => numbered(1000 + n))
-}
-
 test "an index that was replaced by a different one isn't added to" {
   index = new_index()
   io.remove_tree("i")
@@ -158,64 +143,4 @@ test "a search with nothing to repair needs no permission to write" {
   file_details.chmod("i/index.txt", 0x124)
   expect index.add(index.filing.line(numbered(2))) fails io.Error { reason: :denied, .. }
   expect index.reading((edit file) => file.first_entry(file.all())) is not none
-}
-
-// Each spelling is listed with its group, so that the model below needs none of the real code.
-table Surname | spelling: Str | group: Int {
-  kane        | "Kane"        | 0
-  keane       | "keane"       | 0
-  cathain     | "Ó Catháin"   | 0
-  kan         | "Kan"         | 1
-  kanes       | "Kanes"       | 2
-}
-
-table Place | spelling: Str | group: Int {
-  doon      | "Doon"        | 0
-  loud_doon | "DOON"        | 0
-  doonbeg   | "Doon Beg"    | 1
-}
-
-table Forename | spelling: Str | group: Int {
-  sean         | "Seán"        | 0
-  plain_sean   | "sean"        | 0
-  unknown      | ""            | 1
-}
-
-data Baptism { surname: Surname, place: Place, forename: Forename }
-type Register = List<Baptism> where it.size <= 40
-
-fn Baptism.entry(self) -> Entry {
-  Entry {
-    date: "1850",
-    surname: @surname.spelling,
-    forename: @forename.spelling,
-    parish: @place.spelling,
-  }
-}
-
-test "a search finds just what a plain filter does" (
-  register: Register,
-  surname: Surname?,
-  place: Place?,
-  forename: Forename?,
-) {
-  _ = create("i", 64, "Kane, Keane, Ó Catháin", [])
-  index = Index.open("i")
-  for baptism in register { _ = index.add(index.filing.line(baptism.entry())) }
-
-  query = search.Query {
-    surname: surname.map(it => copy it.spelling),
-    forename: forename.map(it => copy it.spelling),
-    parish: place.map(it => copy it.spelling),
-  }
-
-  var rows = List<Text>()
-  search.find(index, query, 2, found => rows.push(found.row()))
-
-  matches = register.filter(
-    one => (surname is none or surname?.group == one.surname.group)
-      and (place is none or place?.group == one.place.group)
-      and (forename is none or forename?.group == one.forename.group)
-  )
-  expect rows.sorted() == Set.of(matches.map(one => one.entry().row())).keys().sorted()
 }

@@ -1,6 +1,7 @@
 // What can go wrong, apart from a failure of the system, which is an `io.Error`.
 
-// The user's input can't be accepted, and nothing has been changed.
+// The user's input can't be accepted. What's refused has changed nothing, but a list that another
+// run spoils is refused partway, and keeps the rows that it had made.
 pub data Refusal { message: Text }
 
 // One of the index's own files isn't as this program left it.
