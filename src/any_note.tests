@@ -4,7 +4,8 @@ import ./activity { Activity }
 import ./index { Index }
 import ./request { NewFields }
 import ./samples {
-  bytes_read_by, change_of, file_slots, history_of, lay_out, new_index, numbered, tenfold,
+  answer_to, bytes_read_by, change_of, file_slots, history_of, lay_out, make_change, new_index,
+  numbered, tenfold,
 }
 
 with Fs, Disk, FileInfo, FileControl = FakeDisk.new()
@@ -55,14 +56,6 @@ fn entries_in(folder: Path) -> List<Entry> {
     .filter_map(line => Entry.from_line(line.trim_chars(" ")))
 }
 
-fn typed_answer(opened: Index, change: Change) -> Text {
-  "{opened.change(change).name}" catch Refusal(refusal) { refusal.message }
-}
-
-fn any_note_answer(opened: Index, request: Request) -> Text {
-  "{opened.change_any_note(request).name}" catch Refusal(refusal) { refusal.message }
-}
-
 // The model types the notes into an index of its own. `made` has each change that a command with
 // --any-note has stood for.
 type Model { typed: Index, made: List<Change> = [] }
@@ -86,7 +79,7 @@ fn Model.answer(edit self, forename: Str, action: Action) -> Text {
         + "so give --note to make it again"
     }
 
-    answer = typed_answer(@typed, change)
+    answer = answer_to(@typed, :exact(change))
     if answer == "made" { @made.push(change) }
     if change.corrected != entry { return answer }
   }
@@ -109,15 +102,17 @@ test "any commands leave the entries and the history that typing the notes would
       }
       :typed(forename, note, action) => {
         change = typed_out(entry_of(forename.text, note.text), action)
-        expect typed_answer(opened, change) == typed_answer(model.typed, change)
+        expect answer_to(opened, :exact(change)) == answer_to(model.typed, :exact(change))
       }
       :any(_, _) | :again => {
         request = request_of(last.0.text, last.1)
-        answer = any_note_answer(opened, request)
+        answer = answer_to(opened, :any_note(request))
         expect answer == model.answer(last.0.text, last.1)
 
         // Whatever came before, a command that succeeds can be repeated.
-        if answer == "made" { expect any_note_answer(opened, request) == "already_made" }
+        if answer == "made" {
+          expect answer_to(opened, :any_note(request)) == "already_made"
+        }
       }
     }
 
@@ -141,14 +136,14 @@ test "after a power cut at any point, repeating the command leaves the change ma
   changes_before_cut = each(0..=50)
   Disk.power_loss_after = changes_before_cut
   var is_acknowledged = true
-  _ = opened.change_any_note(request) catch _ { is_acknowledged = false }
+  _ = make_change(opened, :any_note(request)) catch _ { is_acknowledged = false }
   if changes_before_cut == 50 { expect is_acknowledged }  // So no point was left out.
 
   Disk.restart(each(0..4))
   is_made = history_of(opened) == [change]
   expect is_made or not is_acknowledged
   history.check("i")
-  expect opened.change_any_note(request) == if is_made { :already_made } else { :made }
+  expect make_change(opened, :any_note(request)) == if is_made { :already_made } else { :made }
   expect history_of(opened) == [change]
   expect Set.of(entries_in("i")) == Set.of(change.entries()[1..] + [entry_of("Joa", "p. 7")])
 }
@@ -157,9 +152,9 @@ fn Step.run(self, opened: Index) {
   match self {
     :add(forename, note) => _ = opened.add(opened.filing.line(entry_of(forename.text, note.text)))
     :typed(forename, note, action) => {
-      _ = typed_answer(opened, typed_out(entry_of(forename.text, note.text), action))
+      _ = answer_to(opened, :exact(typed_out(entry_of(forename.text, note.text), action)))
     }
-    :any(forename, action) => _ = any_note_answer(opened, request_of(forename.text, action))
+    :any(forename, action) => _ = answer_to(opened, :any_note(request_of(forename.text, action)))
     :again => {}
   }
 }
@@ -172,12 +167,12 @@ test "whatever comes between, a repeat does nothing that hasn't been done before
   opened = new_index("i")
   Step.add(:jo, note).run(opened)
   request = request_of("Jo", action)
-  if any_note_answer(opened, request) != "made" { return }
+  if answer_to(opened, :any_note(request)) != "made" { return }
 
   for step in between {
     step.run(opened)
     earlier = history_of(opened)
-    _ = any_note_answer(opened, request)
+    _ = answer_to(opened, :any_note(request))
     expect history_of(opened).all(change => earlier.has(change))
   }
 }
@@ -192,7 +187,11 @@ test "with --any-note too, a change, a repeat and a refusal read little" {
   opened = lay_out(4000, slot => slot % 10 < 7, tenfold)
   for n in 0..2000 {
     earlier = change_of(50_000 + n, 60_000 + n)
-    history.append("i", history.prepare("i", earlier, :any_note), earlier)
+    history.append(
+      "i",
+      history.prepare("i", history.NewRow { change: earlier, naming: :any_note }),
+      earlier,
+    )
   }
 
   io.remove("i/activity.json")
@@ -203,11 +202,7 @@ test "with --any-note too, a change, a repeat and a refusal read little" {
     (numbered_request(5, none), ["no such entry", "no such entry"]),
   ] {
     for answer in expected {
-      size = bytes_read_by(() => {
-        got = "{opened.change_any_note(request).name}" catch Refusal(refusal) { refusal.message }
-        expect got == answer
-      })
-
+      size = bytes_read_by(() => { expect answer_to(opened, :any_note(request)) == answer })
       expect size < history.size("i") / 3
     }
   }
@@ -217,7 +212,7 @@ test "a correction with --any-note can finish a growth that's overdue" {
   opened = lay_out(64, _ => true, tenfold)
   Activity { entry_count: 1 }.save("i")
   request = numbered_request(0, NewFields { surname: numbered(9999).surname })
-  expect opened.change_any_note(request) == :made and file_slots().size > 64
-  expect opened.change_any_note(request) == :already_made
+  expect make_change(opened, :any_note(request)) == :made and file_slots().size > 64
+  expect make_change(opened, :any_note(request)) == :already_made
   expect history_of(opened) == [change_of(0, 9999)]
 }

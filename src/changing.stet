@@ -8,7 +8,7 @@ import ./change { Change }
 import ./contents { belongs_at, is_blank_in, is_changed, is_sorted }
 import ./filing { Filing }
 import ./fullness
-import ./history { Naming }
+import ./history { NewRow }
 import ./insertion
 import ./layout { Stretch }
 import ./problems { Refusal }
@@ -85,8 +85,7 @@ pub fn make(
   folder: Path,
   edit file: Slots,
   filing: Filing,
-  change: Change,
-  naming: Naming,
+  row: NewRow,
   max_moves: MaxMoves,
 ) -> Effect? {
   // A sorted file stays sorted. It loses the old entry, gains any new reading that it didn't have,
@@ -95,10 +94,10 @@ pub fn make(
   claim every found: List<Text> {
     before = (old file).lines(found)
     if succeeds and result is some(effect) and file.began_as(found) and is_sorted(before) {
-      removed = filing.line(change.entry)
+      removed = filing.line(row.change.entry)
       before.has(removed) == (effect is :made)
         and if effect is :made {
-          match change.corrected {
+          match row.change.corrected {
             none => is_changed(file.lines(found), before, removed, "")
             some(corrected) => not before.has(filing.line(corrected))
               and is_changed(file.lines(found), before, removed, filing.line(corrected))
@@ -117,9 +116,7 @@ pub fn make(
 
   // A change that's made has its row added to the history, once. Nothing else adds one.
   claim undo.shuffle_with_row.calls.size <= 1
-  claim before undo.shuffle_with_row(_, _, _, changes, row, _) {
-    row == change and changes.size <= 2
-  }
+  claim before undo.shuffle_with_row(_, _, _, changes, added) { added == row and changes.size <= 2 }
 
   claim if succeeds { (result == :made) == (undo.shuffle_with_row returned _) }
 
@@ -131,17 +128,17 @@ pub fn make(
 
   claim if succeeds { undo.is_settled() }
 
-  match judge(folder, edit file, filing, change) {
+  match judge(folder, edit file, filing, row.change) {
     :repeat => :already_made
     :withdraw(slot) => {
-      withdraw(folder, edit file, change, naming, slot)
+      withdraw(folder, edit file, row, slot)
       :made
     }
-    :correct(correction) => correct(folder, edit file, change, naming, correction, max_moves)
+    :correct(correction) => correct(folder, edit file, row, correction, max_moves)
   }
 }
 
-fn withdraw(folder: Path, edit file: Slots, change: Change, naming: Naming, slot: Size) {
+fn withdraw(folder: Path, edit file: Slots, row: NewRow, slot: Size) {
   // It writes one blank, and moves nothing.
   claim before Slots.write(_, written, _) { written == slot }
   claim every found: List<Text> {
@@ -152,7 +149,7 @@ fn withdraw(folder: Path, edit file: Slots, change: Change, naming: Naming, slot
   }
 
   var activity = Activity.load(folder)
-  overwrite(folder, edit file, change, naming, slot, "")
+  overwrite(folder, edit file, row, slot, "")
 
   // This comes last, since a count that's too low would let the file pass its limit.
   activity.note_withdrawal()
@@ -162,8 +159,7 @@ fn withdraw(folder: Path, edit file: Slots, change: Change, naming: Naming, slot
 fn correct(
   folder: Path,
   edit file: Slots,
-  change: Change,
-  naming: Naming,
+  row: NewRow,
   correction: Correction,
   max_moves: MaxMoves,
 ) -> Effect? {
@@ -217,7 +213,7 @@ fn correct(
 
   Correction { old_line, old_slot, new_line, gap } = correction
   if old_slot + 1 == gap.start or old_slot == gap.end {
-    overwrite(folder, edit file, change, naming, old_slot, new_line)
+    overwrite(folder, edit file, row, old_slot, new_line)
     return :made
   }
 
@@ -227,13 +223,12 @@ fn correct(
   activity.save(folder)
 
   match way {
-    :blank(slot) =>
-      refile(folder, edit file, change, naming, old_slot, Placed { slot, line: new_line })
+    :blank(slot) => refile(folder, edit file, row, old_slot, Placed { slot, line: new_line })
     :respread(survey) => {
       slot = respread(folder, edit file, survey, "", max_moves)
       :filed(moved_to) =
         file.locate(old_line) else fail slots.damage_at(old_slot, "is out of order")
-      refile(folder, edit file, change, naming, moved_to, Placed { slot, line: new_line })
+      refile(folder, edit file, row, moved_to, Placed { slot, line: new_line })
     }
     :grow(survey) => {
       _ = insertion.grow(folder, file, survey, "")
@@ -244,14 +239,7 @@ fn correct(
   :made
 }
 
-fn refile(
-  folder: Path,
-  edit file: Slots,
-  change: Change,
-  naming: Naming,
-  old_slot: Size,
-  new: Placed,
-) {
+fn refile(folder: Path, edit file: Slots, row: NewRow, old_slot: Size, new: Placed) {
   claim file.header == old file.header
   claim every found: List<Text> {
     before = (old file).lines(found)
@@ -267,17 +255,10 @@ fn refile(
 
   stretch = Stretch { start: min(old_slot, new.slot), end: max(old_slot, new.slot) + 1 }
   changes = [Placed { slot: old_slot, line: "" }, new]
-  undo.shuffle_with_row(folder, edit file, stretch, changes, change, naming)
+  undo.shuffle_with_row(folder, edit file, stretch, changes, row)
 }
 
-fn overwrite(
-  folder: Path,
-  edit file: Slots,
-  change: Change,
-  naming: Naming,
-  slot: Size,
-  line: Str,
-) {
+fn overwrite(folder: Path, edit file: Slots, row: NewRow, slot: Size, line: Str) {
   claim every found: List<Text> {
     if succeeds and file.began_as(found) and slot < found.size {
       file.lines(found) == (old file).lines(found).with_item_at(slot, line)
@@ -285,5 +266,5 @@ fn overwrite(
   }
 
   stretch = Stretch { start: slot, end: slot + 1 }
-  undo.shuffle_with_row(folder, edit file, stretch, [Placed { slot, line }], change, naming)
+  undo.shuffle_with_row(folder, edit file, stretch, [Placed { slot, line }], row)
 }

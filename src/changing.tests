@@ -4,7 +4,8 @@ import random
 import system { FakeDisk }
 import ./index { Index }
 import ./samples {
-  bytes_read_by, change_of, entries, file_slots, history_of, lay_out, line_of, numbered, tenfold,
+  answer_to, bytes_read_by, change_of, entries, file_slots, history_of, lay_out, line_of,
+  make_change, numbered, tenfold,
 }
 
 with Fs, Disk, FileInfo, FileControl = FakeDisk.new()
@@ -44,10 +45,7 @@ fn Model.try_change(edit self, opened: Index, from: Int, to: Int?, max_moves: Ma
   before = file_slots()
   var reach = Stretch { start: 0, end: 0 }
   if to is some(n) { reach = reach_of_addition(opened, n) }
-  answer = "{opened.change(change_of(from, to), max_moves).name}" catch Refusal(refusal) {
-    refusal.message
-  }
-
+  answer = answer_to(opened, :exact(change_of(from, to)), max_moves)
   expect answer == @answer(from, to)
   after = file_slots()
   if answer == "made" {
@@ -104,7 +102,7 @@ test "a correction that still sorts in its place changes only its own line" {
   opened = lay_out(64, slot => slot < 40, tenfold)
   before = file_slots()
   to = each(191, 209)
-  _ = opened.change(change_of(200, to))
+  _ = make_change(opened, :exact(change_of(200, to)))
   expect file_slots() == before[..20] + [line_of(to)] + before[21..]
 }
 
@@ -119,7 +117,7 @@ test "a file that a stale count has let fill up grows, so that it can still be c
   opened = lay_out(64, _ => true, tenfold)
   Activity { entry_count: 1 }.save("i")
   before = entries(file_slots())
-  expect opened.change(change_of(0, 9999)) == :made
+  expect make_change(opened, :exact(change_of(0, 9999))) == :made
   expect entries(file_slots()) == before[1..] + [line_of(9999)]
     and history_of(opened) == [change_of(0, 9999)]
   expect Activity.load("i").entry_count == 64
@@ -134,14 +132,14 @@ test "a correction can lose power in any of the shuffles that make room, or in a
   changes_before_cut = each(0..=90)
   Disk.power_loss_after = changes_before_cut
   var is_acknowledged = true
-  _ = opened.change(change, max_moves: 2) catch _ { is_acknowledged = false }
+  _ = make_change(opened, :exact(change), max_moves: 2) catch _ { is_acknowledged = false }
   if changes_before_cut == 90 { expect is_acknowledged }  // So no point was left out.
 
   Disk.restart(each(0..4))
   is_made = history_of(opened) == [change]
   expect is_made
     or (not is_acknowledged and history_of(opened).is_empty() and entries(file_slots()) == before)
-  expect opened.change(change) == if is_made { :already_made } else { :made }
+  expect make_change(opened, :exact(change)) == if is_made { :already_made } else { :made }
   expect entries(file_slots()) == before[..2] + before[3..6] + [line_of(55)] + before[6..]
   expect history_of(opened) == [change]
 }
@@ -152,7 +150,7 @@ test "a change that fills the disk is undone by a search, with the disk still fu
   free_bytes = 20 * each(0..=100)
   Fs.free_bytes = free_bytes
   var is_acknowledged = true
-  _ = opened.change(change) catch _ { is_acknowledged = false }
+  _ = make_change(opened, :exact(change)) catch _ { is_acknowledged = false }
   if free_bytes == 2000 { expect is_acknowledged }
 
   Fs.free_bytes = 0
@@ -165,7 +163,7 @@ test "a change, a repeat and a refusal read little of the entries and the histor
   opened = lay_out(4000, slot => slot % 10 < 7, tenfold)
   for n in 0..2000 {
     earlier = change_of(50_000 + n, 60_000 + n)
-    history.append("i", history.prepare("i", earlier), earlier)
+    history.append("i", history.prepare("i", NewRow { change: earlier }), earlier)
   }
 
   // There's no count to go by, and none is needed.
@@ -176,9 +174,7 @@ test "a change, a repeat and a refusal read little of the entries and the histor
     change_of(10, 20_015),
     change_of(5, 6),
   ] {
-    size = bytes_read_by(() => {
-      _ = opened.change(change) catch Refusal(_) {}
-    })
+    size = bytes_read_by(() => { _ = answer_to(opened, :exact(change)) })
 
     expect size < history.size("i") / 3
   }

@@ -23,6 +23,9 @@ fn any_note_bucket_of(entry: Entry) -> Bucket { bucket_of(entry.without_note()) 
 // How a command named the entry that it changes.
 pub type Naming = exact | any_note
 
+// A change that's on its way to the history. Its naming decides which of the lookup's files get it.
+pub data NewRow { change: Change, naming: Naming = :exact }
+
 // One of the files, by its name inside the index's folder.
 type Log { name: Text, path: Path }
 
@@ -117,17 +120,17 @@ pub data Mark { history_size: Size, bucket: Bucket, bucket_size: Size, any_note:
 
 pub data BucketEnd { bucket: Bucket, size: Size }
 
-// Returns where this change's row will go. Those files durably exist afterward.
-pub fn prepare(folder: Path, change: Change, naming: Naming = :exact) -> Mark {
+// Returns where this row will go. Those files durably exist afterward.
+pub fn prepare(folder: Path, row: NewRow) -> Mark {
   io.make_folders(lookup_path(folder))
-  bucket = bucket_of(change.entry)
+  bucket = bucket_of(row.change.entry)
   Mark {
     history_size: main_log(folder).prepare(),
     bucket,
     bucket_size: bucket_log(folder, bucket).prepare(),
-    any_note: match naming {
+    any_note: match row.naming {
       :exact => none
-      :any_note => prepare_any_note(folder, any_note_bucket_of(change.entry))
+      :any_note => prepare_any_note(folder, any_note_bucket_of(row.change.entry))
     },
   }
 }

@@ -1,10 +1,10 @@
 import system { FakeDisk }
-import ./samples { change_of, lay_out, numbered, tenfold }
+import ./samples { change_of, lay_out, make_change, numbered, tenfold }
 
 with Fs, Disk, FileInfo, FileControl = FakeDisk.new()
 
 fn add(change: Change, naming: Naming = :exact) {
-  append("i", prepare("i", change, naming), change)
+  append("i", prepare("i", NewRow { change, naming }), change)
 }
 
 fn all_changes() -> List<Change> {
@@ -44,7 +44,7 @@ test "rewinding takes back a row, and only that" {
   first = Change { entry: numbered(1) }
   second = Change { entry: numbered(1), corrected: numbered(2) }
   add(first)
-  mark = prepare("i", second)
+  mark = prepare("i", NewRow { change: second })
   append("i", mark, second)
   rewind("i", mark)
   expect all_changes() == [first] and latest("i", numbered(1)) == first
@@ -53,11 +53,11 @@ test "rewinding takes back a row, and only that" {
 test "a history that's cut in mid-line is neither read nor added to" {
   change = Change { entry: numbered(1) }
   add(change)
-  mark = prepare("i", change)
+  mark = prepare("i", NewRow { change })
   whole = io.read("i/history.txt")
   io.save("i/history.txt", whole[..each(1..whole.size)])
   expect all_changes() fails Damage { .. }
-  expect prepare("i", change) fails Damage { .. }
+  expect prepare("i", NewRow { change }) fails Damage { .. }
   expect rewind("i", mark) fails Damage { .. }
 }
 
@@ -83,7 +83,7 @@ test "a change that's made with --any-note is also found by its entry's other fo
 test "rewinding takes back the extra row for --any-note too" {
   (first, second) = (withdrawal(1, "p. 7"), withdrawal(1, "p. 8"))
   add(first, :any_note)
-  mark = prepare("i", second, :any_note)
+  mark = prepare("i", NewRow { change: second, naming: :any_note })
   append("i", mark, second)
   rewind("i", mark)
   expect made_with_any_note("i", numbered(1)) == [first]
@@ -108,14 +108,14 @@ test "a check notices a row for --any-note that's made up, misplaced, repeated o
 
 test "a change that's made or interrupted while the history is printed is no damage" {
   opened = lay_out(64, slot => slot < 10, tenfold)
-  _ = opened.change(change_of(20, none))
+  _ = make_change(opened, :exact(change_of(20, none)))
   _ = opened.add(samples.line_of(20))
   later = change_of(each(20, 30), none)
   is_interrupted = each(false, true)
   var printed = List<Change>()
   opened.each_change(change => {
     printed.push(change)
-    if is_interrupted { add(later, :any_note) } else { _ = opened.change(later) }
+    if is_interrupted { add(later, :any_note) } else { _ = make_change(opened, :exact(later)) }
   })
 
   expect printed == [change_of(20, none)]

@@ -7,13 +7,13 @@ import ./change { Change }
 import ./changing { Effect }
 import ./contents
 import ./filing { Filing }
-import ./history
+import ./history { NewRow }
 import ./insertion { Outcome }
 import ./layout { Stretch }
 import ./memory { Memory }
 import ./names { Variants }
 import ./problems { Damage, Refusal }
-import ./request { Request }
+import ./request { Instruction }
 import ./respreading { MaxMoves }
 import ./slots { Header, Slots }
 import ./undo
@@ -175,25 +175,30 @@ pub fn Index.add(self, line: Str, max_moves: MaxMoves = respreading.moves_per_sh
   @writing((edit file) => insertion.insert(@folder, edit file, line, max_moves))
 }
 
-// Makes a change, unless it's a repeat or is refused. If this returns, the change is durable.
+// Makes a change, unless it's a repeat or is refused. If this returns, the change is durable. The
+// changes of a list share one `memory`, and any other starts with a new one.
 pub fn Index.change(
   self,
-  change: Change,
-  max_moves: MaxMoves = respreading.moves_per_shuffle,
-) -> Effect {
-  var memory = Memory.new()
-  @change_with(change, edit memory, max_moves)
-}
-
-// The same, for one of a series of changes that share a memory of the blanks.
-pub fn Index.change_with(
-  self,
-  change: Change,
+  instruction: Instruction,
   edit memory: Memory,
   max_moves: MaxMoves = respreading.moves_per_shuffle,
 ) -> Effect {
-  claim before changing.make(_, _, filing, made, _, _) {
-    made == change and identical(filing, @filing) and undo.recover returned _
+  claim before any_note.resolve(_, _, filing, request) {
+    instruction == :any_note(request) and identical(filing, @filing) and undo.recover returned _
+  }
+
+  claim before changing.make(_, _, filing, row, _) {
+    identical(filing, @filing) and undo.recover returned _ and match instruction {
+      :exact(change) => row == NewRow { change, naming: :exact }
+      :any_note(_) => last any_note.resolve returned change
+        and row == NewRow { change, naming: :any_note }
+    }
+  }
+
+  // With --any-note, the entry is found in the turn that changes it, so no other run can change its
+  // note or add a namesake in between.
+  claim before changing.make(_, _, _, _, _) {
+    instruction is :exact(_) or after io.lock returned _ { any_note.resolve returned _ }
   }
 
   claim if succeeds {
@@ -207,7 +212,8 @@ pub fn Index.change_with(
   loop {
     made = @writing((edit file) => {
       memory.recall(edit file)
-      effect = changing.make(@folder, edit file, @filing, change, :exact, max_moves)
+      row = @row_for(edit file, instruction)
+      effect = changing.make(@folder, edit file, @filing, row, max_moves)
       memory.keep(@folder, file)
       effect
     })
@@ -216,39 +222,12 @@ pub fn Index.change_with(
   }
 }
 
-// The same, for the entry that has the request's four fields. It's found in the turn that changes
-// it, so no other run can change its note or add a namesake in between.
-pub fn Index.change_any_note(
-  self,
-  request: Request,
-  max_moves: MaxMoves = respreading.moves_per_shuffle,
-) -> Effect {
-  claim before any_note.resolve(_, _, filing, asked) {
-    asked == request and identical(filing, @filing) and undo.recover returned _
-  }
-
-  claim before changing.make(_, _, filing, made, _, _) {
-    identical(filing, @filing) and last any_note.resolve returned change and made == change
-  }
-
-  // It's been resolved since the latest turn began.
-  claim before changing.make(_, _, _, _, _, _) {
-    after io.lock returned _ { any_note.resolve returned _ }
-  }
-
-  claim if succeeds {
-    last changing.make returned some(effect) and effect == result
-  }
-
-  claim if succeeds { io.sync(@folder) returned _ and undo.is_settled() }
-
-  loop {
-    made = @writing((edit file) => {
-      change = any_note.resolve(@folder, edit file, @filing, request)
-      changing.make(@folder, edit file, @filing, change, :any_note, max_moves)
-    })
-
-    if made is some(effect) { return effect }
+fn Index.row_for(self, edit file: Slots, instruction: Instruction) -> NewRow {
+  match instruction {
+    :exact(change) => NewRow { change, naming: :exact }
+    :any_note(request) => {
+      NewRow { change: any_note.resolve(@folder, edit file, @filing, request), naming: :any_note }
+    }
   }
 }
 

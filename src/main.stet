@@ -4,7 +4,6 @@ import io
 import system
 import tasks
 import ./audit
-import ./change { Change }
 import ./changing { Effect }
 import ./contents
 import ./entry { Entry }
@@ -16,7 +15,7 @@ import ./memory { Memory }
 import ./names { Variants }
 import ./problems { Damage, Refusal }
 import ./proofreading { Listed }
-import ./request { NewFields, Request }
+import ./request { Instruction, NewFields, Request }
 import ./rows { refusal_at }
 import ./search
 import ./slots { line_number }
@@ -66,16 +65,10 @@ claim before acknowledge(outcome) {
 }
 
 // The same goes for a change.
-claim before acknowledge_change(change, effect) {
-  last Index.change_with(_, change, _, _) returned made
+claim before acknowledge_change(instruction, effect) {
+  last Index.change(_, instruction, _, _) returned made
     and made == effect
-    and Index.change_with never failed
-}
-
-claim before acknowledge_request(request, effect) {
-  last Index.change_any_note(_, request, _) returned made
-    and made == effect
-    and Index.change_any_note never failed
+    and Index.change never failed
 }
 
 // Keeps a surname index of baptisms, as a sorted text file in the folder INDEX.
@@ -160,12 +153,13 @@ fn Baptism.entry(self) -> Entry {
   Entry { date, surname, forename, parish, note }
 }
 
-fn Withdraw.request(self) -> Request {
+fn Withdraw.instruction(self) -> Instruction {
   Withdraw { date, surname, forename, parish, .. } = self
-  Request { date, surname, forename, parish }
+  request = Request { date, surname, forename, parish }
+  if @any_note { :any_note(request) } else { :exact(request.change(@note else "")) }
 }
 
-fn Correct.request(self) -> Request {
+fn Correct.instruction(self) -> Instruction {
   Correct { date, surname, forename, parish, .. } = self
   new_fields = NewFields {
     date: @to_date,
@@ -175,7 +169,8 @@ fn Correct.request(self) -> Request {
     note: @to_note,
   }
 
-  Request { date, surname, forename, parish, new_fields }
+  request = Request { date, surname, forename, parish, new_fields }
+  if @any_note { :any_note(request) } else { :exact(request.change(@note else "")) }
 }
 
 fn create(folder: Path, options: Create) {
@@ -232,16 +227,11 @@ fn acknowledge(outcome: Outcome) {
   })
 }
 
-fn change_one(folder: Path, request: Request, note: Text?, is_any_note: Bool) {
-  claim never uses Stdout except [acknowledge_change, acknowledge_request]
+fn change_one(folder: Path, instruction: Instruction) {
+  claim never uses Stdout except [acknowledge_change]
 
-  opened = Index.open(folder)
-  if is_any_note {
-    acknowledge_request(request, opened.change_any_note(request))
-  } else {
-    change = request.change(note else "")
-    acknowledge_change(change, opened.change(change))
-  }
+  var memory = Memory.new()
+  acknowledge_change(instruction, Index.open(folder).change(instruction, edit memory))
 }
 
 // A run that's waiting for the lock tries it about once a millisecond, and would seldom hit the
@@ -254,7 +244,7 @@ fn change_rows(folder: Path, list: Path?) {
   claim never uses Stdout except [acknowledge_change]
 
   // Nothing is changed until the whole list has been accepted.
-  claim before changing.make(_, _, _, _, _, _) { proofreading.read_list returned _ }
+  claim before changing.make(_, _, _, _, _) { proofreading.read_list returned _ }
 
   opened = Index.open(folder)
   listed = proofreading.read_list(opened, list)
@@ -265,31 +255,24 @@ fn change_rows(folder: Path, list: Path?) {
       paused_at = Clock.monotonic()
     }
 
-    effect = opened.change_with(change, edit memory) catch Refusal(refusal) {
+    instruction = Instruction.exact(change)
+    effect = opened.change(instruction, edit memory) catch Refusal(refusal) {
       fail refusal_at(
         row_number,
         "{refusal.message}, after another run's work. Earlier rows are done",
       )
     }
 
-    acknowledge_change(change, effect)
+    acknowledge_change(instruction, effect)
   }
 }
 
-fn acknowledge_change(change: Change, effect: Effect) {
-  io.write_stdout(change_report(effect, is_withdrawal: change.corrected is none))
-}
-
-fn acknowledge_request(request: Request, effect: Effect) {
-  io.write_stdout(change_report(effect, is_withdrawal: request.new_fields is none))
-}
-
-fn change_report(effect: Effect, is_withdrawal: Bool) -> Text {
-  done = if is_withdrawal { "withdrawn" } else { "corrected" }
-  match effect {
+fn acknowledge_change(instruction: Instruction, effect: Effect) {
+  done = if instruction.is_withdrawal() { "withdrawn" } else { "corrected" }
+  io.write_stdout(match effect {
     :made => "{done}\n"
     :already_made => "already {done}\n"
-  }
+  })
 }
 
 fn print_history(folder: Path) {
@@ -320,12 +303,8 @@ fn run(command: Command) {
     :create(folder, options) => create(folder.path(), options)
     :add(folder, options) => add(folder.path(), options)
     :add_rows(folder, rows) => add_rows(folder.path(), rows.path())
-    :withdraw(folder, options) => {
-      change_one(folder.path(), options.request(), options.note, options.any_note)
-    }
-    :correct(folder, options) => {
-      change_one(folder.path(), options.request(), options.note, options.any_note)
-    }
+    :withdraw(folder, options) => change_one(folder.path(), options.instruction())
+    :correct(folder, options) => change_one(folder.path(), options.instruction())
     :change_rows(folder, rows) => change_rows(folder.path(), rows.path())
     :history(folder) => print_history(folder.path())
     :find(folder, options) => find(folder.path(), options)

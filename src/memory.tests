@@ -5,7 +5,7 @@ import tasks
 import ./change { Change }
 import ./index { Index }
 import ./problems { Refusal }
-import ./samples { change_of, lay_out, line_of }
+import ./samples { answer_to, change_of, lay_out, line_of, make_change }
 
 with Fs, Disk, FileInfo, FileControl = FakeDisk.new()
 
@@ -15,12 +15,7 @@ fn top_heavy(folder: Path, count: Size) -> Index {
 }
 
 fn answer(opened: Index, change: Change, edit memory: Memory) -> Text {
-  "{opened.change_with(change, edit memory).name}" catch Refusal(refusal) { refusal.message }
-}
-
-fn fresh_answer(opened: Index, change: Change) -> Text {
-  var memory = Memory.new()
-  answer(opened, change, edit memory)
+  "{opened.change(:exact(change), edit memory).name}" catch Refusal(refusal) { refusal.message }
 }
 
 // Some belong before the entries, some among the last of them, and some among the blanks.
@@ -37,7 +32,7 @@ fn drawn(from: Number, to: Number?) -> Change { change_of(numbers[from], to.map(
 fn Work.run(self, opened: Index) {
   match self {
     :add(n) => _ = opened.add(line_of(numbers[n]))
-    :change(from, to) => _ = fresh_answer(opened, drawn(from, to))
+    :change(from, to) => _ = answer_to(opened, :exact(drawn(from, to)))
     :interrupted_add(n, line_count) => {
       Fs.max_file_size = 64 * Int(line_count)
       _ = opened.add(line_of(numbers[n]), max_moves: 1) catch _ {}
@@ -52,7 +47,7 @@ test "whatever other runs do in between, remembering the blanks changes no answe
   last = change_of(999, none)
   for opened in [listed, plain] {
     _ = opened.add(line_of(999))
-    _ = opened.change(last)
+    _ = make_change(opened, :exact(last))
   }
 
   for Step { work, hints, from, to, is_only_vetted } in steps {
@@ -66,7 +61,7 @@ test "whatever other runs do in between, remembering the blanks changes no answe
       var fresh = Memory.new()
       expect verdict(listed, change, edit memory) == verdict(plain, change, edit fresh)
     } else {
-      expect answer(listed, change, edit memory) == fresh_answer(plain, change)
+      expect answer(listed, change, edit memory) == answer_to(plain, :exact(change))
       expect io.read("listed/index.txt") == io.read("plain/index.txt")
     }
   }

@@ -1,8 +1,18 @@
-// A withdrawal or a correction as a command asks for it, apart from the old entry's note.
+// A withdrawal or a correction as a command or a list asks for it.
 import ./change { Change }
 import ./entry { Entry }
 
-// A withdrawal has no `new_fields`.
+// With --any-note, the change isn't known until the old entry has been found.
+pub type Instruction = exact(Change) | any_note(Request)
+
+pub fn Instruction.is_withdrawal(self) -> Bool {
+  match self {
+    :exact(change) => change.corrected is none
+    :any_note(request) => request.new_fields is none
+  }
+}
+
+// All that a command says, apart from the old entry's note. A withdrawal has no `new_fields`.
 pub data Request {
   date: Text,
   surname: Text,

@@ -2,10 +2,14 @@
 import io
 import ./activity { Activity }
 import ./change { Change }
+import ./changing { Effect }
 import ./entry { Entry }
 import ./index { Index }
+import ./memory { Memory }
 import ./names { Variants }
 import ./problems { Refusal }
+import ./request { Instruction }
+import ./respreading { MaxMoves }
 import ./slots { Header }
 
 pub const width = 64
@@ -53,6 +57,25 @@ pub fn file_slots() -> List<Text> {
 }
 
 pub fn entries(lines: [Text]) -> List<Text> { lines.filter(line => line != "") }
+
+// Makes a change as a single command does.
+pub fn make_change(
+  opened: Index,
+  instruction: Instruction,
+  max_moves: MaxMoves = respreading.moves_per_shuffle,
+) -> Effect {
+  var memory = Memory.new()
+  opened.change(instruction, edit memory, max_moves)
+}
+
+// The same, but this returns the effect's name or the refusal's message.
+pub fn answer_to(
+  opened: Index,
+  instruction: Instruction,
+  max_moves: MaxMoves = respreading.moves_per_shuffle,
+) -> Text {
+  "{make_change(opened, instruction, max_moves).name}" catch Refusal(refusal) { refusal.message }
+}
 
 pub fn history_of(opened: Index) -> List<Change> {
   var changes = List<Change>()

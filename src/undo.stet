@@ -6,8 +6,7 @@
 // whose record covers its row in the history too.
 import io
 import json { Json }
-import ./change { Change }
-import ./history { Mark, Naming }
+import ./history { Mark, NewRow }
 import ./layout { Stretch }
 import ./problems { Damage }
 import ./slots { Header, Placed, Slots }
@@ -114,8 +113,7 @@ pub fn shuffle_with_row(
   edit file: Slots,
   stretch: Stretch,
   changes: [Placed],
-  row: Change,
-  naming: Naming = :exact,
+  row: NewRow,
 ) {
   proved require every change in changes { stretch.has(change.slot) }
 
@@ -145,7 +143,7 @@ pub fn shuffle_with_row(
   }
 
   claim before history.append(_, mark, appended) {
-    appended == row and any save_record(_, record) returned _ { record.history_end == mark }
+    appended == row.change and any save_record(_, record) returned _ { record.history_end == mark }
   }
 
   // The row is added once, and is on the disk before the record is removed.
@@ -155,11 +153,11 @@ pub fn shuffle_with_row(
 
   old_slots = changes.map(change => Placed { slot: change.slot, line: file.read(change.slot) })
   prove every i, change in changes { old_slots[i].slot == change.slot }
-  history_end = history.prepare(folder, row, naming)
+  history_end = history.prepare(folder, row)
 
   // allow(slow-guard): as in `shuffle`.
   save_record(folder, Record { header: file.header, stretch, old_slots, history_end })
-  history.append(folder, history_end, row)
+  history.append(folder, history_end, row.change)
   finish(folder, edit file, stretch, changes)
 }
 
