@@ -115,10 +115,12 @@ pub fn make(
   }
 
   // A change that's made has its row added to the history, once. Nothing else adds one.
-  claim undo.shuffle_with_row.calls.size <= 1
-  claim before undo.shuffle_with_row(_, _, _, changes, added) { added == row and changes.size <= 2 }
+  claim history.append.calls.size <= 1
+  claim before undo.shuffle(_, _, _, changes, added) {
+    added is none or (added == row and changes.size <= 2)
+  }
 
-  claim if succeeds { (result == :made) == (undo.shuffle_with_row returned _) }
+  claim if succeeds { (result == :made) == (history.append returned _) }
 
   // A refusal or a repeat writes nothing.
   claim never uses files except [files.read, withdraw, correct]
@@ -255,7 +257,7 @@ fn refile(folder: Path, edit file: Slots, row: NewRow, old_slot: Size, new: Plac
 
   stretch = Stretch { start: min(old_slot, new.slot), end: max(old_slot, new.slot) + 1 }
   changes = [Placed { slot: old_slot, line: "" }, new]
-  undo.shuffle_with_row(folder, edit file, stretch, changes, row)
+  undo.shuffle(folder, edit file, stretch, changes, row)
 }
 
 fn overwrite(folder: Path, edit file: Slots, row: NewRow, slot: Size, line: Str) {
@@ -266,5 +268,5 @@ fn overwrite(folder: Path, edit file: Slots, row: NewRow, slot: Size, line: Str)
   }
 
   stretch = Stretch { start: slot, end: slot + 1 }
-  undo.shuffle_with_row(folder, edit file, stretch, [Placed { slot, line }], row)
+  undo.shuffle(folder, edit file, stretch, [Placed { slot, line }], row)
 }

@@ -67,6 +67,9 @@ pub fn insert(folder: Path, edit file: Slots, line: Str, max_moves: MaxMoves) ->
   claim never uses slots.save except [grow]
   claim never uses files except [files.read, Activity.save, undo.shuffle, slots.save]
 
+  // An addition leaves the history alone.
+  claim before undo.shuffle(_, _, _, _, row) { row is none }
+
   claim before undo.save_record(_, record) { record.old_slots.size <= 2 * max_moves + 1 }
   claim if succeeds { undo.is_settled() }
 

@@ -22,8 +22,8 @@ import ./slots { line_number }
 import ./undo
 
 // Nothing is written in place except under an undo record, and nothing else replaces the file.
-claim never uses io.File.write_at except [undo.shuffle, undo.shuffle_with_row, undo.recover]
-claim never uses history.append except [undo.shuffle_with_row]
+claim never uses io.File.write_at except [undo.shuffle, undo.recover]
+claim never uses history.append except [undo.shuffle]
 claim never uses history.rewind except [undo.recover]
 claim never uses slots.save except [index.create, insertion.insert, changing.make]
 

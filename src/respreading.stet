@@ -26,8 +26,8 @@ pub fn respread(
     (old file).is_within(survey.stretch, at, bytes.size)
   }
 
-  claim before undo.shuffle(_, _, recorded, _) { recorded == survey.stretch }
-  claim before undo.shuffle(_, _, _, changes) { changes.size <= 2 * max_moves + 1 }
+  claim before undo.shuffle(_, _, recorded, _, row) { recorded == survey.stretch and row is none }
+  claim before undo.shuffle(_, _, _, changes, _) { changes.size <= 2 * max_moves + 1 }
   claim before undo.save_record(_, record) { record.old_slots.size <= 2 * max_moves + 1 }
   claim file.header == old file.header
   claim never uses files except [files.read, undo.shuffle]
@@ -168,7 +168,7 @@ fn shuffle(folder: Path, edit file: Slots, stretch: Stretch, changes: Map<Size, 
   proved require every slot, _ in changes { stretch.has(slot) }
   claim file.header == old file.header
   claim if succeeds { undo.is_settled() }
-  claim before undo.shuffle(_, _, recorded, listed) {
+  claim before undo.shuffle(_, _, recorded, listed, _) {
     recorded == stretch and listed.size == changes.size
   }
 

@@ -70,52 +70,21 @@ pub proof fn recovery_restores(original: [Text], old_slots: [Placed], torn: [Tex
   claim after == original
 }
 
-// The changes are durable when this returns. After a failure, `recover` has to run before the file
-// is used again.
-pub fn shuffle(folder: Path, edit file: Slots, stretch: Stretch, changes: [Placed]) {
-  proved require every change in changes { stretch.has(change.slot) }
-
-  claim before io.File.write_at(_, at, bytes) { (old file).is_within(stretch, at, bytes.size) }
-
-  claim if succeeds { is_settled() }
-  claim file.header == old file.header
-  claim every found: List<Text> {
-    if succeeds and file.began_as(found) {
-      is_applied(file.lines(found), (old file).lines(found), changes)
-    }
-  }
-
-  // The record holds what its slots held.
-  claim before save_record(_, record) {
-    record.header == old file.header and every found: List<Text> {
-      if (old file).began_as(found) { holds_all((old file).lines(found), record.old_slots) }
-    }
-  }
-
-  // No slot is written until a record of this stretch that lists it has been saved.
-  claim before Slots.write(_, slot, _) {
-    any save_record(_, record) returned _ {
-      record.stretch == stretch and record.old_slots.any(old_slot => old_slot.slot == slot)
-    }
-  }
-
-  old_slots = changes.map(change => Placed { slot: change.slot, line: file.read(change.slot) })
-  prove every i, change in changes { old_slots[i].slot == change.slot }
-
-  // allow(slow-guard): a record is small, and one that recovery would refuse must never be saved.
-  save_record(folder, Record { header: file.header, stretch, old_slots })
-  finish(folder, edit file, stretch, changes)
-}
-
-// A shuffle that also adds a row to the history, so that both happen or neither does.
-pub fn shuffle_with_row(
+// The changes are durable when this returns. With a row, it adds that to the history too, so that
+// both happen or neither does. After a failure, `recover` has to run before the file is used again.
+pub fn shuffle(
   folder: Path,
   edit file: Slots,
   stretch: Stretch,
   changes: [Placed],
-  row: NewRow,
+  row: NewRow? = none,
 ) {
   proved require every change in changes { stretch.has(change.slot) }
+
+  // A row is the only thing that's written outside the stretch.
+  claim before io.File.write_at(_, at, bytes) {
+    row is not none or (old file).is_within(stretch, at, bytes.size)
+  }
 
   claim if succeeds { is_settled() }
   claim file.header == old file.header
@@ -125,11 +94,11 @@ pub fn shuffle_with_row(
     }
   }
 
-  // The record holds what its slots held, and where the history ended.
+  // The record holds what its slots held and, with a row, where the history ended.
   claim before save_record(_, record) {
     record.header == old file.header
       and record.old_slots.size == changes.size
-      and (last history.prepare returned mark and record.history_end == mark)
+      and (row is none or (last history.prepare returned mark and record.history_end == mark))
       and every found: List<Text> {
         if (old file).began_as(found) { holds_all((old file).lines(found), record.old_slots) }
       }
@@ -138,26 +107,28 @@ pub fn shuffle_with_row(
   // Neither a slot nor the row is written until a record that covers it has been saved.
   claim before Slots.write(_, slot, _) {
     any save_record(_, record) returned _ {
-      record.old_slots.any(old_slot => old_slot.slot == slot)
+      record.stretch == stretch and record.old_slots.any(old_slot => old_slot.slot == slot)
     }
   }
 
   claim before history.append(_, mark, appended) {
-    appended == row.change and any save_record(_, record) returned _ { record.history_end == mark }
+    appended == row?.change and any save_record(_, record) returned _ { record.history_end == mark }
   }
 
   // The row is added once, and is on the disk before the record is removed.
   claim history.append.calls.size <= 1
-  claim before io.remove(_, _) { history.append returned _ }
-  claim if succeeds { history.append returned _ }
+  claim before io.remove(_, _) { row is none or history.append returned _ }
+  claim if succeeds { row is none or history.append returned _ }
+  claim if row is none { history.prepare never called and history.append never called }
 
   old_slots = changes.map(change => Placed { slot: change.slot, line: file.read(change.slot) })
   prove every i, change in changes { old_slots[i].slot == change.slot }
-  history_end = history.prepare(folder, row)
+  var history_end: Mark? = none
+  if row is some(added) { history_end = history.prepare(folder, added) }
 
-  // allow(slow-guard): as in `shuffle`.
+  // allow(slow-guard): a record is small, and one that recovery would refuse must never be saved.
   save_record(folder, Record { header: file.header, stretch, old_slots, history_end })
-  history.append(folder, history_end, row.change)
+  if row is some(added) and history_end is some(mark) { history.append(folder, mark, added.change) }
   finish(folder, edit file, stretch, changes)
 }
 

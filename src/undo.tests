@@ -72,7 +72,7 @@ fn withdrawal(note: Str) -> Change {
 fn withdraw(slot: Size, change: Change) {
   var file = open()
   stretch = Stretch { start: slot, end: slot + 1 }
-  shuffle_with_row("i", edit file, stretch, [Placed { slot, line: "" }], NewRow { change })
+  shuffle("i", edit file, stretch, [Placed { slot, line: "" }], NewRow { change })
 }
 
 test "a shuffle and its row are both there or both undone, wherever they're cut off" {
