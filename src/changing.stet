@@ -227,13 +227,13 @@ fn correct(
   match way {
     :blank(slot) => refile(folder, edit file, row, old_slot, Placed { slot, line: new_line })
     :respread(survey) => {
-      slot = respread(folder, edit file, survey, "", max_moves)
+      slot = respread(folder, edit file, survey, new_line: none, max_moves: max_moves)
       :filed(moved_to) =
         file.locate(old_line) else fail slots.damage_at(old_slot, "is out of order")
       refile(folder, edit file, row, moved_to, Placed { slot, line: new_line })
     }
     :grow(survey) => {
-      _ = insertion.grow(folder, file, survey, "")
+      _ = insertion.grow(folder, file, survey, new_line: none)
       return none
     }
   }

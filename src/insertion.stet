@@ -124,16 +124,31 @@ fn fill_blank(folder: Path, edit file: Slots, slot: Size, line: Str) -> Outcome 
   Outcome { slot, work: :used_blank }
 }
 
-// Writes a larger file beside the old one and renames it, which needs no undo record. To make room
-// and file nothing, pass a blank line.
-pub fn grow(folder: Path, file: Slots, survey: Survey, line: Str) -> Outcome {
+// Writes a larger file beside the old one and renames it, which needs no undo record. It has a slot
+// for the line that was surveyed for, which holds `new_line` if that's given, and is otherwise
+// blank.
+pub fn grow(folder: Path, file: Slots, survey: Survey, new_line: Str?) -> Outcome {
   claim every found: List<Text> {
     before = file.lines(found)
     if succeeds
+        and new_line is some(line)
         and file.began_as(found)
-        and survey.takes(before, line)
+        and survey.is_for(before, line)
         and survey.stretch == file.all() {
       any slots.save(_, _, _, _) returned saved { is_filed(saved, before, line, result.slot) }
+    }
+  }
+
+  claim every found: List<Text> {
+    before = file.lines(found)
+    if succeeds
+        and new_line is none
+        and file.began_as(found)
+        and survey.describes(before)
+        and survey.stretch == file.all() {
+      any slots.save(_, _, _, _) returned saved {
+        contents.has_just(saved, before) and saved.get(result.slot) == ""
+      }
     }
   }
 
@@ -148,29 +163,46 @@ pub fn grow(folder: Path, file: Slots, survey: Survey, line: Str) -> Outcome {
 
   slot_count = layout.slot_count_for(survey.count())
   places = layout.spread(Stretch { start: 0, end: slot_count }, survey.is_busy)
+  in_new_slot = new_line else ""
   _saved = slots.save(slots.path_in(folder), Header { ..file.header, slot_count }, places, rank => {
-    if rank == survey.new_rank { return line }
+    if rank == survey.new_rank { return in_new_slot }
     file.read(survey.places[if rank < survey.new_rank { rank } else { rank - 1 }])
   })
 
   prove every found: List<Text> {
     before = file.lines(found)
-    if file.began_as(found) and survey.takes(before, line) {
+    if file.began_as(found) and survey.describes(before) {
       every slots.ask_for(rank, _) returned given {
-        rank < places.size and given == survey.entries(before, line)[rank]
+        rank < places.size and given == survey.entries(before, in_new_slot)[rank]
       }
     }
   }
 
   prove every found: List<Text> {
     before = file.lines(found)
-    if file.began_as(found) and survey.takes(before, line) and survey.stretch == file.all() {
-      is_filed(_saved, before, line, places[survey.new_rank])
+    if file.began_as(found)
+        and survey.is_for(before, in_new_slot)
+        and survey.stretch == file.all() {
+      is_filed(_saved, before, in_new_slot, places[survey.new_rank])
     }
   } by {
     before = file.lines(found)
-    room.survey_lists_entries(survey, before, line)
-    contents.laying_out(_saved, places, survey.entries(before, line), before + [line])
+    room.survey_lists_entries(survey, before, in_new_slot)
+    contents.laying_out(_saved, places, survey.entries(before, in_new_slot), before + [in_new_slot])
+  }
+
+  prove every found: List<Text> {
+    before = file.lines(found)
+    if new_line is none
+        and file.began_as(found)
+        and survey.describes(before)
+        and survey.stretch == file.all() {
+      contents.has_just(_saved, before) and _saved.get(places[survey.new_rank]) == ""
+    }
+  } by {
+    before = file.lines(found)
+    room.survey_lists_old_entries(survey, before)
+    contents.laying_out(_saved, places, survey.entries(before, ""), before)
   }
 
   Outcome { slot: places[survey.new_rank], work: :grew(slot_count) }

@@ -11,14 +11,14 @@ import ./undo
 pub const moves_per_shuffle = 256
 pub type MaxMoves = Int where 1 <= it <= moves_per_shuffle
 
-// Returns the new line's slot. That line goes in with the last shuffle. If an earlier one is
-// interrupted, the stretch is left partly respread, which is as good a file as any. To make
-// room and file nothing, pass a blank line.
+// Makes room for the line that was surveyed for, and returns its slot. If `new_line` is given, it
+// goes in with the last shuffle, and otherwise that slot is left blank. If an earlier shuffle is
+// interrupted, the stretch is left partly respread, which is as good a file as any.
 pub fn respread(
   folder: Path,
   edit file: Slots,
   survey: Survey,
-  line: Str,
+  new_line: Str?,
   max_moves: MaxMoves,
 ) -> Size {
   // Every byte that's written is in the stretch that's recorded.
@@ -36,16 +36,19 @@ pub fn respread(
   // It ends with the entries that it began with and the new one, each once and in order.
   claim every found: List<Text> {
     before = (old file).lines(found)
-    if succeeds and file.began_as(found) and survey.is_for(before, line) {
+    if succeeds
+        and new_line is some(line)
+        and file.began_as(found)
+        and survey.is_for(before, line) {
       is_filed(file.lines(found), before, line, result)
     }
   }
 
-  // Given a blank line, it ends with the same entries, and a blank where the surveyed line belongs.
+  // With no new line, it ends with the same entries, and a blank where the surveyed line belongs.
   claim every found: List<Text> {
     before = (old file).lines(found)
     every coming: Text {
-      if succeeds and line == "" and file.began_as(found) and survey.is_for(before, coming) {
+      if succeeds and new_line is none and file.began_as(found) and survey.is_for(before, coming) {
         contents.has_room_for(file.lines(found), before, coming, result)
       }
     }
@@ -92,41 +95,35 @@ pub fn respread(
     move_count += 1
   }
 
-  spec moves_only = changes
-  changes[new_slot] = line
-  prove every found: List<Text> {
-    before = original.lines(found)
-    if file.began_as(found) and survey.is_for(before, line) {
-      is_filed(with_changes(file.lines(found), changes), before, line, new_slot)
-    }
-  } by {
-    before = original.lines(found)
-    moved = with_changes(file.lines(found), moves_only)
-    contents.moving_keeps_place(
-      moved, before, stretch, survey.places, planned, survey.at, new_slot, line,
-    )
-    contents.filling_a_blank(moved, before, new_slot, line)
-    prove with_changes(file.lines(found), changes) == moved.with_item_at(new_slot, line)
-  }
-
+  // Once the waiting moves are made, the new slot is a blank in the right place.
   prove every found: List<Text> {
     every coming: Text {
-      if line == "" and file.began_as(found) and survey.is_for(original.lines(found), coming) {
-        contents.has_room_for(
-          with_changes(file.lines(found), changes),
-          original.lines(found),
-          coming,
-          new_slot,
-        )
+      before = original.lines(found)
+      if file.began_as(found) and survey.is_for(before, coming) {
+        contents.has_room_for(with_changes(file.lines(found), changes), before, coming, new_slot)
       }
     }
   } by {
     before = original.lines(found)
-    moved = with_changes(file.lines(found), moves_only)
+    moved = with_changes(file.lines(found), changes)
     contents.moving_keeps_place(
       moved, before, stretch, survey.places, planned, survey.at, new_slot, coming,
     )
-    prove with_changes(file.lines(found), changes) == moved
+  }
+
+  if new_line is some(line) {
+    spec moves_only = changes
+    changes[new_slot] = line
+    prove every found: List<Text> {
+      before = original.lines(found)
+      if file.began_as(found) and survey.is_for(before, line) {
+        is_filed(with_changes(file.lines(found), changes), before, line, new_slot)
+      }
+    } by {
+      moved = with_changes(file.lines(found), moves_only)
+      contents.filling_a_blank(moved, original.lines(found), new_slot, line)
+      prove with_changes(file.lines(found), changes) == moved.with_item_at(new_slot, line)
+    }
   }
 
   shuffle(folder, edit file, stretch, changes)

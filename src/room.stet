@@ -31,11 +31,6 @@ pub spec fn Survey.is_for(self, lines: [Text], line: Str) -> Bool {
   has_entries_at(lines, @stretch, @places) and belongs_at(lines, @at, line)
 }
 
-// The same, or else the line is a blank, which may go anywhere.
-pub spec fn Survey.takes(self, lines: [Text], line: Str) -> Bool {
-  @is_for(lines, line) or (line == "" and @describes(lines))
-}
-
 // The stretch's entries in order, with the new line among them.
 pub spec fn Survey.entries(self, lines: [Text], line: Text) -> [Text] {
   opaque
@@ -55,9 +50,16 @@ pub spec fn Survey.entries(self, lines: [Text], line: Text) -> [Text] {
   others[..@new_rank] + [line] + others[@new_rank..]
 }
 
+// A survey of the whole file lists all of its entries, and the new line.
 pub proof fn survey_lists_entries(survey: Survey, lines: [Text], line: Text) {
-  require survey.takes(lines, line), survey.stretch.start == 0, survey.stretch.end == lines.size
+  require survey.is_for(lines, line), survey.stretch.start == 0, survey.stretch.end == lines.size
   claim contents.has_just(survey.entries(lines, line), lines + [line])
+}
+
+// With a blank slot in the new line's place, it lists just the entries.
+pub proof fn survey_lists_old_entries(survey: Survey, lines: [Text]) {
+  require survey.describes(lines), survey.stretch.start == 0, survey.stretch.end == lines.size
+  claim contents.has_just(survey.entries(lines, ""), lines)
 }
 
 // Returns a slot in `stretch` for the new line, and one for each of the others.
