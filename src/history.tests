@@ -27,7 +27,7 @@ test "a row is in history.txt, and in the lookup under its old entry's checksum"
 test "the latest change is that of the same entry, whatever shares its file" {
   other = List
       .filled_by(20_000, n => numbered(n + 2))
-      .first_where(entry => bucket_of(entry) == bucket_of(numbered(1)))
+      .first_where(entry => LookupFile.of(entry, :exact) == LookupFile.of(numbered(1), :exact))
     else panic("one does")
   changes: List<Change> = [
     Change { entry: numbered(1) },
@@ -66,7 +66,9 @@ fn withdrawal(n: Int, note: Str) -> Change { Change { entry: Entry { ..numbered(
 test "a change that's made with --any-note is also found by its entry's other four fields" {
   other = List
       .filled_by(20_000, n => n + 2)
-      .first_where(n => any_note_bucket_of(numbered(n)) == any_note_bucket_of(numbered(1)))
+      .first_where(
+        n => LookupFile.of(numbered(n), :any_note) == LookupFile.of(numbered(1), :any_note)
+      )
     else panic("one does")
   add(withdrawal(1, "p. 7"), :any_note)
   add(withdrawal(1, "p. 8"))

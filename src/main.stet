@@ -11,6 +11,7 @@ import ./filing { Filing }
 import ./history
 import ./index { Index }
 import ./insertion { Outcome }
+import ./logs
 import ./memory { Memory }
 import ./names { Variants }
 import ./problems { Damage, Refusal }
@@ -49,7 +50,7 @@ claim before slots.Slots.read_bytes(_, _, _) inside Index.reading, Index.writing
 
 // The same goes for finding where the history ends, so no row is read that may yet be taken back.
 // Only `ends_if_short` asks for a pending mark, to see whether the history has lost rows before it.
-claim before history.Log.size(_) inside Index.reading, Index.writing, Index.ends_if_short {
+claim before logs.Log.size(_) inside Index.reading, Index.writing, Index.ends_if_short {
   io.lock returned _ and after io.lock returned _ {
     undo.is_pending returned false or undo.recover returned _ or undo.pending_mark returned some(_)
   }
