@@ -1,6 +1,7 @@
 import io
 import system { FakeDisk }
 import ./activity { Activity }
+import ./history_audit
 import ./index { Index }
 import ./request { NewFields }
 import ./samples {
@@ -120,7 +121,7 @@ test "any commands leave the entries and the history that typing the notes would
     expect history_of(opened) == history_of(model.typed)
   }
 
-  history.check("i")
+  history_audit.check("i")
 }
 
 test "after a power cut at any point, repeating the command leaves the change made once" {
@@ -142,7 +143,7 @@ test "after a power cut at any point, repeating the command leaves the change ma
   Disk.restart(each(0..4))
   is_made = history_of(opened) == [change]
   expect is_made or not is_acknowledged
-  history.check("i")
+  history_audit.check("i")
   expect make_change(opened, :any_note(request)) == if is_made { :already_made } else { :made }
   expect history_of(opened) == [change]
   expect Set.of(entries_in("i")) == Set.of(change.entries()[1..] + [entry_of("Joa", "p. 7")])

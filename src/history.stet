@@ -5,14 +5,13 @@
 import io
 import ./change { Change }
 import ./entry { Entry }
-import ./logs { Log, line_of }
+import ./logs { Log }
 import ./lookup { Bucket, LookupFile, Naming }
-import ./problems { Damage }
 
 // A change that's on its way to the history. Its naming decides which of the lookup's files get it.
 pub data NewRow { change: Change, naming: Naming = :exact }
 
-fn main_log(folder: Path) -> Log { Log { name: "history.txt", path: "{folder}/history.txt" } }
+pub fn main_log(folder: Path) -> Log { Log { name: "history.txt", path: "{folder}/history.txt" } }
 
 // Where the files that get a change's row end without it. This is saved in undo records.
 pub data Mark { history_size: Size, bucket: Bucket, bucket_size: Size, any_note: BucketEnd? = none }
@@ -69,35 +68,13 @@ pub fn size(folder: Path) -> Size { main_log(folder).size() }
 
 // The size of history.txt, and of each of the lookup's files by its name. Once they've been read
 // under the lock, those bytes never change.
-pub type Ends { history_size: Size, lookup_sizes: Map<Text, Size> }
+pub type Ends { pub readonly history_size: Size, pub readonly lookup_sizes: Map<Text, Size> }
 
 pub fn ends(folder: Path) -> Ends {
   names = lookup.names(folder).filter(name => LookupFile.named(name) is not none)
   Ends {
     history_size: size(folder),
     lookup_sizes: Map.of(names, name => (name, lookup.log_named(folder, name).size())),
-  }
-}
-
-// Passes on the changes that had been made when the files had these ends, oldest first. If the
-// lookup shows that some are missing, it passes on those that are left and then fails.
-pub fn each_change<E>(folder: Path, ends: Ends, found: fn(Change) fails E | io.Error | Damage) {
-  var left = Map<List<u8>, Int>()
-  main_log(folder).each_change(ends.history_size, change => {
-    left.increment(line_of(change).bytes)
-    found(change)
-  })
-
-  // The same change can be made again, so it's not enough for the history to have it once.
-  for name, lookup_size in ends.lookup_sizes {
-    log = lookup.log_named(folder, name)
-    var copies = Map<List<u8>, Int>()
-    log.each_line(lookup_size, (_, line) => copies.increment(line))
-    if copies.any(
-      (line, count) => count > (left.get(line) else 0) and logs.parse(line) is not none
-    ) {
-      fail main_log(folder).damage("is missing a row that {log.name} has")
-    }
   }
 }
 
@@ -110,45 +87,6 @@ pub fn latest(folder: Path, entry: Entry) -> Change? {
 // oldest first.
 pub fn made_with_any_note(folder: Path, entry: Entry) -> List<Change> {
   lookup.changes_to(folder, entry, :any_note)
-}
-
-// Reads all of the history, and fails unless the lookup has the same rows in the same order. The
-// history doesn't say which were made with --any-note, so those files may have any of their rows.
-pub fn check(folder: Path) {
-  var expected = Map<LookupFile, Text>(), unmatched = Map<LookupFile, Deque<Change>>()
-  files = lookup.names(folder).filter_map(name => LookupFile.named(name))
-  for file in files {
-    if file.naming is :any_note {
-      log = file.log(folder)
-      edit changes = unmatched.get_or_insert(file, Deque())
-      log.each_change(log.size(), change => changes.push_back(change))
-    }
-  }
-
-  main_log(folder).each_change(size(folder), change => {
-    expected.get_or_insert(LookupFile.of(change.entry, :exact), "").add(line_of(change))
-    if not unmatched.is_empty()
-        and edit unmatched.get(LookupFile.of(change.entry, :any_note)) is some(changes)
-        and changes.first() == change {
-      _ = changes.pop_front()
-    }
-  })
-
-  for file in files {
-    if file.naming is :exact { _ = expected.get_or_insert(file, "") }
-  }
-
-  for file, rows in expected {
-    log = file.log(folder)
-    saved = io.read(log.path) catch io.Error { reason: :missing, .. } { [] }
-    if saved != rows.bytes { fail log.damage("doesn't agree with history.txt") }
-  }
-
-  for file, changes in unmatched {
-    if changes.size > 0 {
-      fail file.log(folder).damage("doesn't agree with history.txt")
-    }
-  }
 }
 
 // The folder has something under one of the history's names.

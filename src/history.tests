@@ -1,4 +1,7 @@
 import system { FakeDisk }
+import ./history_audit
+import ./logs { line_of }
+import ./problems { Damage }
 import ./samples { change_of, lay_out, make_change, numbered, tenfold }
 
 with Fs, Disk, FileInfo, FileControl = FakeDisk.new()
@@ -9,7 +12,7 @@ fn add(change: Change, naming: Naming = :exact) {
 
 fn all_changes() -> List<Change> {
   var changes = List<Change>()
-  each_change("i", ends("i"), change => changes.push(change))
+  history_audit.read_and_check("i", ends("i"), change => changes.push(change))
   changes
 }
 
@@ -79,7 +82,7 @@ test "a change that's made with --any-note is also found by its entry's other fo
   expect io.read_text("i/lookup/any-note-d62.txt").count("\n") == 3
   expect all_changes().size == 4
   expect latest("i", withdrawal(1, "p. 7").entry) == withdrawal(1, "p. 7")
-  check("i")
+  history_audit.check("i")
 }
 
 test "rewinding takes back the extra row for --any-note too" {
@@ -94,7 +97,7 @@ test "rewinding takes back the extra row for --any-note too" {
 test "a check notices a row for --any-note that's made up, misplaced, repeated or cut" {
   (first, second, other) = (withdrawal(1, "p. 7"), withdrawal(1, "p. 8"), withdrawal(2, ""))
   for change in [first, second, other] { add(change, :any_note) }
-  check("i")
+  history_audit.check("i")
   io.save(
     "i/lookup/any-note-d62.txt",
     each(
@@ -105,7 +108,7 @@ test "a check notices a row for --any-note that's made up, misplaced, repeated o
       first.row(),
     ),
   )
-  expect check("i") fails Damage { .. }
+  expect history_audit.check("i") fails Damage { .. }
 }
 
 test "a change that's made or interrupted while the history is printed is no damage" {
@@ -115,7 +118,7 @@ test "a change that's made or interrupted while the history is printed is no dam
   later = change_of(each(20, 30), none)
   is_interrupted = each(false, true)
   var printed = List<Change>()
-  opened.each_change(change => {
+  opened.read_history(change => {
     printed.push(change)
     if is_interrupted { add(later, :any_note) } else { _ = make_change(opened, :exact(later)) }
   })

@@ -8,6 +8,7 @@ import ./changing { Effect }
 import ./contents
 import ./filing { Filing }
 import ./history { NewRow }
+import ./history_audit
 import ./insertion { Outcome }
 import ./layout { Stretch }
 import ./memory { Memory }
@@ -240,15 +241,16 @@ pub fn Index.vet(self, change: Change, edit memory: Memory) {
   })
 }
 
-// Passes on the changes that have been made so far, oldest first. Later ones only add to the
-// history, so the lock isn't held while it's read, and a slow reader doesn't keep others waiting.
-pub fn Index.each_change<E>(self, found: fn(Change) fails E | io.Error | Damage) {
+// Passes on the changes that have been made so far, oldest first, and then fails if any have been
+// lost. Later ones only add to the history, so the lock isn't held while it's read, and a slow
+// reader doesn't keep others waiting.
+pub fn Index.read_history<E>(self, found: fn(Change) fails E | io.Error | Damage) {
   ends = @reading(_ => history.ends(@folder)) catch Damage(damage) {
-    if @ends_if_short() is some(left) { history.each_change(@folder, left, found) }
+    if @ends_if_short() is some(left) { history_audit.read_and_check(@folder, left, found) }
     fail damage
   }
 
-  history.each_change(@folder, ends, found)
+  history_audit.read_and_check(@folder, ends, found)
 }
 
 // Recovery can't get past a history that's shorter than the undo record says, but its rows can

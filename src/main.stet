@@ -9,6 +9,7 @@ import ./contents
 import ./entry { Entry }
 import ./filing { Filing }
 import ./history
+import ./history_audit
 import ./index { Index }
 import ./insertion { Outcome }
 import ./logs
@@ -26,6 +27,8 @@ import ./undo
 claim never uses io.File.write_at except [undo.shuffle, undo.recover]
 claim never uses history.append except [undo.shuffle]
 claim never uses history.rewind except [undo.recover]
+claim never uses logs.Log.append except [history.append]
+claim never uses logs.Log.rewind except [history.rewind]
 claim never uses slots.save except [index.create, insertion.insert, changing.make]
 
 claim never uses files except [
@@ -278,7 +281,7 @@ fn acknowledge_change(instruction: Instruction, effect: Effect) {
 
 fn print_history(folder: Path) {
   opened = Index.open(folder)
-  io.with_stdout(print => opened.each_change(change => print("{change.row()}\n")))
+  io.with_stdout(print => opened.read_history(change => print("{change.row()}\n")))
 }
 
 fn find(folder: Path, options: Find) {
@@ -291,7 +294,7 @@ fn find(folder: Path, options: Find) {
 fn check(folder: Path) {
   opened = Index.open(folder)
   (count, slot_count) = opened.reading(file => {
-    history.check(folder)
+    history_audit.check(folder)
     (audit.count_entries(file, opened.filing), file.header.slot_count)
   })
 

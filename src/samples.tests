@@ -79,7 +79,7 @@ pub fn answer_to(
 
 pub fn history_of(opened: Index) -> List<Change> {
   var changes = List<Change>()
-  opened.each_change(change => changes.push(change))
+  opened.read_history(change => changes.push(change))
   changes
 }
 

@@ -1,6 +1,7 @@
 import system { FakeDisk }
 import ./change { Change }
 import ./entry { Entry }
+import ./history_audit
 
 with Fs, Disk, FileInfo, FileControl = FakeDisk.new()
 
@@ -91,7 +92,7 @@ test "a shuffle and its row are both there or both undone, wherever they're cut 
   Disk.restart(each(0..6))
   open_and_recover()
   var rows = List<Change>()
-  history.each_change("i", history.ends("i"), change => rows.push(change))
+  history_audit.read_and_check("i", history.ends("i"), change => rows.push(change))
   latest = history.latest("i", second.entry)
   if is_acknowledged or used_slots() != [11, 30] {
     expect used_slots() == [30] and rows == [first, second] and latest == second
