@@ -2,7 +2,6 @@
 //
 // A change is one shuffle of at most two slots. If a correction needs room, that's made first, with
 // the old reading still filed, so a crash meanwhile leaves just the entries that there were.
-import io
 import ./activity { Activity }
 import ./change { Change }
 import ./contents { belongs_at, is_blank_in, is_changed, is_sorted }
@@ -14,6 +13,7 @@ import ./layout { Stretch }
 import ./problems { Refusal }
 import ./respreading { MaxMoves, respread }
 import ./room
+import ./saving
 import ./slots { Placed, Slots }
 import ./undo
 
@@ -110,7 +110,7 @@ pub fn make(
   claim every found: List<Text> {
     before = (old file).lines(found)
     if succeeds and result is none and file.began_as(found) and is_sorted(before) {
-      any slots.save(_, _, _, _) returned saved { contents.has_just(saved, before) }
+      any saving.save(_, _, _, _) returned saved { contents.has_just(saved, before) }
     }
   }
 
@@ -177,7 +177,7 @@ fn correct(
   claim every found: List<Text> {
     before = (old file).lines(found)
     if succeeds and result is none and file.began_as(found) and correction.suits(before) {
-      any slots.save(_, _, _, _) returned saved { contents.has_just(saved, before) }
+      any saving.save(_, _, _, _) returned saved { contents.has_just(saved, before) }
     }
   }
 
@@ -204,7 +204,7 @@ fn correct(
   claim before Slots.write(_, slot, _) { slot == correction.old_slot or Activity.save returned _ }
 
   // The file is only rewritten if it's already over 70% full, by a true count.
-  claim never uses slots.save except [insertion.grow]
+  claim never uses saving.save except [insertion.grow]
   claim before insertion.grow(_, _, survey, _) {
     10 * survey.places.size > 7 * old file.header.slot_count and every found: List<Text> {
       if (old file).began_as(found) {

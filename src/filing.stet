@@ -1,9 +1,9 @@
 // Turns what people submit into the lines of one index, or refuses it.
 import ./entry { Entry }
+import ./headers { Width }
 import ./names { Variants }
 import ./problems { Refusal }
 import ./rows
-import ./slots { Width }
 
 // What an index's lines depend on. It's chosen when the index is created, and never changes.
 pub data Filing { variants: Variants, width: Width }

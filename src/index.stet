@@ -7,6 +7,7 @@ import ./change { Change }
 import ./changing { Effect }
 import ./contents
 import ./filing { Filing }
+import ./headers { Header, Width }
 import ./history { NewRow }
 import ./history_audit
 import ./insertion { Outcome }
@@ -16,7 +17,8 @@ import ./names { Variants }
 import ./problems { Damage, Refusal }
 import ./request { Instruction }
 import ./respreading { MaxMoves }
-import ./slots { Header, Slots }
+import ./saving
+import ./slots { Slots }
 import ./undo
 
 pub type Index { folder: Path, pub readonly filing: Filing, variants_checksum: u32 }
@@ -33,19 +35,14 @@ spec fn is_free(path: Path) -> Bool {
 
 // Makes an index that holds these lines, and returns how many different ones there were. It exists
 // from the moment that index.txt does, so a creation that was interrupted can be repeated.
-pub fn create(
-  folder: Path,
-  width: slots.Width,
-  variants_text: Str,
-  take lines: List<Text>,
-) -> Size {
+pub fn create(folder: Path, width: Width, variants_text: Str, take lines: List<Text>) -> Size {
   claim if succeeds {
     any io.save_with(_, durable, _) returned _ { durable }
   }
 
   // The new file is sorted, and has each of the lines exactly once.
   claim if succeeds {
-    any slots.save(_, _, _, _) returned saved { contents.has_just(saved, lines) }
+    any saving.save(_, _, _, _) returned saved { contents.has_just(saved, lines) }
   }
 
   // Each different line is counted once.
@@ -90,17 +87,17 @@ pub fn create(
   lines.size
 }
 
-fn save_evenly(path: Path, width: slots.Width, variants_checksum: u32, lines: [Text]) {
+fn save_evenly(path: Path, width: Width, variants_checksum: u32, lines: [Text]) {
   claim if succeeds and contents.is_sorted(lines) {
-    any slots.save(_, _, _, _) returned saved { contents.has_just(saved, lines) }
+    any saving.save(_, _, _, _) returned saved { contents.has_just(saved, lines) }
   }
 
   slot_count = layout.slot_count_for(lines.size)
   places = layout.spread(Stretch { start: 0, end: slot_count }, List.filled(lines.size, false))
   header = Header { width, slot_count, variants_checksum }
-  proof unfold slots.save
-  _saved = slots.save(path, header, places, rank => lines[rank])
-  prove every slots.ask_for(asked, _) returned line { asked < lines.size and lines[asked] == line }
+  proof unfold saving.save
+  _saved = saving.save(path, header, places, rank => lines[rank])
+  prove every saving.ask_for(asked, _) returned line { asked < lines.size and lines[asked] == line }
   prove if contents.is_sorted(lines) { contents.has_just(_saved, lines) } by {
     contents.laying_out(_saved, places, lines, lines)
   }

@@ -3,10 +3,12 @@ import io
 import ./activity { Activity }
 import ./contents { is_filed, is_sorted }
 import ./fullness
+import ./headers { Header }
 import ./layout { Stretch }
 import ./respreading { MaxMoves, respread }
 import ./room { Survey }
-import ./slots { Header, Placed, Slots }
+import ./saving
+import ./slots { Placed, Slots }
 import ./undo
 
 pub type Work = already_filed | used_blank | respread(Stretch) | grew(slot_count: Size)
@@ -24,7 +26,7 @@ pub fn insert(folder: Path, edit file: Slots, line: Str, max_moves: MaxMoves) ->
     if succeeds and file.began_as(found) and is_sorted(before) and line != "" {
       (result.work is :already_filed) == before.has(line)
         and if result.work is :grew(_) {
-          any slots.save(_, _, _, _) returned saved { is_filed(saved, before, line, result.slot) }
+          any saving.save(_, _, _, _) returned saved { is_filed(saved, before, line, result.slot) }
         } else {
           is_filed(file.lines(found), before, line, result.slot)
         }
@@ -64,8 +66,8 @@ pub fn insert(folder: Path, edit file: Slots, line: Str, max_moves: MaxMoves) ->
   // A list that remembers blanks relies on this to know that it has to forget them.
   claim before Slots.write(_, _, _) { Activity.save returned _ }
 
-  claim never uses slots.save except [grow]
-  claim never uses files except [files.read, Activity.save, undo.shuffle, slots.save]
+  claim never uses saving.save except [grow]
+  claim never uses files except [files.read, Activity.save, undo.shuffle, saving.save]
 
   // An addition leaves the history alone.
   claim before undo.shuffle(_, _, _, _, row) { row is none }
@@ -135,7 +137,7 @@ pub fn grow(folder: Path, file: Slots, survey: Survey, new_line: Str?) -> Outcom
         and file.began_as(found)
         and survey.is_for(before, line)
         and survey.stretch == file.all() {
-      any slots.save(_, _, _, _) returned saved { is_filed(saved, before, line, result.slot) }
+      any saving.save(_, _, _, _) returned saved { is_filed(saved, before, line, result.slot) }
     }
   }
 
@@ -146,7 +148,7 @@ pub fn grow(folder: Path, file: Slots, survey: Survey, new_line: Str?) -> Outcom
         and file.began_as(found)
         and survey.describes(before)
         and survey.stretch == file.all() {
-      any slots.save(_, _, _, _) returned saved {
+      any saving.save(_, _, _, _) returned saved {
         contents.has_just(saved, before) and saved.get(result.slot) == ""
       }
     }
@@ -156,7 +158,7 @@ pub fn grow(folder: Path, file: Slots, survey: Survey, new_line: Str?) -> Outcom
     result.work is :grew(_) and every io.save_with(_, durable, _) returned _ { durable }
   }
 
-  claim before slots.save(path, header, _, _) {
+  claim before saving.save(path, header, _, _) {
     path == slots.path_in(folder)
       and header == Header { ..file.header, slot_count: header.slot_count }
   }
@@ -164,15 +166,20 @@ pub fn grow(folder: Path, file: Slots, survey: Survey, new_line: Str?) -> Outcom
   slot_count = layout.slot_count_for(survey.count())
   places = layout.spread(Stretch { start: 0, end: slot_count }, survey.is_busy)
   in_new_slot = new_line else ""
-  _saved = slots.save(slots.path_in(folder), Header { ..file.header, slot_count }, places, rank => {
-    if rank == survey.new_rank { return in_new_slot }
-    file.read(survey.places[if rank < survey.new_rank { rank } else { rank - 1 }])
-  })
+  _saved = saving.save(
+    slots.path_in(folder),
+    Header { ..file.header, slot_count },
+    places,
+    rank => {
+      if rank == survey.new_rank { return in_new_slot }
+      file.read(survey.places[if rank < survey.new_rank { rank } else { rank - 1 }])
+    },
+  )
 
   prove every found: List<Text> {
     before = file.lines(found)
     if file.began_as(found) and survey.describes(before) {
-      every slots.ask_for(rank, _) returned given {
+      every saving.ask_for(rank, _) returned given {
         rank < places.size and given == survey.entries(before, in_new_slot)[rank]
       }
     }

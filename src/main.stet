@@ -8,6 +8,7 @@ import ./changing { Effect }
 import ./contents
 import ./entry { Entry }
 import ./filing { Filing }
+import ./headers { Width }
 import ./history
 import ./history_audit
 import ./index { Index }
@@ -19,6 +20,7 @@ import ./problems { Damage, Refusal }
 import ./proofreading { Listed }
 import ./request { Instruction, NewFields, Request }
 import ./rows { refusal_at }
+import ./saving
 import ./search
 import ./slots { line_number }
 import ./undo
@@ -29,7 +31,7 @@ claim never uses history.append except [undo.shuffle]
 claim never uses history.rewind except [undo.recover]
 claim never uses logs.Log.append except [history.append]
 claim never uses logs.Log.rewind except [history.rewind]
-claim never uses slots.save except [index.create, insertion.insert, changing.make]
+claim never uses saving.save except [index.create, insertion.insert, changing.make]
 
 claim never uses files except [
   files.read,
@@ -90,9 +92,9 @@ type Command =
   | check(index: cli.File)       // verify every line, and say how full the file is
 
 data Create {
-  variants: cli.File?,       // groups of spellings, one to a line, with commas between
-  from: cli.FileOrDash?,     // rows to start with
-  width: slots.Width = 128,  // bytes in each line
+  variants: cli.File?,    // groups of spellings, one to a line, with commas between
+  from: cli.FileOrDash?,  // rows to start with
+  width: Width = 128,     // bytes in each line
 }
 
 data Baptism {

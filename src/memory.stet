@@ -6,7 +6,8 @@
 import io
 import ./activity
 import ./blanks { Blanks }
-import ./slots { Header, Slots }
+import ./headers { Header }
+import ./slots { Slots }
 
 // `file` is only kept open so that no later one can be given its inode.
 type Witness { path: Path, file: io.File, stat: io.Stat }

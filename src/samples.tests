@@ -4,13 +4,15 @@ import ./activity { Activity }
 import ./change { Change }
 import ./changing { Effect }
 import ./entry { Entry }
+import ./headers { Header }
 import ./index { Index }
 import ./memory { Memory }
 import ./names { Variants }
 import ./problems { Refusal }
 import ./request { Instruction }
 import ./respreading { MaxMoves }
-import ./slots { Header }
+import ./saving
+import ./slots
 
 pub const width = 64
 
@@ -41,7 +43,7 @@ pub fn lay_out(
   opened = new_index(folder)
   places = List.filled_by(slot_count, slot => Size(slot)).filter(slot => is_used(slot))
   header = Header { width, slot_count, variants_checksum: 0 }
-  _ = slots.save(slots.path_in(folder), header, places, rank => line_in(places[rank]))
+  _ = saving.save(slots.path_in(folder), header, places, rank => line_in(places[rank]))
   Activity { entry_count: places.size }.save(folder)
   opened
 }

@@ -4,36 +4,15 @@
 import io
 import ./blanks { Blanks }
 import ./contents { divides, is_blank_in, is_sorted }
+import ./headers { Header, Width, bad_header }
 import ./layout { Stretch }
 import ./problems { Damage }
-
-// Bytes in a line of the file, with its line break. The least has room for the header.
-pub type Width = Int where 64 <= it <= 4096
 
 // A scan reads only a few slots at first, since most stop at the first entry.
 const first_read_slots = 8
 const max_read_slots = 1024
 
 pub fn path_in(folder: Path) -> Path { "{folder}/index.txt" }
-
-// `variants_checksum` identifies the variants that the keys were made from.
-pub data Header { width: Width, slot_count: Size, variants_checksum: u32 }
-
-// It begins with #, which sorts before every key.
-fn Header.line(self) -> Text {
-  "# baptisms 1 width {@width} slots {@slot_count} variants {@variants_checksum.hex(8)}"
-}
-
-fn Header.parse(bytes: [u8]) -> Header? {
-  line = try bytes.cut('\n').0.utf8()
-  ["#", "baptisms", "1", "width", width, "slots", count, "variants", checksum] =
-    line.words().list() else return none
-  Header {
-    width: try Width.of(try width.to_int()),
-    slot_count: try Size.of(try count.to_int()),
-    variants_checksum: try u32.of(try checksum.parse_digits(16)),
-  }
-}
 
 // Where a slot is in a text editor, which counts from 1 and counts the header.
 pub fn line_number(slot: Size) -> Int { slot + 2 }
@@ -42,9 +21,7 @@ pub fn damage_at(slot: Size, what: Str) -> Damage {
   Damage { message: "line {line_number(slot)} {what}" }
 }
 
-fn bad_header() -> Damage { Damage { message: "line 1 isn't an index's header" } }
-
-fn padded(line: Str, width: Width) -> Text {
+pub fn padded(line: Str, width: Width) -> Text {
   require line.size < width
   claim result.size == width and result.starts_with(line) and result[width - 1] == '\n'
   claim every at in line.size..width - 1 { result[at] == ' ' }
@@ -69,81 +46,6 @@ fn unpadded(slot: Size, bytes: [u8]) -> Str {
   var size = body.size
   while size > 0 and body[size - 1] == ' ' { size -= 1 }
   body[..size].utf8() else fail damage_at(slot, "isn't UTF-8")
-}
-
-// Replaces the whole file in one step. It has an entry at each of `places`, and `line_at` is asked
-// for each of those in turn, by its position in `places`. For proofs, it returns the slots' lines.
-pub fn save<E>(
-  path: Path,
-  header: Header,
-  places: [Size],
-  line_at: fn(Size) -> Text fails E | io.Error,
-) -> ProofOnly<List<Text>> {
-  proved require layout.is_arrangement(places, Stretch { start: 0, end: header.slot_count })
-  claim if succeeds {
-    result.size == header.slot_count and is_saved_so_far(result, places)
-  }
-
-  claim if succeeds {
-    any io.save_with(saved, durable, _) returned _ { saved == path and durable }
-  }
-
-  claim before io.save_with(_, durable, _) { durable }
-
-  var lines: ProofOnly<List<Text>> = proof_only([])
-  io.save_with(path, add => {
-    add(padded(header.line(), header.width))
-    lines = add_slots(header, places, line_at, add)
-  })
-
-  lines
-}
-
-// That `add` gets just the lines that this returns is only tested.
-fn add_slots<E>(
-  header: Header,
-  places: [Size],
-  line_at: fn(Size) -> Text fails E | io.Error,
-  add: fn([u8]) fails io.Error,
-) -> ProofOnly<List<Text>> {
-  spec is_in_order = layout.is_arrangement(places, Stretch { start: 0, end: header.slot_count })
-  claim if succeeds and is_in_order {
-    result.size == header.slot_count and is_saved_so_far(result, places)
-  }
-
-  blank = padded("", header.width)
-  spec var lines: List<Text> = []
-  var rank: Size = 0
-  for slot in 0..header.slot_count {
-    invariant lines.size == slot and rank <= places.size
-    invariant if is_in_order {
-      is_saved_so_far(lines, places) and every i, place in places { (place < slot) == (i < rank) }
-    }
-
-    if places.get(rank) == slot {
-      line = ask_for(rank, line_at)
-      add(padded(line, header.width))
-      spec lines += [line]
-      rank += 1
-    } else {
-      add(blank)
-      spec lines += [""]
-    }
-  }
-
-  proof_only(lines)
-}
-
-// A claim can't name a callback's calls, so they go through here.
-fn ask_for<E>(rank: Size, line_at: fn(Size) -> Text fails E | io.Error) -> Text { line_at(rank) }
-
-// Each of `places` that's been reached has the line that was given for it, and the rest are blank.
-pub spec fn is_saved_so_far(lines: [Text], places: [Size]) -> Bool {
-  (every slot in 0..lines.size { lines[slot] == "" or places.has(slot) })
-    and every rank, slot in places {
-      slot >= lines.size
-        or any ask_for(asked, _) returned line { asked == rank and lines[slot] == line }
-    }
 }
 
 // The index file while it's open. `blanks` has those that searches have already read through.

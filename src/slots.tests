@@ -1,4 +1,5 @@
 import system { FakeDisk }
+import ./saving
 
 with Fs, Disk, FileInfo, FileControl = FakeDisk.new()
 
@@ -8,7 +9,7 @@ type Slot = Int where 0 <= it < 100
 
 // Each entry's line is its own slot's number.
 fn saved(places: [Size]) -> Slots {
-  _ = save("index", header, places, rank => places[rank].zero_pad(3))
+  _ = saving.save("index", header, places, rank => places[rank].zero_pad(3))
   Slots.of(io.open("index"))
 }
 

@@ -6,10 +6,11 @@
 // whose record covers its row in the history too.
 import io
 import json { Json }
+import ./headers { Header }
 import ./history { Mark, NewRow }
 import ./layout { Stretch }
 import ./problems { Damage }
-import ./slots { Header, Placed, Slots }
+import ./slots { Placed, Slots }
 
 // `header` ties the record to the file that it was made for. `history_end` is where the history
 // ended, if the shuffle adds to it.

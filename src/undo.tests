@@ -2,6 +2,7 @@ import system { FakeDisk }
 import ./change { Change }
 import ./entry { Entry }
 import ./history_audit
+import ./saving
 
 with Fs, Disk, FileInfo, FileControl = FakeDisk.new()
 
@@ -12,7 +13,7 @@ fn open() -> Slots { Slots.of(io.open_to_write("i/index.txt", create: false)) }
 
 fn make_index() {
   io.make_folders("i")
-  _ = slots.save("i/index.txt", header, [10, 11, 30], rank => "entry {rank}")
+  _ = saving.save("i/index.txt", header, [10, 11, 30], rank => "entry {rank}")
 }
 
 fn move_two_entries() {
