@@ -32,7 +32,10 @@ pub fn resolve(folder: Path, edit file: Slots, filing: Filing, request: Request)
   // It never chooses between entries: no two in the file have the request's four fields.
   claim every found: List<Text> {
     lines = file.lines(found)
-    if succeeds and file.began_as(found) and is_sorted(lines) {
+    if succeeds
+        and file.began_as(found)
+        and (old file).remembers_truly(found)
+        and is_sorted(lines) {
       every one: Text {
         every other: Text {
           if line_with(one, filing, request) is some(first)
@@ -43,6 +46,12 @@ pub fn resolve(folder: Path, edit file: Slots, filing: Filing, request: Request)
           }
         }
       }
+    }
+  }
+
+  claim every found: List<Text> {
+    if succeeds and file.began_as(found) and (old file).remembers_truly(found) {
+      file.remembers_truly(found)
     }
   }
 
@@ -101,13 +110,22 @@ proof fn note_comes_last(filing: Filing, request: Request, note: Text) {
 fn filed_note(edit file: Slots, prefix: Str) -> Text? {
   claim every found: List<Text> {
     lines = file.lines(found)
-    if succeeds and file.began_as(found) and is_sorted(lines) {
+    if succeeds
+        and file.began_as(found)
+        and (old file).remembers_truly(found)
+        and is_sorted(lines) {
       every j, line in lines {
         if line != "" and line.starts_with(prefix) {
           result is not none
             and every i in 0..j { lines[i] == "" or not lines[i].starts_with(prefix) }
         }
       }
+    }
+  }
+
+  claim every found: List<Text> {
+    if succeeds and file.began_as(found) and (old file).remembers_truly(found) {
+      file.remembers_truly(found)
     }
   }
 

@@ -17,6 +17,13 @@ pub spec fn Blanks.has(self, slot: Int) -> Bool {
   any run in @runs { run.has(slot) }
 }
 
+// Every slot that these runs have is blank.
+pub spec fn Blanks.are_true_of(self, lines: [Text]) -> Bool {
+  every slot in 0..lines.size {
+    if @has(slot) { lines[slot] == "" }
+  }
+}
+
 // Returns the run that has this slot, or else the next one.
 pub fn Blanks.run_from(self, slot: Size) -> Stretch? {
   claim if result is some(run) {

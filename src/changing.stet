@@ -53,12 +53,21 @@ pub fn judge(folder: Path, edit file: Slots, filing: Filing, change: Change) -> 
 
   claim every found: List<Text> {
     lines = file.lines(found)
-    if succeeds and file.began_as(found) and is_sorted(lines) {
+    if succeeds
+        and file.began_as(found)
+        and (old file).remembers_truly(found)
+        and is_sorted(lines) {
       match result {
         :repeat => not lines.has(filing.line(change.entry))
         :withdraw(slot) => lines.get(slot) == filing.line(change.entry)
         :correct(correction) => correction.suits(lines)
       }
+    }
+  }
+
+  claim every found: List<Text> {
+    if succeeds and file.began_as(found) and (old file).remembers_truly(found) {
+      file.remembers_truly(found)
     }
   }
 
@@ -93,7 +102,11 @@ pub fn make(
   // there.
   claim every found: List<Text> {
     before = (old file).lines(found)
-    if succeeds and result is some(effect) and file.began_as(found) and is_sorted(before) {
+    if succeeds
+        and result is some(effect)
+        and file.began_as(found)
+        and (old file).remembers_truly(found)
+        and is_sorted(before) {
       removed = filing.line(row.change.entry)
       before.has(removed) == (effect is :made)
         and if effect is :made {
@@ -109,7 +122,11 @@ pub fn make(
   // If the file had to grow first, the new one has just the entries that the old one had.
   claim every found: List<Text> {
     before = (old file).lines(found)
-    if succeeds and result is none and file.began_as(found) and is_sorted(before) {
+    if succeeds
+        and result is none
+        and file.began_as(found)
+        and (old file).remembers_truly(found)
+        and is_sorted(before) {
       any saving.save(_, _, _, _) returned saved { contents.has_just(saved, before) }
     }
   }
@@ -169,7 +186,11 @@ fn correct(
   claim if succeeds { result != :already_made }
   claim every found: List<Text> {
     before = (old file).lines(found)
-    if succeeds and result == :made and file.began_as(found) and correction.suits(before) {
+    if succeeds
+        and result == :made
+        and file.began_as(found)
+        and (old file).remembers_truly(found)
+        and correction.suits(before) {
       is_changed(file.lines(found), before, correction.old_line, correction.new_line)
     }
   }

@@ -165,6 +165,12 @@ pub fn Index.reading<T: Owned, E>(
 // Files a line that `filing` made, unless it's there already. Either way it's durable on return.
 pub fn Index.add(self, line: Str, max_moves: MaxMoves = respreading.moves_per_shuffle) -> Outcome {
   claim before insertion.insert(_, _, inserted, _) { inserted == line and undo.recover returned _ }
+
+  // No blank is taken on trust.
+  claim before insertion.insert(_, file, _, _) {
+    every found: List<Text> { file.remembers_truly(found) }
+  }
+
   claim if succeeds { last insertion.insert returned outcome and outcome == result }
 
   // Nothing that it did, or that an earlier run left behind, can still be taken back.
@@ -199,6 +205,13 @@ pub fn Index.change(
     instruction is :exact(_) or after io.lock returned _ { any_note.resolve returned _ }
   }
 
+  // The only blanks that are taken on trust are those that `memory` came with.
+  claim before Index.try_change(_, file, _, _) {
+    every found: List<Text> {
+      if (old memory).is_true_of(file.lines(found)) { file.remembers_truly(found) }
+    }
+  }
+
   claim if succeeds {
     last changing.make returned some(effect) and effect == result
   }
@@ -206,13 +219,16 @@ pub fn Index.change(
   // Nothing that it did, or that an earlier run left behind, can still be taken back.
   claim if succeeds { io.sync(@folder) returned _ and undo.is_settled() }
 
-  // It only takes another turn if the file had to grow first.
+  // It only takes another turn if the file had to grow first, which leaves no blanks to keep.
   loop {
+    invariant every lines: List<Text> {
+      if (old memory).is_true_of(lines) { memory.is_true_of(lines) }
+    }
+
     made = @writing((edit file) => {
       memory.recall(edit file)
-      row = @row_for(edit file, instruction)
-      effect = changing.make(@folder, edit file, @filing, row, max_moves)
-      memory.keep(@folder, file)
+      effect = @try_change(edit file, instruction, max_moves)
+      if effect is not none { memory.keep(@folder, file) }
       effect
     })
 
@@ -220,17 +236,38 @@ pub fn Index.change(
   }
 }
 
-fn Index.row_for(self, edit file: Slots, instruction: Instruction) -> NewRow {
-  match instruction {
+// Returns none if the file had to grow, and the change has yet to be made.
+fn Index.try_change(
+  self,
+  edit file: Slots,
+  instruction: Instruction,
+  max_moves: MaxMoves,
+) -> Effect? {
+  // Looking for the entry doesn't make an entry pass for a blank.
+  claim before changing.make(_, now, _, _, _) {
+    every found: List<Text> {
+      if now.began_as(found) and (old file).remembers_truly(found) { now.remembers_truly(found) }
+    }
+  }
+
+  row = match instruction {
     :exact(change) => NewRow { change, naming: :exact }
     :any_note(request) => {
       NewRow { change: any_note.resolve(@folder, edit file, @filing, request), naming: :any_note }
     }
   }
+
+  changing.make(@folder, edit file, @filing, row, max_moves)
 }
 
 // Refuses a change that would be refused now, and otherwise does nothing.
 pub fn Index.vet(self, change: Change, edit memory: Memory) {
+  claim before changing.judge(_, file, _, _) {
+    every found: List<Text> {
+      if (old memory).is_true_of(file.lines(found)) { file.remembers_truly(found) }
+    }
+  }
+
   @reading((edit file) => {
     memory.recall(edit file)
     _ = changing.judge(@folder, edit file, @filing, change)

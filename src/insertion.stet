@@ -23,7 +23,11 @@ pub fn insert(folder: Path, edit file: Slots, line: Str, max_moves: MaxMoves) ->
   // every entry that it had, each exactly once, and with nothing else.
   claim every found: List<Text> {
     before = (old file).lines(found)
-    if succeeds and file.began_as(found) and is_sorted(before) and line != "" {
+    if succeeds
+        and file.began_as(found)
+        and (old file).remembers_truly(found)
+        and is_sorted(before)
+        and line != "" {
       (result.work is :already_filed) == before.has(line)
         and if result.work is :grew(_) {
           any saving.save(_, _, _, _) returned saved { is_filed(saved, before, line, result.slot) }
@@ -37,7 +41,7 @@ pub fn insert(folder: Path, edit file: Slots, line: Str, max_moves: MaxMoves) ->
   claim before respread(_, _, survey, _, _) {
     every found: List<Text> {
       before = (old file).lines(found)
-      if (old file).began_as(found) and is_sorted(before) {
+      if (old file).began_as(found) and (old file).remembers_truly(found) and is_sorted(before) {
         contents.divides(before, survey.at, line)
           and room.is_smallest_with_room(
             before,

@@ -46,6 +46,9 @@ claim never uses files except [
 // An undo record is small, with two slots for each of at most 256 moves and one for the new line.
 claim before undo.save_record(_, record) { record.old_slots.size <= 2 * 256 + 1 }
 
+// Blanks are only taken on trust at the start of a turn.
+claim never uses slots.Slots.assume except [Memory.recall]
+
 // No command looks at a slot until it has taken the lock, and has then either seen that there's no
 // undo record or finished recovery. That the lock is kept until it's done is only tested.
 claim before slots.Slots.read_bytes(_, _, _) inside Index.reading, Index.writing {
@@ -235,6 +238,11 @@ fn acknowledge(outcome: Outcome) {
 
 fn change_one(folder: Path, instruction: Instruction) {
   claim never uses Stdout except [acknowledge_change]
+
+  // Unlike a list, it takes no blank on trust.
+  claim before Index.change(_, _, memory, _) {
+    every lines: List<Text> { memory.is_true_of(lines) }
+  }
 
   var memory = Memory.new()
   acknowledge_change(instruction, Index.open(folder).change(instruction, edit memory))

@@ -36,12 +36,17 @@ pub type Memory { last_turn: Turn? = none }
 
 pub fn Memory.new() -> Memory { Memory {} }
 
+// The blanks that it carries are blank in these lines. This is the one thing about blanks that the
+// proofs suppose. That the witness makes it so, whenever they're used, is only tested.
+pub spec fn Memory.is_true_of(self, lines: [Text]) -> Bool {
+  if @last_turn is some(turn) { turn.blanks.are_true_of(lines) } else { true }
+}
+
 // Begins a turn. The lock has to be held from here until `keep`.
 pub fn Memory.recall(edit self, edit file: Slots) {
   turn = @last_turn.take() else return
   now = io.stat(turn.witness.path) catch _ { return }
 
-  // The header changes if the last turn grew the file.
   if now == turn.witness.stat and file.header == turn.header { file.assume(turn.blanks) }
 }
 

@@ -33,6 +33,10 @@ pub fn respread(
   claim never uses files except [files.read, undo.shuffle]
   claim if succeeds { undo.is_settled() }
 
+  claim every found: List<Text> {
+    if (old file).remembers_truly(found) { file.remembers_truly(found) }
+  }
+
   // It ends with the entries that it began with and the new one, each once and in order.
   claim every found: List<Text> {
     before = (old file).lines(found)
@@ -173,6 +177,10 @@ fn shuffle(folder: Path, edit file: Slots, stretch: Stretch, changes: Map<Size, 
     if succeeds and file.began_as(found) {
       file.lines(found) == with_changes((old file).lines(found), changes)
     }
+  }
+
+  claim every found: List<Text> {
+    if (old file).remembers_truly(found) { file.remembers_truly(found) }
   }
 
   undo.shuffle(folder, edit file, stretch, in_order(changes))

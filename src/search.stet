@@ -31,6 +31,11 @@ pub fn find<E>(
 ) {
   require page_size > 0
 
+  // No blank is taken on trust.
+  claim before read_page(file, _, _, _) {
+    every lines: List<Text> { file.remembers_truly(lines) }
+  }
+
   prefix = query.prefix(index.filing.variants)
   forename = query.forename.map(name => names.fold(name))
   parish = query.parish.map(name => names.fold_required(name, "the parish"))
@@ -68,7 +73,10 @@ fn read_page(edit file: Slots, prefix: Str, after: Str, page_size: Size) -> List
   // It has the file's next entries with this prefix, each once and in order, and skips none.
   claim every found: List<Text> {
     lines = file.lines(found)
-    if succeeds and file.began_as(found) and is_sorted(lines) {
+    if succeeds
+        and file.began_as(found)
+        and (old file).remembers_truly(found)
+        and is_sorted(lines) {
       is_run(result, lines, after) and every slot, line in lines {
         if line > after and line.starts_with(prefix) {
           result.any(one => one.slot == slot)
@@ -86,7 +94,7 @@ fn read_page(edit file: Slots, prefix: Str, after: Str, page_size: Size) -> List
     invariant page.size < page_size or page[page.size - 1].slot + 1 == scan.rest.start
     invariant every found: List<Text> {
       lines = file.lines(found)
-      if file.began_as(found) and is_sorted(lines) {
+      if file.began_as(found) and (old file).remembers_truly(found) and is_sorted(lines) {
         is_run(page, lines, after) and every passed in 0..scan.rest.start {
           lines[passed] <= after or page.any(one => one.slot == passed)
         }

@@ -70,23 +70,19 @@ spec fn after_writes(found: [Text], writes: [Placed]) -> [Text] {
 }
 
 // A proof can't look at the disk, so this is the condition of each claim about what the file holds:
-// every read of a slot has given what was last written there, or else what `found` has there, and
-// every run that's been recalled in place of reading it was blank.
+// every read of a slot has given what was last written there, or else what `found` has there.
 pub spec fn Slots.began_as(self, found: [Text]) -> Bool {
   found.size == @header.slot_count
     and every Slots.decode(file, slot, _) returned line {
       slot < found.size and line == file.lines(found)[slot]
     }
-    and every Slots.recall(file, _) returned known {
-      if known is some(run) { is_blank_in(file.lines(found), run.start, run.end) }
-    }
 }
 
-// Every slot that's remembered as blank is blank.
-spec fn Slots.remembers_truly(self, found: [Text]) -> Bool {
-  every slot in 0..found.size {
-    if @blanks.has(slot) { @lines(found)[slot] == "" }
-  }
+// Every slot that's remembered as blank is blank. A search skips those, so its claims need this to
+// be true beforehand. It's true of a file that has just been opened, and only `assume` can spoil
+// it.
+pub spec fn Slots.remembers_truly(self, found: [Text]) -> Bool {
+  @blanks.are_true_of(@lines(found))
 }
 
 pub fn Slots.of(take file: io.File) -> Slots {
@@ -216,17 +212,6 @@ pub fn Slots.next_entry(self, edit scan: Scan) -> Placed? {
 // Takes these slots for blank, without reading them.
 pub fn Slots.assume(edit self, take known: Blanks) { @blanks = known }
 
-// Every run that's skipped passes through here, which is how `began_as` sees it.
-fn Slots.recall(self, slot: Size) -> Stretch? {
-  claim every found: List<Text> {
-    if @remembers_truly(found) and result is some(run) {
-      is_blank_in(@lines(found), run.start, run.end)
-    }
-  }
-
-  @blanks.run_from(slot)
-}
-
 // This skips the blanks that it knows of, and remembers those that it reads.
 pub fn Slots.first_entry(edit self, stretch: Stretch) -> Placed? {
   claim @header == old @header and @writes == old @writes
@@ -234,7 +219,10 @@ pub fn Slots.first_entry(edit self, stretch: Stretch) -> Placed? {
 
   // It passes over blanks, and nothing else.
   claim every found: List<Text> {
-    if succeeds and @began_as(found) and stretch.end <= found.size {
+    if succeeds
+        and @began_as(found)
+        and (old self).remembers_truly(found)
+        and stretch.end <= found.size {
       is_blank_in(@lines(found), stretch.start, result?.slot else stretch.end)
         and if result is some(first) {
           first.line != "" and @lines(found)[first.slot] == first.line
@@ -252,13 +240,13 @@ pub fn Slots.first_entry(edit self, stretch: Stretch) -> Placed? {
   while first is none and start < stretch.end {
     invariant start >= stretch.start and if first is some(one) { stretch.has(one.slot) }
     invariant every found: List<Text> {
-      if @began_as(found) and stretch.end <= found.size {
+      if @began_as(found) and @remembers_truly(found) and stretch.end <= found.size {
         is_blank_in(@lines(found), stretch.start, first?.slot else min(start, stretch.end))
           and if first is some(one) { one.line != "" and @lines(found)[one.slot] == one.line }
       }
     }
 
-    known = @recall(start) else Stretch { start: stretch.end, end: stretch.end }
+    known = @blanks.run_from(start) else Stretch { start: stretch.end, end: stretch.end }
     if start < known.start {
       var scan = Scan.new(Stretch { start, end: min(known.start, stretch.end) })
       first = @next_entry(edit scan)
@@ -276,8 +264,17 @@ pub fn Slots.first_entry(edit self, stretch: Stretch) -> Placed? {
 pub fn Slots.boundary(edit self, target: Str) -> Size {
   claim if succeeds { result <= @header.slot_count }
   claim every found: List<Text> {
-    if succeeds and @began_as(found) and is_sorted(@lines(found)) {
+    if succeeds
+        and @began_as(found)
+        and (old self).remembers_truly(found)
+        and is_sorted(@lines(found)) {
       divides(@lines(found), result, target) and (result == 0 or @lines(found)[result - 1] != "")
+    }
+  }
+
+  claim every found: List<Text> {
+    if succeeds and @began_as(found) and (old self).remembers_truly(found) {
+      @remembers_truly(found)
     }
   }
 
@@ -286,10 +283,14 @@ pub fn Slots.boundary(edit self, target: Str) -> Size {
     invariant low <= high <= @header.slot_count
     invariant every found: List<Text> {
       lines = @lines(found)
-      if @began_as(found) and is_sorted(lines) {
+      if @began_as(found) and (old self).remembers_truly(found) and is_sorted(lines) {
         (low == 0 or (lines[low - 1] != "" and lines[low - 1] < target))
           and every slot in high..lines.size { lines[slot] == "" or lines[slot] >= target }
       }
+    }
+
+    invariant every found: List<Text> {
+      if @began_as(found) and (old self).remembers_truly(found) { @remembers_truly(found) }
     }
 
     middle = low + (high - low) / 2
@@ -311,13 +312,19 @@ pub fn Slots.locate(edit self, line: Str) -> Place {
   claim if succeeds and result is :absent(gap) { gap.end <= @header.slot_count }
   claim every found: List<Text> {
     lines = @lines(found)
-    if succeeds and @began_as(found) and is_sorted(lines) {
+    if succeeds and @began_as(found) and (old self).remembers_truly(found) and is_sorted(lines) {
       match result {
         :filed(slot) => line != "" and lines.get(slot) == line
         :absent(gap) => is_blank_in(lines, gap.start, gap.end)
           and divides(lines, gap.start, line)
           and (line == "" or not lines.has(line))
       }
+    }
+  }
+
+  claim every found: List<Text> {
+    if succeeds and @began_as(found) and (old self).remembers_truly(found) {
+      @remembers_truly(found)
     }
   }
 

@@ -95,6 +95,10 @@ pub fn shuffle(
     }
   }
 
+  claim every found: List<Text> {
+    if (old file).remembers_truly(found) { file.remembers_truly(found) }
+  }
+
   // The record holds what its slots held and, with a row, where the history ended.
   claim before save_record(_, record) {
     record.header == old file.header
@@ -144,6 +148,10 @@ pub fn recover(folder: Path, edit file: Slots) {
           is_applied(file.lines(found), (old file).lines(found), record.old_slots)
         }
     }
+  }
+
+  claim every found: List<Text> {
+    if (old file).remembers_truly(found) { file.remembers_truly(found) }
   }
 
   // A slot is only written if the record lists it, and the record would outlast a power cut.
@@ -219,6 +227,10 @@ fn finish(folder: Path, edit file: Slots, stretch: Stretch, changes: [Placed]) {
     if succeeds and found.size == file.header.slot_count {
       is_applied(file.lines(found), (old file).lines(found), changes)
     }
+  }
+
+  claim every found: List<Text> {
+    if (old file).remembers_truly(found) { file.remembers_truly(found) }
   }
 
   // The record is only removed once all the writes are on the disk.
