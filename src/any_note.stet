@@ -7,9 +7,11 @@ import ./entry { Entry }
 import ./filing { Filing }
 import ./history
 import ./layout { Stretch }
+import ./locating
 import ./problems { Refusal }
 import ./request { Request }
-import ./slots { Scan, Slots }
+import ./scanning { Scan }
+import ./slots { Slots }
 
 // This only reads.
 pub fn resolve(folder: Path, edit file: Slots, filing: Filing, request: Request) -> Change {
@@ -139,10 +141,10 @@ fn filed_note(edit file: Slots, prefix: Str) -> Text? {
     contents.prefix_is_contiguous(prefix.bytes, prefix.bytes, earlier.bytes, later.bytes)
   }
 
-  var scan = Scan.new(Stretch { start: file.boundary(prefix), end: file.all().end })
-  first = try file.next_entry(edit scan)
+  var scan = Scan.new(Stretch { start: locating.boundary(edit file, prefix), end: file.all().end })
+  first = try scan.next_entry(file)
   if not first.line.starts_with(prefix) { return none }
-  if file.next_entry(edit scan) is some(second) and second.line.starts_with(prefix) {
+  if scan.next_entry(file) is some(second) and second.line.starts_with(prefix) {
     fail Refusal {
       message: "more than one entry has that date, surname, forename and parish, so give --note",
     }

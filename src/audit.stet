@@ -3,7 +3,8 @@ import ./contents { entry_count, is_sorted }
 import ./entry { Entry }
 import ./filing { Filing }
 import ./layout { Stretch }
-import ./slots { Placed, Scan, Slots, damage_at }
+import ./scanning { Scan }
+import ./slots { Placed, Slots, damage_at }
 
 // Returns the number of entries, or fails at the first line that's wrong.
 pub fn count_entries(file: Slots, filing: Filing) -> Int {
@@ -19,7 +20,7 @@ pub fn count_entries(file: Slots, filing: Filing) -> Int {
 
   var count = 0, previous = ""
   var scan = Scan.new(file.all())
-  while file.next_entry(edit scan) is some(Placed { slot, line }) {
+  while scan.next_entry(file) is some(Placed { slot, line }) {
     invariant every found: List<Text> {
       lines = file.lines(found)
       if file.began_as(found) {

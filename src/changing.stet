@@ -10,6 +10,7 @@ import ./fullness
 import ./history { NewRow }
 import ./insertion
 import ./layout { Stretch }
+import ./locating
 import ./problems { Refusal }
 import ./respreading { MaxMoves, respread }
 import ./room
@@ -73,14 +74,14 @@ pub fn judge(folder: Path, edit file: Slots, filing: Filing, change: Change) -> 
 
   // An entry that couldn't be filed never was.
   old_line = filing.line(change.entry) catch _ { fail no_such_entry() }
-  :filed(slot) = file.locate(old_line) else {
+  :filed(slot) = locating.locate(edit file, old_line) else {
     if history.latest(folder, change.entry) == change { return :repeat }
     fail no_such_entry()
   }
 
   corrected = change.corrected else return :withdraw(slot)
   new_line = filing.line(corrected)
-  :absent(gap) = file.locate(new_line)
+  :absent(gap) = locating.locate(edit file, new_line)
     else fail Refusal { message: "the corrected entry is already in the index" }
 
   :correct(Correction { old_line, old_slot: slot, new_line, gap })
@@ -250,7 +251,7 @@ fn correct(
     :respread(survey) => {
       slot = respread(folder, edit file, survey, new_line: none, max_moves: max_moves)
       :filed(moved_to) =
-        file.locate(old_line) else fail slots.damage_at(old_slot, "is out of order")
+        locating.locate(edit file, old_line) else fail slots.damage_at(old_slot, "is out of order")
       refile(folder, edit file, row, moved_to, Placed { slot, line: new_line })
     }
     :grow(survey) => {

@@ -3,6 +3,7 @@ import file_details
 import random
 import system { FakeDisk }
 import ./samples { entries, file_slots, line_of, new_index, numbered }
+import ./skipping
 
 with Fs, Disk, FileInfo, FileControl = FakeDisk.new()
 
@@ -142,5 +143,5 @@ test "a search with nothing to repair needs no permission to write" {
   _ = index.add(index.filing.line(numbered(1)))
   file_details.chmod("i/index.txt", 0x124)
   expect index.add(index.filing.line(numbered(2))) fails io.Error { reason: :denied, .. }
-  expect index.reading((edit file) => file.first_entry(file.all())) is not none
+  expect index.reading((edit file) => skipping.first_entry(edit file, file.all())) is not none
 }

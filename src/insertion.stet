@@ -5,6 +5,7 @@ import ./contents { is_filed, is_sorted }
 import ./fullness
 import ./headers { Header }
 import ./layout { Stretch }
+import ./locating
 import ./respreading { MaxMoves, respread }
 import ./room { Survey }
 import ./saving
@@ -89,7 +90,7 @@ pub fn insert(folder: Path, edit file: Slots, line: Str, max_moves: MaxMoves) ->
     8 * survey.stretch.size() < 7 * old file.header.slot_count + 8
   }
 
-  gap = match file.locate(line) {
+  gap = match locating.locate(edit file, line) {
     :filed(slot) => return Outcome { slot, work: :already_filed }
     :absent(blanks) => blanks
   }

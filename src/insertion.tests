@@ -1,6 +1,7 @@
 // These tests lay a file out by hand, and look at what one addition does to it.
 import system { FakeDisk }
 import ./samples { bytes_read_by, lay_out }
+import ./skipping
 
 with Fs, Disk, FileInfo, FileControl = FakeDisk.new()
 
@@ -112,8 +113,8 @@ test "a file that grows leaves more room at a busy spot than elsewhere" {
   slot = add(line_before(500)).slot
   var file = Slots.of(io.open("i/index.txt"))
   expect file.header.slot_count == 1402
-  expect file.first_entry(Stretch { start: slot + 1, end: slot + 11 }) is none
-  expect file.first_entry(Stretch { start: slot - 10, end: slot }) is none
+  expect skipping.first_entry(edit file, Stretch { start: slot + 1, end: slot + 11 }) is none
+  expect skipping.first_entry(edit file, Stretch { start: slot - 10, end: slot }) is none
 }
 
 test "the room at a busy spot isn't so large that an addition there is slow" {

@@ -22,6 +22,7 @@ import ./request { Instruction, NewFields, Request }
 import ./rows { refusal_at }
 import ./saving
 import ./search
+import ./skipping
 import ./slots { line_number }
 import ./undo
 
@@ -46,7 +47,8 @@ claim never uses files except [
 // An undo record is small, with two slots for each of at most 256 moves and one for the new line.
 claim before undo.save_record(_, record) { record.old_slots.size <= 2 * 256 + 1 }
 
-// Blanks are only taken on trust at the start of a turn.
+// Blanks are only remembered as they're read, or taken on trust at the start of a turn.
+claim never uses slots.Slots.remember except [skipping.first_entry]
 claim never uses slots.Slots.assume except [Memory.recall]
 
 // No command looks at a slot until it has taken the lock, and has then either seen that there's no

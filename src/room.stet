@@ -3,7 +3,8 @@ import ./activity { Activity }
 import ./contents { belongs_at, entry_count, has_entries_at }
 import ./fullness { Candidate }
 import ./layout { Stretch }
-import ./slots { Placed, Scan, Slots }
+import ./scanning { Scan }
+import ./slots { Placed, Slots }
 
 // A stretch as it would be with the new line, which belongs just before slot `at`. `places` has the
 // slots of the entries that are there now, and `new_rank` is how many of those sort before the new
@@ -86,7 +87,7 @@ fn survey(file: Slots, stretch: Stretch, at: Size, recent: Set<Text>) -> Survey 
 
   var places = List<Size>(), is_busy = List<Bool>(), new_rank: Size = 0
   var scan = Scan.new(stretch)
-  while file.next_entry(edit scan) is some(Placed { slot, line }) {
+  while scan.next_entry(file) is some(Placed { slot, line }) {
     invariant stretch.start <= scan.rest.start and scan.rest.end == stretch.end
 
     spec passed = Stretch { start: stretch.start, end: scan.rest.start }

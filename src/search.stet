@@ -4,9 +4,11 @@ import ./contents { is_sorted }
 import ./entry { Entry }
 import ./index { Index }
 import ./layout { Stretch }
+import ./locating
 import ./names { Variants }
 import ./problems { Damage }
-import ./slots { Placed, Scan, Slots }
+import ./scanning { Scan }
+import ./slots { Placed, Slots }
 
 // A part that's none matches anything.
 pub data Query { surname: Text?, forename: Text?, parish: Text? }
@@ -87,8 +89,8 @@ fn read_page(edit file: Slots, prefix: Str, after: Str, page_size: Size) -> List
   }
 
   var page = List<Placed>()
-  var scan = Scan.new(Stretch { start: file.boundary(after), end: file.all().end })
-  while page.size < page_size and file.next_entry(edit scan) is some(Placed { slot, line }) {
+  var scan = Scan.new(Stretch { start: locating.boundary(edit file, after), end: file.all().end })
+  while page.size < page_size and scan.next_entry(file) is some(Placed { slot, line }) {
     invariant page.size <= page_size and scan.rest.end == file.header.slot_count
     invariant every one in page { one.line.starts_with(prefix) and one.slot < scan.rest.start }
     invariant page.size < page_size or page[page.size - 1].slot + 1 == scan.rest.start

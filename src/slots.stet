@@ -3,14 +3,9 @@
 // so a blank one is "".
 import io
 import ./blanks { Blanks }
-import ./contents { divides, is_blank_in, is_sorted }
 import ./headers { Header, Width, bad_header }
 import ./layout { Stretch }
 import ./problems { Damage }
-
-// A scan reads only a few slots at first, since most stop at the first entry.
-const first_read_slots = 8
-const max_read_slots = 1024
 
 pub fn path_in(folder: Path) -> Path { "{folder}/index.txt" }
 
@@ -79,8 +74,7 @@ pub spec fn Slots.began_as(self, found: [Text]) -> Bool {
 }
 
 // Every slot that's remembered as blank is blank. A search skips those, so its claims need this to
-// be true beforehand. It's true of a file that has just been opened, and only `assume` can spoil
-// it.
+// be true beforehand. It's true of a file that has just been opened.
 pub spec fn Slots.remembers_truly(self, found: [Text]) -> Bool {
   @blanks.are_true_of(@lines(found))
 }
@@ -113,12 +107,12 @@ pub spec fn Slots.is_within(self, stretch: Stretch, at: Int, size: Int) -> Bool 
 
 fn Slots.offset(self, slot: Size) -> Int { (slot + 1) * @header.width }
 
-fn Slots.read_bytes(self, start: Size, count: Size) -> List<u8> {
+pub fn Slots.read_bytes(self, start: Size, count: Size) -> List<u8> {
   @file.read_exact(@offset(start), count * @header.width) else fail @file.error(:changed)
 }
 
 // Every line that's read passes through here, which is how `began_as` sees it.
-fn Slots.decode(self, slot: Size, bytes: [u8]) -> Str { unpadded(slot, bytes) }
+pub fn Slots.decode(self, slot: Size, bytes: [u8]) -> Str { unpadded(slot, bytes) }
 
 pub fn Slots.read(self, slot: Size) -> Text {
   claim every found: List<Text> {
@@ -160,176 +154,8 @@ pub fn Slots.sync(self) { @file.sync() }
 // A slot, and what it holds.
 pub data Placed { slot: Size, line: Text }
 
-// Goes through a stretch's entries in order. `rest` is the part that it hasn't passed yet, and
-// `bytes` has the slots in `buffered`. The file mustn't be written while one is in use.
-pub type Scan {
-  pub readonly rest: Stretch,
-  buffered: Stretch = Stretch { start: 0, end: 0 },
-  bytes: List<u8> = [],
-  read_slots: Size = first_read_slots,
-}
-
-pub fn Scan.new(stretch: Stretch) -> Scan { Scan { rest: stretch } }
-
-pub fn Slots.next_entry(self, edit scan: Scan) -> Placed? {
-  claim scan.rest.end == old scan.rest.end
-  claim if succeeds and result is some(next) {
-    (old scan.rest).has(next.slot) and scan.rest.start == next.slot + 1
-  }
-
-  // It passes over blanks, and nothing else.
-  claim every found: List<Text> {
-    if succeeds and @began_as(found) and scan.rest.end <= found.size {
-      is_blank_in(@lines(found), old scan.rest.start, result?.slot else scan.rest.end)
-        and if result is some(next) { next.line != "" and @lines(found)[next.slot] == next.line }
-    }
-  }
-
-  width = @header.width
-  while scan.rest.size() > 0 {
-    invariant every found: List<Text> {
-      if @began_as(found) and scan.rest.end <= found.size {
-        is_blank_in(@lines(found), old scan.rest.start, scan.rest.start)
-      }
-    }
-
-    slot = scan.rest.start
-    if not scan.buffered.has(slot) {
-      scan.buffered = Stretch { start: slot, end: slot + min(scan.read_slots, scan.rest.size()) }
-      scan.bytes = @read_bytes(slot, scan.buffered.size())
-      scan.read_slots = min(2 * scan.read_slots, max_read_slots)
-    }
-
-    scan.rest.start += 1
-    at = (slot - scan.buffered.start) * width
-    line = @decode(slot, scan.bytes[at..at + width])
-    if not line.is_empty() { return Placed { slot, line } }
-  }
-
-  none
-}
-
-// Takes these slots for blank, without reading them.
+// Takes these slots for blank, on the word of an earlier turn.
 pub fn Slots.assume(edit self, take known: Blanks) { @blanks = known }
 
-// This skips the blanks that it knows of, and remembers those that it reads.
-pub fn Slots.first_entry(edit self, stretch: Stretch) -> Placed? {
-  claim @header == old @header and @writes == old @writes
-  claim if succeeds and result is some(first) { stretch.has(first.slot) }
-
-  // It passes over blanks, and nothing else.
-  claim every found: List<Text> {
-    if succeeds
-        and @began_as(found)
-        and (old self).remembers_truly(found)
-        and stretch.end <= found.size {
-      is_blank_in(@lines(found), stretch.start, result?.slot else stretch.end)
-        and if result is some(first) {
-          first.line != "" and @lines(found)[first.slot] == first.line
-        }
-    }
-  }
-
-  claim every found: List<Text> {
-    if @began_as(found) and stretch.end <= found.size and (old self).remembers_truly(found) {
-      @remembers_truly(found)
-    }
-  }
-
-  var first: Placed? = none, start = stretch.start
-  while first is none and start < stretch.end {
-    invariant start >= stretch.start and if first is some(one) { stretch.has(one.slot) }
-    invariant every found: List<Text> {
-      if @began_as(found) and @remembers_truly(found) and stretch.end <= found.size {
-        is_blank_in(@lines(found), stretch.start, first?.slot else min(start, stretch.end))
-          and if first is some(one) { one.line != "" and @lines(found)[one.slot] == one.line }
-      }
-    }
-
-    known = @blanks.run_from(start) else Stretch { start: stretch.end, end: stretch.end }
-    if start < known.start {
-      var scan = Scan.new(Stretch { start, end: min(known.start, stretch.end) })
-      first = @next_entry(edit scan)
-    }
-
-    start = known.end
-  }
-
-  @blanks.add(Stretch { start: stretch.start, end: first?.slot else stretch.end })
-  first
-}
-
-// Returns the slot just after the last entry that sorts before `target`, or 0 if none does. This is
-// a binary search in which a probe that lands on a blank moves on to the next entry.
-pub fn Slots.boundary(edit self, target: Str) -> Size {
-  claim if succeeds { result <= @header.slot_count }
-  claim every found: List<Text> {
-    if succeeds
-        and @began_as(found)
-        and (old self).remembers_truly(found)
-        and is_sorted(@lines(found)) {
-      divides(@lines(found), result, target) and (result == 0 or @lines(found)[result - 1] != "")
-    }
-  }
-
-  claim every found: List<Text> {
-    if succeeds and @began_as(found) and (old self).remembers_truly(found) {
-      @remembers_truly(found)
-    }
-  }
-
-  var low: Size = 0, high = @header.slot_count
-  while low < high {
-    invariant low <= high <= @header.slot_count
-    invariant every found: List<Text> {
-      lines = @lines(found)
-      if @began_as(found) and (old self).remembers_truly(found) and is_sorted(lines) {
-        (low == 0 or (lines[low - 1] != "" and lines[low - 1] < target))
-          and every slot in high..lines.size { lines[slot] == "" or lines[slot] >= target }
-      }
-    }
-
-    invariant every found: List<Text> {
-      if @began_as(found) and (old self).remembers_truly(found) { @remembers_truly(found) }
-    }
-
-    middle = low + (high - low) / 2
-    if @first_entry(Stretch { start: middle, end: high }) is some(probe) and probe.line < target {
-      low = probe.slot + 1
-    } else {
-      high = middle
-    }
-  }
-
-  low
-}
-
-// Where a line is, or else all the blanks between the entries that it belongs between, which may be
-// none.
-pub type Place = filed(slot: Size) | absent(gap: Stretch)
-
-pub fn Slots.locate(edit self, line: Str) -> Place {
-  claim if succeeds and result is :absent(gap) { gap.end <= @header.slot_count }
-  claim every found: List<Text> {
-    lines = @lines(found)
-    if succeeds and @began_as(found) and (old self).remembers_truly(found) and is_sorted(lines) {
-      match result {
-        :filed(slot) => line != "" and lines.get(slot) == line
-        :absent(gap) => is_blank_in(lines, gap.start, gap.end)
-          and divides(lines, gap.start, line)
-          and (line == "" or not lines.has(line))
-      }
-    }
-  }
-
-  claim every found: List<Text> {
-    if succeeds and @began_as(found) and (old self).remembers_truly(found) {
-      @remembers_truly(found)
-    }
-  }
-
-  at = @boundary(line)
-  next = @first_entry(Stretch { start: at, end: @all().end })
-  if next is some(same) and same.line == line { return :filed(same.slot) }
-  :absent(Stretch { start: at, end: next?.slot else @all().end })
-}
+// Notes a stretch that has just been found to be blank.
+pub fn Slots.remember(edit self, stretch: Stretch) { @blanks.add(stretch) }
