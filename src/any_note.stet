@@ -137,8 +137,6 @@ fn filed_note(edit file: Slots, prefix: Str) -> Text? {
     every later: Text {
       if prefix <= earlier <= later and later.starts_with(prefix) { earlier.starts_with(prefix) }
     }
-  } by {
-    contents.prefix_is_contiguous(prefix.bytes, prefix.bytes, earlier.bytes, later.bytes)
   }
 
   var scan = Scan.new(Stretch { start: locating.boundary(edit file, prefix), end: file.all().end })

@@ -36,6 +36,7 @@ pub fn Scan.next_entry(edit self, file: Slots) -> Placed? {
 
   width = file.header.width
   while @rest.size() > 0 {
+    // Each slot that it has passed so far was blank.
     invariant every found: List<Text> {
       if file.began_as(found) and @rest.end <= found.size {
         is_blank_in(file.lines(found), old @rest.start, @rest.start)

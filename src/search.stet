@@ -91,9 +91,7 @@ fn read_page(edit file: Slots, prefix: Str, after: Str, page_size: Size) -> List
   var page = List<Placed>()
   var scan = Scan.new(Stretch { start: locating.boundary(edit file, after), end: file.all().end })
   while page.size < page_size and scan.next_entry(file) is some(Placed { slot, line }) {
-    invariant page.size <= page_size and scan.rest.end == file.header.slot_count
     invariant every one in page { one.line.starts_with(prefix) and one.slot < scan.rest.start }
-    invariant page.size < page_size or page[page.size - 1].slot + 1 == scan.rest.start
     invariant every found: List<Text> {
       lines = file.lines(found)
       if file.began_as(found) and (old file).remembers_truly(found) and is_sorted(lines) {
