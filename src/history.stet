@@ -80,7 +80,8 @@ pub fn ends(folder: Path) -> Ends {
 
 // Returns the latest change that took this entry out, if any has.
 pub fn latest(folder: Path, entry: Entry) -> Change? {
-  lookup.changes_to(folder, entry, :exact).last()
+  var changes = lookup.changes_to(folder, entry, :exact)
+  changes.pop()
 }
 
 // Returns the changes that were made with --any-note to entries with this one's other four fields,

@@ -265,7 +265,7 @@ fn change_rows(folder: Path, list: Path?) {
   opened = Index.open(folder)
   listed = proofreading.read_list(opened, list)
   var paused_at = Clock.monotonic(), memory = Memory.new()
-  for Listed { row_number, change } in listed {
+  for Listed { row_number, change } in take listed {
     if Clock.monotonic() - paused_at >= work_between_pauses {
       _ = tasks.sleep(pause)
       paused_at = Clock.monotonic()

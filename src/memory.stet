@@ -46,7 +46,6 @@ pub spec fn Memory.is_true_of(self, lines: [Text]) -> Bool {
 pub fn Memory.recall(edit self, edit file: Slots) {
   turn = @last_turn.take() else return
   now = io.stat(turn.witness.path) catch _ { return }
-
   if now == turn.witness.stat and file.header == turn.header { file.assume(turn.blanks) }
 }
 
